@@ -1,0 +1,102 @@
+// The ground between the two masts, as a row of points from end A to end B.
+import json { Json }
+import ./physics { Meters }
+
+// No two neighboring points are further apart than the path's length divided by this. A link is
+// only judged at its points, so without them a long, flat stretch would hide the earth's bulge.
+pub const least_steps = 100
+
+pub type Kilometers = Decimal(3)
+pub type Distance = Kilometers where 0 <= it <= 150, "Enter from 0 to 150 km."
+pub type PathLength = Kilometers where 0.2 <= it <= 150, "Enter from 0.2 to 150 km."
+
+pub type Tenths = Decimal(1)
+pub type Elevation = Tenths where -500 <= it <= 9000, "Enter from -500 to 9000 m."
+pub type TreeHeight = Tenths where 0 <= it <= 500, "Enter from 0 to 500 m."
+
+pub data Point is Json { at: Distance, ground: Elevation, trees: TreeHeight = 0, name: Text = "" }
+
+// The elevation of the treetops, or of the ground where it's bare.
+pub fn Point.top(self) -> Tenths { @ground + @trees }
+
+pub type Profile { pub readonly length: PathLength, pub readonly points: List<Point> }
+  claim @points.size >= 2 and @points[0].at == 0 and @points[@points.size - 1].at == @length
+  claim every point in @points { point.at <= @length }
+  claim every i in 1..@points.size { is_step(@points[i - 1], @points[i], @length) }
+
+pub Profile is Json
+
+fn is_step(from: Point, to: Point, length: PathLength) -> Bool {
+  0 < to.at.units - from.at.units <= length.units / least_steps
+}
+
+// Takes surveyed points, which have to be in order from 0 km, and adds points on the straight line
+// between any two that are far apart.
+pub fn Profile.through(surveyed: [Point]) -> Profile? {
+  length = try PathLength.of((try surveyed.last()).at)
+  var points: List<Point> = [surveyed[0]]
+  for i in 1..surveyed.size {
+    if surveyed[i].at <= surveyed[i - 1].at { return none }
+    points.extend(points_between(surveyed[i - 1], surveyed[i], length.units / least_steps))
+    points.push(surveyed[i])
+  }
+
+  checked(length, points)
+}
+
+fn checked(length: PathLength, take points: List<Point>) -> Profile? {
+  if points.size < 2 or points[0].at != 0 or points[points.size - 1].at != length { return none }
+  if points.any(point => point.at > length) { return none }
+  for i in 1..points.size {
+    if not is_step(points[i - 1], points[i], length) { return none }
+  }
+
+  Profile { length, points }
+}
+
+fn points_between(from: Point, to: Point, longest_step: Int) -> List<Point> {
+  gap = (to.at - from.at).units
+  var steps = gap.ceil_div(longest_step)
+
+  // With an odd number of steps, no point falls on a half meter. So the same places are chosen
+  // whichever end the survey starts from.
+  if gap % steps != 0 and steps % 2 == 0 { steps += 1 }
+
+  List.filled_by(steps - 1, i => point_along(from, to, (2 * gap * (i + 1) + steps) / (2 * steps)))
+}
+
+fn point_along(from: Point, to: Point, meters: Int) -> Point {
+  rest = (to.at - from.at).units - meters
+  Point {
+    at: from.at + Kilometers.units(meters),
+    ground: blend(from.ground, to.ground, meters, rest),
+    trees: blend(from.trees, to.trees, meters, rest),
+  }
+}
+
+// The height on a straight line, `done` meters after `first` and `rest` before `second`.
+fn blend(first: Tenths, second: Tenths, done: Int, rest: Int) -> Tenths {
+  Tenths.units((first.units * rest + second.units * done).ceil_div(done + rest))
+}
+
+pub fn Profile.first(self) -> Point { @points[0] }
+pub fn Profile.last(self) -> Point { @points[@points.size - 1] }
+
+// The same ground, seen from the other end.
+pub fn Profile.reversed(self) -> Profile {
+  claim result.length == @length and result.points.size == @points.size
+  claim every i, point in @points {
+    result.points[@points.size - 1 - i] == Point { ..point, at: @length - point.at }
+  }
+
+  points = @points.reversed().map(point => Point { ..point, at: @length - point.at })
+  Profile { length: @length, points }
+}
+
+// The position of the point that's nearest to a place on the path.
+pub fn Profile.nearest(self, meters: Meters) -> Size {
+  after = min(@points.partition_point(point => point.at.units < meters), @points.size - 1)
+  if after == 0 { return 0 }
+  is_nearer = meters - @points[after - 1].at.units <= @points[after].at.units - meters
+  if is_nearer { after - 1 } else { after }
+}

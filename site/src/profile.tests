@@ -1,0 +1,44 @@
+import json
+import ./samples { Sketch, profile_of }
+
+fn bare(at: Distance, ground: Elevation) -> Point { Point { at, ground } }
+
+test "a long stretch is filled in along a straight line" {
+  profile = profile_of([bare(0, 100), Point { at: 10, ground: 200, trees: 20 }])
+  expect profile.length == 10 and profile.points.size == 101
+  expect profile.points[25] == Point { at: 2.5, ground: 125, trees: 5 }
+}
+
+test "points that are out of order, repeated or too few make no profile" {
+  expect Profile.through([]) is none
+  expect Profile.through([bare(0, 5)]) is none
+  expect Profile.through([bare(1, 5), bare(9, 5)]) is none
+  expect Profile.through([bare(0, 5), bare(0.199, 5)]) is none
+  expect Profile.through([bare(0, 5), bare(4, 5), bare(4, 6), bare(9, 5)]) is none
+  expect Profile.through([bare(0, 5), bare(6, 5), bare(4, 5), bare(9, 5)]) is none
+}
+
+test "every surveyed point is kept" (sketch: Sketch) {
+  profile = profile_of(sketch.points())
+  expect sketch.points().all(point => profile.points.has(point))
+}
+
+test "a survey from the other end gives the same ground" (sketch: Sketch) {
+  backward =
+    sketch.points().reversed().map(point => Point { ..point, at: sketch.length - point.at })
+  expect profile_of(backward) == profile_of(sketch.points()).reversed()
+}
+
+test "saved text can't bring in a profile with a gap" {
+  sparse = `{"length":9,"points":[{"at":0,"ground":1},{"at":9,"ground":1}]}`
+  expect json.try_decode<Profile>(sparse) is none
+
+  filled = profile_of([bare(0, 1), bare(9, 1)])
+  expect json.try_decode<Profile>(json.encode(filled)) == filled
+}
+
+test "the nearest point is found on either side" {
+  profile = profile_of([bare(0, 0), bare(10, 0)])
+  expect [0, 49, 51, 9951, 20_000].map(meters => Int(profile.nearest(meters)))
+    == [0, 0, 1, 100, 100]
+}
