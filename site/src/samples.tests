@@ -1,4 +1,6 @@
-// Profiles for the other tests to use.
+// Profiles and links for the other tests to use.
+import ./link { Air, Link }
+import ./mast { Mast }
 import ./profile { Elevation, Kilometers, PathLength, Point, Profile, TreeHeight }
 
 pub fn profile_of(points: [Point]) -> Profile {
@@ -25,3 +27,26 @@ pub fn Sketch.points(self) -> List<Point> {
 
   by_meter.values().sorted_by(point => point.at)
 }
+
+pub const standard = Air { name: "Standard", k: 1.33 }
+pub const thin = Air { name: "Sub-refractive", k: 0.67 }
+
+// A 6 GHz link between two empty 60 m masts.
+pub fn link_over(points: [Point], airs: List<Air> = [standard, thin]) -> Link {
+  Link {
+    profile: profile_of(points),
+    frequency: 6,
+    airs,
+    a: Mast { name: "West", height: 60, price: 100 },
+    b: Mast { name: "East", height: 60, price: 300 },
+  }
+}
+
+// 20 km, with a wooded knoll 5 km from end A.
+pub const knoll: List<Point> = [
+  Point { at: 0, ground: 100 },
+  Point { at: 4.9, ground: 50 },
+  Point { at: 5, ground: 105, trees: 12, name: "Knoll" },
+  Point { at: 5.1, ground: 50 },
+  Point { at: 20, ground: 120 },
+]

@@ -1,0 +1,45 @@
+// All that's entered about a link, apart from where its antennas are.
+import json { Json }
+import ./mast { Height, Mast }
+import ./physics { Frequency, KFactor }
+import ./profile { Point, Profile }
+
+pub const max_airs = 6
+
+pub type Percent = Int where 1 <= it <= 100, "Enter a whole percentage from 1 to 100."
+
+// An air condition. `share` is how much of the Fresnel zone's radius has to be clear in it.
+pub data Air is Json { name: Text, k: KFactor, share: Percent = 100 }
+
+// With no air condition at all, any link would pass.
+pub data Link is Json { profile: Profile, frequency: Frequency, airs: List<Air>, a: Mast, b: Mast }
+  where 1 <= airs.size <= max_airs
+
+pub table End | letter: Str {
+  a           | "A"
+  b           | "B"
+}
+
+// The heights of the two antennas.
+pub data Pair is Json { a: Height, b: Height }
+
+pub fn Pair.swapped(self) -> Pair { Pair { a: @b, b: @a } }
+
+pub fn Pair.at(self, end: End) -> Height {
+  if end == :a { @a } else { @b }
+}
+
+pub fn Link.mast(self, end: End) -> edit Mast {
+  if end == :a { @a } else { @b }
+}
+
+// The ground that a mast stands on.
+pub fn Link.foot(self, end: End) -> Point {
+  if end == :a { @profile.first() } else { @profile.last() }
+}
+
+pub fn Link.swapped(self) -> Link { Link { ..self, profile: @profile.reversed(), a: @b, b: @a } }
+
+pub fn Link.can_mount(self, pair: Pair) -> Bool { @a.is_free(pair.a) and @b.is_free(pair.b) }
+
+pub fn Link.cost(self, pair: Pair) -> Int { pair.a * @a.price + pair.b * @b.price }
