@@ -81,6 +81,7 @@ pub fn tightest(link: Link, pair: Pair, air: Size) -> Reading {
 
 // The controlling obstacle, which has the least margin of any point in any air condition.
 pub fn controlling(link: Link, pair: Pair) -> Reading {
+  claim never panics
   claim result.passes() == is_clear(link, pair)
   claim result.air < link.airs.size and result.point < link.profile.points.size
   claim result.margin

@@ -3,6 +3,7 @@ import ./clearance { controlling, is_clear, margin }
 import ./link { Air, Link, Pair }
 import ./physics
 import ./profile { Point }
+import ./trade { cheapest, is_option }
 
 // Swapping the two ends changes neither the verdict nor the margin.
 pub proof fn swapping_keeps_the_verdict(link: Link, pair: Pair) {
@@ -36,6 +37,25 @@ proof fn swapping_keeps_a_margin(link: Link, pair: Pair, i: Size, air: Air) {
   spec point = link.profile.points[i]
   spec mirror = other.profile.points[link.profile.points.size - 1 - i]
   claim margin(other, pair.swapped(), mirror, air) == margin(link, pair, point, air)
+}
+
+// The recommendation costs the same from either end, and there's one from both or from neither.
+pub proof fn swapping_keeps_the_cost(link: Link) {
+  spec other = link.swapped()
+  claim (cheapest(link) is none) == (cheapest(other) is none)
+  claim if cheapest(link) is some(here) and cheapest(other) is some(there) {
+    link.cost(here) == other.cost(there)
+  }
+
+  if cheapest(link) is some(best) {
+    swapping_keeps_the_verdict(link, best)
+    prove is_option(other, best.swapped())
+  }
+
+  if cheapest(other) is some(best) {
+    swapping_keeps_the_verdict(link, best.swapped())
+    prove is_option(link, best.swapped())
+  }
 }
 
 // Rounding never passes a link that has something in its way.
