@@ -1,0 +1,28 @@
+// A link with its antennas in place. This is what's saved, and what Undo goes back through.
+import json { Json }
+import ./link { End, Link, Pair }
+
+pub type Plan { pub readonly link: Link, pub readonly heights: Pair }
+  claim @heights.a <= @link.a.height and @heights.b <= @link.b.height
+
+pub Plan is Json
+
+// An antenna that would be above its mast comes down to the top.
+pub fn Plan.new(take link: Link, heights: Pair) -> Plan {
+  fitted = Pair { a: min(heights.a, link.a.height), b: min(heights.b, link.b.height) }
+  Plan { link, heights: fitted }
+}
+
+// Moves an antenna as near to a height as its mast allows.
+pub fn Plan.move_antenna(edit self, end: End, height: Int) {
+  match end {
+    :a => @heights.a = height.clamp(1, @link.a.height)
+    :b => @heights.b = height.clamp(1, @link.b.height)
+  }
+}
+
+pub fn Plan.swapped(self) -> Plan {
+  claim result.link == @link.swapped() and result.heights == @heights.swapped()
+
+  Plan { link: @link.swapped(), heights: @heights.swapped() }
+}

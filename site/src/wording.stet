@@ -1,0 +1,44 @@
+// How the page puts figures and places into words.
+import ./link { End, Link }
+import ./profile { Kilometers, Point, Profile, Tenths }
+
+// Drops the zeros at the end of a decimal, so that 7.600 reads as 7.6.
+pub fn trimmed(decimal: Str) -> Text {
+  if not decimal.has('.') { return decimal }
+  var short = decimal
+  while short.strip_suffix("0") is some(rest) { short = rest }
+  short.strip_suffix(".") else short
+}
+
+pub fn kilometers(distance: Kilometers) -> Text { "{trimmed("{distance}")} km" }
+
+pub fn meters(millimeters: Int) -> Text { "{Tenths.units((millimeters + 50).floor_div(100))} m" }
+
+pub fn dollars(amount: Int) -> Text { "${amount.with_commas()}" }
+
+// This rounds against the link, so a shortfall never reads as 0.0 m.
+pub fn margin(millimeters: Int) -> Text {
+  tenths = Tenths.units(millimeters.floor_div(100))
+  if tenths < 0 { "{-tenths} m short" } else { "{tenths} m to spare" }
+}
+
+pub fn mast_name(link: Link, end: End) -> Text {
+  name = link.mast(end).name
+  if name.is_blank() { "Mast {end.letter}" } else { name }
+}
+
+// A landmark lends its name to points within the path's length divided by this.
+const landmark_reach = 25
+
+// Names a point, as in "Trees near Miller's Ridge".
+pub fn obstacle(profile: Profile, point: Point) -> Text {
+  if not point.name.is_blank() {
+    return if point.trees > 0 { "Trees on {point.name}" } else { point.name }
+  }
+
+  kind = if point.trees > 0 { "Trees" } else { "Ground" }
+  named = profile.points.filter(other => not other.name.is_blank())
+  nearest = named.min_by(other => (other.at - point.at).abs()) else return kind
+  is_near = (nearest.at - point.at).abs() * landmark_reach <= profile.length
+  if is_near { "{kind} near {nearest.name}" } else { kind }
+}

@@ -1,0 +1,20 @@
+import ./samples { knoll, profile_of }
+
+test "a margin is rounded against the link" {
+  expect [-101, -1, 0, 99, 2599].map(margin)
+    == ["0.2 m short", "0.1 m short", "0.0 m to spare", "0.0 m to spare", "2.5 m to spare"]
+}
+
+test "figures are written plainly" {
+  expect kilometers(7.6) == "7.6 km" and kilometers(20) == "20 km" and kilometers(0) == "0 km"
+  expect meters(13_689) == "13.7 m" and meters(-2349) == "-2.3 m"
+  expect dollars(15_300) == "$15,300"
+}
+
+test "an obstacle is named after a landmark, if one is near" {
+  profile = profile_of(knoll)
+  expect obstacle(profile, knoll[2]) == "Trees on Knoll"
+  expect obstacle(profile, Point { ..knoll[2], trees: 0 }) == "Knoll"
+  expect obstacle(profile, Point { at: 5.8, ground: 0 }) == "Ground near Knoll"
+  expect obstacle(profile, Point { at: 4.199, ground: 0, trees: 3 }) == "Trees"
+}
