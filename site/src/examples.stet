@@ -29,9 +29,9 @@ const usual_airs: List<Air> = [
 fn ridges() -> Link {
   hills = [
     Hill { at: 0.0, width: 2.6, rise: 62.0 },
-    Hill { at: 7.6, width: 1.9, rise: 56.0, trees: 14.0, name: "Miller's Ridge" },
-    Hill { at: 12.4, width: 1.5, rise: 17.0, trees: 9.0 },
-    Hill { at: 17.4, width: 1.5, rise: 57.0, name: "Crow Hill" },
+    Hill { at: 7.6, width: 2.5, rise: 56.0, trees: 14.0, name: "Miller's Ridge" },
+    Hill { at: 12.8, width: 1.3, rise: 14.0, trees: 9.0 },
+    Hill { at: 17.4, width: 2.0, rise: 61.0, name: "Crow Hill" },
     Hill { at: 24.0, width: 2.4, rise: 54.0 },
   ]
 

@@ -1,5 +1,5 @@
 // How the page puts figures and places into words.
-import ./link { End, Link }
+import ./link { Air, End, Link }
 import ./profile { Kilometers, Point, Profile, Tenths }
 
 // Drops the zeros at the end of a decimal, so that 7.600 reads as 7.6.
@@ -41,4 +41,14 @@ pub fn obstacle(profile: Profile, point: Point) -> Text {
   nearest = named.min_by(other => (other.at - point.at).abs()) else return kind
   is_near = (nearest.at - point.at).abs() * landmark_reach <= profile.length
   if is_near { "{kind} near {nearest.name}" } else { kind }
+}
+
+pub fn air_name(condition: Air) -> Text {
+  if condition.name.is_blank() { "Unnamed" } else { condition.name }
+}
+
+// A share is only mentioned when it's less than the whole zone.
+pub fn air(condition: Air) -> Text {
+  share = if condition.share == 100 { "" } else { ", {condition.share}% of the zone" }
+  "{air_name(condition)} air (k = {trimmed("{condition.k}")}{share})"
 }

@@ -1,0 +1,33 @@
+#path-chart { display: block; width: 100%; --halo: light-dark(#e6f2fa, #12263a) }
+
+.sky { fill: url(#sky) }
+.sky-high { stop-color: light-dark(#bfe0f5, #0a1830) }
+.sky-low { stop-color: light-dark(#fdf6e6, #27405a) }
+.soil-high { stop-color: light-dark(#cbbd8b, #55523a) }
+.soil-low { stop-color: light-dark(#a58d62, #2b281e) }
+.ground { fill: url(#soil); stroke: light-dark(#6f7a3c, #8d9660); stroke-width: 1.5; stroke-linejoin: round }
+.canopy { fill: light-dark(#5d9e63, #2f7350); opacity: 0.4 }
+.forest { fill: light-dark(#2f6f45, #3c9063) }
+
+.contour { fill: none; stroke: var(--ink); opacity: 0.12 }
+.footing { fill: var(--panel) }
+.tick { stroke: var(--muted-foreground) }
+.elevation { font-size: 11px; opacity: 0.8 }
+.distance { fill: var(--muted-foreground); text-anchor: middle }
+.landmark { font-style: italic; text-anchor: middle }
+
+.beam, .pinch { --tone: var(--fail); pointer-events: none }
+.beam.passes, .pinch.passes { --tone: var(--pass) }
+.beam { --glow: light-dark(#ffb02e, #ffc14d) }
+.beam.passes { --glow: light-dark(#19c58a, #43d39e) }
+.zone { fill: var(--glow); fill-opacity: 0.27; stroke: var(--glow); transition: fill 0.2s, stroke 0.2s }
+.intrusion { fill: light-dark(#ee2b20, #ff5045); opacity: 0.85; clip-path: url(#obstacles) }
+.limit { fill: none; stroke: var(--air); stroke-width: 2 }
+.other-limit { fill: none; stroke: var(--air); stroke-dasharray: 3 4; stroke-width: 1.2 }
+.ray { fill: none; stroke: var(--ink); stroke-width: 1.2; opacity: 0.7 }
+
+.pinch .leader { stroke: var(--tone) }
+.pinch .gap { stroke: var(--tone); stroke-width: 3 }
+.pinch circle { fill: var(--panel); stroke: var(--tone); stroke-width: 2.5 }
+.pinch rect { fill: var(--tone) }
+.pinch text { fill: var(--panel); font-size: 13px; font-weight: 600; text-anchor: middle }

@@ -1,0 +1,131 @@
+// The side view of the path, with the ground, the masts and the beam.
+import ./clearance { Reading }
+import ./desk
+import ./link { End }
+import ./profile { Kilometers }
+import ./scale { Spot, outline }
+import ./scene { Scene }
+import ./screen
+import ./tower { Tower }
+import ./wording
+
+// `shown` is the tightest point in the air condition whose beam is drawn in full.
+pub view PathChart(shown: Reading) {
+  live scene = Scene(desk.link, screen.path_chart_width, screen.path_chart_height)
+
+  <svg
+    id="path-chart"
+    viewBox="0 0 {@scene.width} {@scene.height}"
+    role="group"
+    aria-label="Side view of the path"
+  >
+    <Sky scene={@scene}/>
+    <Land scene={@scene}/>
+    <Beam scene={@scene} shown={shown}/>
+    <Axes scene={@scene}/>
+    <Landmarks scene={@scene}/>
+    <Pinch scene={@scene} shown={shown}/>
+    for end in End.all { <Tower scene={@scene} end={end}/> }
+  </svg>
+}
+
+view Sky(scene: Scene) {
+  <linearGradient id="sky" x1="0" y1="0" x2="0" y2="1">
+    <stop class="sky-high" offset="0"/>
+    <stop class="sky-low" offset="1"/>
+  </linearGradient>
+  <rect class="sky" width={scene.width} height={scene.up.start}/>
+}
+
+view Land(scene: Scene) {
+  live points = desk.link.profile.points
+  live canopy = outline(scene.solid(@points.map(point => scene.top(point))))
+
+  <linearGradient id="soil" x1="0" y1="0" x2="0" y2="1">
+    <stop class="soil-high" offset="0"/>
+    <stop class="soil-low" offset="1"/>
+  </linearGradient>
+  <clipPath id="obstacles"><polygon points={@canopy}/></clipPath>
+  <polygon class="canopy" points={@canopy}/>
+  <path class="forest" d={scene.forest(@points)}/>
+  <polygon class="ground" points={outline(scene.solid(@points.map(point => scene.ground(point))))}/>
+}
+
+view Axes(scene: Scene) {
+  <g class="axes" aria-hidden="true">
+    for elevation in scene.up.ticks(44.0) {
+      y = scene.up.pixel(F64(elevation))
+      if y < 14.0 or y > scene.up.start - 8.0 { continue }
+      <polyline class="contour" points={outline(scene.contour(elevation))}/>
+      <text class="elevation" x="6" y={y + 4.0}>"{elevation} m"</text>
+    }
+    <rect class="footing" y={scene.up.start} width={scene.width} height="30"/>
+    for at in scene.across.ticks(64.0) {
+      x = scene.across.pixel(F64(at))
+      <line class="tick" x1={x} x2={x} y1={scene.up.start} y2={scene.up.start + 5.0}/>
+      <text class="distance" x={x} y={scene.up.start + 19.0}>
+        {wording.kilometers(Kilometers.units(at))}
+      </text>
+    }
+  </g>
+}
+
+view Landmarks(scene: Scene) {
+  for i, point in desk.link.profile.points.filter(it => not it.name.is_blank()) key i {
+    spot = scene.ground(point)
+    <text
+      class="landmark"
+      x={spot.x.clamp(50.0, scene.width - 50.0)}
+      y={min(spot.y + 44.0, scene.up.start - 6.0)}
+    >
+      {point.name}
+    </text>
+  }
+}
+
+view Beam(scene: Scene, shown: Reading) {
+  live beams = desk.link.airs.map(air => scene.beam(desk.link, desk.heights, air))
+  live sections = @beams[shown.air]
+  live limit = @sections.map(it => it.limit)
+  live above_limit =
+    @limit + [Spot { x: scene.across.end, y: -9.0 }, Spot { x: scene.across.start, y: -9.0 }]
+
+  <g class="beam" class.passes={shown.passes()}>
+    <polygon
+      class="zone"
+      points={outline(@sections.map(it => it.upper) + @sections.reversed().map(it => it.lower))}
+    />
+    if not shown.passes() {
+      <polygon class="intrusion" points={outline(@above_limit)}/>
+    }
+    for air, other in @beams key air {
+      if air != shown.air {
+        <polyline class="other-limit air-{air}" points={outline(other.map(it => it.limit))}/>
+      }
+    }
+    <polyline class="limit air-{shown.air}" points={outline(@limit)}/>
+    <polyline class="ray" points={outline(@sections.map(it => it.middle))}/>
+  </g>
+}
+
+// Marks the gap, or the overlap, at the tightest point.
+view Pinch(scene: Scene, shown: Reading) {
+  point = desk.link.profile.points[shown.point]
+  section = scene.section(desk.link, desk.heights, desk.link.airs[shown.air], point.at.units)
+  top = scene.top(point)
+  label = Spot {
+    x: top.x.clamp(
+      scene.across.start + 104.0,
+      max(scene.across.end - 104.0, scene.across.start + 104.0),
+    ),
+    y: max(min(top.y, section.upper.y) - 30.0, 56.0),
+  }
+
+  <g class="pinch" class.passes={shown.passes()}>
+    <line class="leader" x1={label.x} y1={label.y} x2={top.x} y2={top.y}/>
+    <line class="gap" x1={top.x} y1={top.y} x2={top.x} y2={section.limit.y}/>
+    <circle cx={top.x} cy={top.y} r="4.5"/>
+    <rect x={label.x - 58.0} y={label.y - 12.0} width="116" height="24" rx="12"/>
+    <text x={label.x} y={label.y + 4.5}>{wording.margin(shown.margin)}</text>
+  </g>
+}

@@ -1,0 +1,26 @@
+// The answer at the top of the page: whether the link passes, and what controls it.
+import icons { Icon }
+import ./desk
+import ./wording
+
+pub view Verdict() {
+  live passes = desk.verdict.passes()
+  live point = desk.link.profile.points[desk.verdict.point]
+  live air = desk.link.airs[desk.verdict.air]
+
+  <div class="verdict" class.passes={@passes} role="status">
+    <span class="seal">
+      <Icon name={if @passes { icons.check } else { icons.x }}/>
+    </span>
+    <div>
+      <h2>
+        "{if @passes { "Link passes" } else { "Link fails" }}, {wording.margin(desk.verdict.margin)}"
+      </h2>
+      <p class="obstacle">
+        "Controlling obstacle: "
+        <strong>"{wording.obstacle(desk.link.profile, @point)}"</strong>
+        " at {wording.kilometers(@point.at)}, in {wording.air(@air)}."
+      </p>
+    </div>
+  </div>
+}
