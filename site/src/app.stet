@@ -1,13 +1,36 @@
 // A planner for a microwave link, which checks that the whole beam clears the ground.
 import icons { Icon }
+import widgets/shortcuts
+import widgets/tooltips
 import ./desk
 import ./path_chart { PathChart }
+import ./toolbar { Toolbar }
 import ./verdict { Verdict }
 
+type Shortcut = undo | redo | cancel
+
+const commands = [
+  shortcuts.Command { id: Shortcut.undo, label: "Undo", keys: "mod+z" },
+  shortcuts.Command { id: Shortcut.redo, label: "Redo", keys: "mod+shift+z" },
+  shortcuts.Command { id: Shortcut.cancel, label: "Cancel a drag", keys: "escape" },
+]
+
 view Page() {
-  <div class="page">
+  var listener = shortcuts.Listener()
+
+  fn press(event: KeyEvent) {
+    shortcut = @listener.press(event, commands) else return
+    match shortcut {
+      :undo => desk.undo()
+      :redo => desk.redo()
+      :cancel => desk.cancel_drag()
+    }
+  }
+
+  <div class="page" on.keydown={press(event)}>
     <header class="masthead">
       <h1><Icon name={icons.radio_tower}/>"Radio Link Clearance"</h1>
+      <Toolbar/>
     </header>
     <main>
       <section class="panel path" aria-label="The path">
@@ -15,5 +38,6 @@ view Page() {
         <PathChart shown={desk.verdict}/>
       </section>
     </main>
+    <tooltips.Tooltips/>
   </div>
 }

@@ -3,21 +3,42 @@ import ./clearance { Reading }
 import ./desk
 import ./link { End }
 import ./profile { Kilometers }
-import ./scale { Spot, outline }
+import ./scale { Spot, outline, whole }
 import ./scene { Scene }
 import ./screen
 import ./tower { Tower }
 import ./wording
 
+// An antenna that has been picked up, with its height and the pointer's place at that moment.
+data Grip { end: End, height: Int, client_y: F64 }
+
 // `shown` is the tightest point in the air condition whose beam is drawn in full.
 pub view PathChart(shown: Reading) {
-  live scene = Scene(desk.link, screen.path_chart_width, screen.path_chart_height)
+  live scene = Scene(desk.settled.link, screen.path_chart_width, screen.path_chart_height)
+  var grip: Grip? = none
+
+  fn grab(pressed: Grip, event: PointerEvent) {
+    if event.button != 0 { return }
+    desk.begin_drag(event.id)
+    @grip = pressed
+  }
+
+  fn move(event: PointerEvent) {
+    if not desk.is_dragging(event.id) { return }
+    held = @grip else return
+    pulled = (held.client_y - event.client_y) * @scene.width / event.width
+    meters = @scene.up.value(0.0) - @scene.up.value(pulled)
+    desk.change_draft((edit plan) => plan.move_antenna(held.end, held.height + whole(meters)))
+  }
 
   <svg
     id="path-chart"
     viewBox="0 0 {@scene.width} {@scene.height}"
     role="group"
     aria-label="Side view of the path"
+    on.pointermove={move(event)}
+    on.pointerup={if desk.is_dragging(event.id) { desk.finish_drag() }}
+    on.pointercancel={if desk.is_dragging(event.id) { desk.cancel_drag() }}
   >
     <Sky scene={@scene}/>
     <Land scene={@scene}/>
@@ -25,7 +46,13 @@ pub view PathChart(shown: Reading) {
     <Axes scene={@scene}/>
     <Landmarks scene={@scene}/>
     <Pinch scene={@scene} shown={shown}/>
-    for end in End.all { <Tower scene={@scene} end={end}/> }
+    for end in End.all {
+      <Tower
+        scene={@scene}
+        end={end}
+        on.grab={grab(Grip { end, height: desk.heights.at(end), client_y: value.client_y }, value)}
+      />
+    }
   </svg>
 }
 

@@ -5,6 +5,9 @@
 .tower text { paint-order: stroke; stroke: var(--halo); stroke-width: 3; font-size: 13px; font-weight: 600 }
 .end-b text { text-anchor: end }
 
-.reach { fill: transparent }
+.antenna { cursor: ns-resize; outline: none }
+.reach { fill: var(--primary); fill-opacity: 0.12; transition: fill-opacity 0.15s }
+.antenna:hover .reach { fill-opacity: 0.28 }
+.antenna:focus-visible .reach { stroke: var(--primary-text); stroke-width: 2 }
 .knob { fill: var(--primary); stroke: var(--panel); stroke-width: 2.5 }
 .dish { fill: var(--primary-foreground); stroke: var(--primary-foreground); stroke-width: 1.5; stroke-linecap: round }

@@ -1,17 +1,24 @@
 // One mast in the side view, with its antenna.
 import ./desk
 import ./link { End }
+import ./mast { max_height }
 import ./scale { Spot }
 import ./scene { Scene }
 import ./wording
 
-pub view Tower(scene: Scene, end: End) {
+pub view Tower(scene: Scene, end: End, on.grab: PointerEvent) {
   live mast = desk.link.mast(end)
   live height = desk.heights.at(end)
   live foot = scene.on_mast(desk.link, end, 0.0)
   live top = scene.on_mast(desk.link, end, F64(@mast.height))
   live antenna = scene.on_mast(desk.link, end, F64(@height))
   live inward = if end == :a { 1.0 } else { -1.0 }
+
+  fn press(event: KeyEvent) {
+    wanted = height_for_key(event.key, desk.heights.at(end)) else return
+    event.prevent_default()
+    desk.change((edit plan) => plan.move_antenna(end, wanted), is_same_step: event.repeat)
+  }
 
   <g class="tower end-{end.name}">
     <path class="lattice" d={lattice(@foot, @top)}/>
@@ -32,13 +39,39 @@ pub view Tower(scene: Scene, end: End) {
     <text class="mast-name" x={@top.x - @inward * 12.0} y={@top.y - 18.0}>
       "{end.letter} · {wording.mast_name(desk.link, end)}"
     </text>
-    <g class="antenna" transform="translate({@antenna.x} {@antenna.y})">
+    // A shape in an SVG can't have a touch-action, so preventing the touch is what stops a scroll.
+    <g
+      class="antenna"
+      transform="translate({@antenna.x} {@antenna.y})"
+      role="slider"
+      tabindex="0"
+      aria-label="Antenna {end.letter}"
+      aria-orientation="vertical"
+      aria-valuemin="1"
+      aria-valuemax={@mast.height}
+      aria-valuenow={@height}
+      aria-valuetext="{@height} meters"
+      on.pointerdown={on.grab(event)}
+      on.pointermove={}
+      on.touchstart.prevent={}
+      on.keydown={press(event)}
+    >
       <circle class="reach" r="24"/>
       <circle class="knob" r="13"/>
       <path class="dish" transform="scale({@inward} 1)" d="M1 -8 A9.5 9.5 0 0 0 1 8 Z M1 0 H7"/>
       <text x={@inward * 18.0} y="-14">"{@height} m"</text>
     </g>
   </g>
+}
+
+table height_for_key(key: Str, height: Int) -> Int? {
+  "ArrowUp" or "ArrowRight"  | _ => height + 1
+  "ArrowDown" or "ArrowLeft" | _ => height - 1
+  "PageUp"                   | _ => height + 10
+  "PageDown"                 | _ => height - 10
+  "Home"                     | _ => 1
+  "End"                      | _ => max_height
+  _                          | _ => none
 }
 
 // Two legs that taper toward the top, with a zigzag between them.

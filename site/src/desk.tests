@@ -1,0 +1,107 @@
+import test_tabs { BrowserTab, css, open_tab }
+import ./pages { antennas, open_link, point_at_path, saved_plan, spot_at, verdict }
+
+with test_tabs
+
+// Mast A stands at 100 m. This leaves the pointer down.
+fn pull_antenna_a(tab: BrowserTab, from: F64, to: F64) {
+  point_at_path(tab, 0, 100.0 + from)
+  tab.pointer_down()
+  point_at_path(tab, 0, 100.0 + (from + to) / 2.0)
+  point_at_path(tab, 300, 100.0 + to)
+}
+
+test "the verdict follows a drag, which is one step to undo" {
+  tab = open_link(30, 20)
+  expect verdict(tab) == "Link fails, 7.0 m short"
+  expect tab.texts(css(".obstacle"))
+    == ["Controlling obstacle: Trees on Knoll at 5 km, in Sub-refractive air (k = 0.67)."]
+
+  pull_antenna_a(tab, 30.0, 42.0)
+  expect verdict(tab) == "Link passes, 2.0 m to spare"
+  tab.pointer_up()
+  point_at_path(tab, 0, 110.0)
+  expect antennas(tab) == ["42 m", "20 m"]
+
+  tab.click("Undo")
+  expect antennas(tab) == ["30 m", "20 m"] and tab.is_disabled("Undo")
+  tab.press("ctrl+shift+z")
+  expect antennas(tab) == ["42 m", "20 m"] and tab.is_disabled("Redo")
+}
+
+test "an antenna stops at the ends of its mast" {
+  tab = open_link(30, 20)
+  point_at_path(tab, 20_000, 140.0)
+  tab.pointer_down()
+  point_at_path(tab, 20_000, 200.0)
+  expect antennas(tab) == ["30 m", "60 m"]
+  point_at_path(tab, 20_000, 60.0)
+  expect antennas(tab) == ["30 m", "1 m"]
+}
+
+test "Escape or Undo takes back a drag that's under way" {
+  tab = open_link(30, 20)
+  pull_antenna_a(tab, 30.0, 42.0)
+  tab.press(each("escape", "ctrl+z"))
+  point_at_path(tab, 0, 150.0)
+  tab.pointer_up()
+  expect antennas(tab) == ["30 m", "20 m"] and tab.is_disabled("Undo")
+}
+
+test "a finger drags an antenna, unless it's interrupted" {
+  tab = open_link(30, 20)
+  (from, to) = (spot_at(tab, 0, 130.0), spot_at(tab, 0, 150.0))
+  tab.finger_down(css("#path-chart"), from.x, from.y)
+  tab.finger_move(css("#path-chart"), to.x, to.y)
+  expect antennas(tab) == ["50 m", "20 m"]
+  tab.cancel_touch()
+  expect antennas(tab) == ["30 m", "20 m"]
+}
+
+test "the keys move an antenna, and holding one down is one step" {
+  tab = open_link(30, 20)
+  tab.press_in("Antenna B", "pageup")
+  tab.key_down("down")
+  for _ in 0..3 { tab.key_repeat("down") }
+  tab.key_up("down")
+  expect antennas(tab) == ["30 m", "26 m"]
+  tab.press("ctrl+z")
+  expect antennas(tab) == ["30 m", "30 m"]
+}
+
+test "swapping the ends keeps the verdict and the obstacle" {
+  tab = open_link(each(39, 40), 20)
+  before = verdict(tab)
+  tab.click("Swap ends")
+  expect verdict(tab) == before
+  expect tab.has_text(css(".obstacle"), "Trees on Knoll at 15 km")
+  expect tab.texts(css(".mast-name")) == ["A · East", "B · West"] and antennas(tab)[0] == "20 m"
+}
+
+test "an example can be undone, and the plan outlasts a reload" {
+  tab = open_link(30, 20)
+  tab.click("Examples")
+  tab.click("Salt flats, 48 km")
+  expect saved_plan(tab) == Example.flats.plan()
+  tab.click("Undo")
+  tab.reload()
+  expect verdict(tab) == "Link fails, 7.0 m short"
+}
+
+test "another tab's change ends a drag, and can't be undone from here" {
+  tab = open_link(30, 20)
+  tab.press_in("Antenna B", "up")
+  other = open_tab("/")
+  pull_antenna_a(tab, 30.0, 42.0)
+  other.press_in("Antenna B", "end")
+  tab.pointer_up()
+  expect antennas(tab) == ["30 m", "60 m"] and tab.is_disabled("Undo")
+}
+
+test "the page goes on working when nothing can be saved" {
+  tab = open_link(30, 20)
+  tab.set_storage_full(true)
+  tab.press_in("Antenna A", "end")
+  tab.press_in("Antenna A", "down")
+  expect antennas(tab) == ["59 m", "20 m"]
+}

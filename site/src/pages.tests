@@ -1,0 +1,34 @@
+// Helpers for the page tests.
+import json
+import test_tabs { BrowserTab, css, open_blank_tab }
+import ./link { Link, Pair }
+import ./plan { Plan }
+import ./samples { knoll, link_over }
+import ./scale { Spot }
+import ./scene { Scene }
+
+// Opens the page on a link. By default that's the knoll, where 3a + b has to be 138 or more.
+pub fn open_link(a: Int, b: Int, link: Link = link_over(knoll)) -> BrowserTab {
+  tab = open_blank_tab()
+  tab.store(:local, "plan", json.encode(Plan(link, Pair { a, b })))
+  tab.visit("/")
+  tab
+}
+
+pub fn saved_plan(tab: BrowserTab) -> Plan {
+  json.try_decode<Plan>(tab.stored(:local, "plan") else "") else panic("a plan has been saved")
+}
+
+pub fn verdict(tab: BrowserTab) -> Text { tab.texts(css(".verdict h2")).join("") }
+
+pub fn antennas(tab: BrowserTab) -> List<Text> { tab.texts(css(".antenna text")) }
+
+// Where an elevation is in the side view, in a window of the usual size.
+pub fn spot_at(tab: BrowserTab, meters: Int, elevation: F64) -> Spot {
+  Scene(saved_plan(tab).link, 856.0, 462.0).spot(meters, elevation)
+}
+
+pub fn point_at_path(tab: BrowserTab, meters: Int, elevation: F64) {
+  spot = spot_at(tab, meters, elevation)
+  tab.point_at(css("#path-chart"), spot.x, spot.y)
+}

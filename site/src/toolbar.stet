@@ -1,0 +1,39 @@
+// The buttons that act on the whole plan.
+import icons { Icon }
+import widgets/menus
+import ./desk
+import ./examples { Example }
+
+pub view Toolbar() {
+  <div class="toolbar">
+    <button
+      class="ghost icon"
+      aria-label="Undo"
+      data-tip="Undo"
+      disabled={not desk.can_undo}
+      on.click={desk.undo()}
+    >
+      <Icon name={icons.undo_2}/>
+    </button>
+    <button
+      class="ghost icon"
+      aria-label="Redo"
+      data-tip="Redo"
+      disabled={not desk.can_redo}
+      on.click={desk.redo()}
+    >
+      <Icon name={icons.redo_2}/>
+    </button>
+    <button class="ghost" on.click={desk.change((edit plan) => plan = plan.swapped())}>
+      <Icon name={icons.arrow_left_right}/>"Swap ends"
+    </button>
+    <menus.Menu class="ghost">
+      view label() { <Icon name={icons.mountain}/>"Examples" }
+      for example in Example.all {
+        <menus.MenuItem on.click={desk.change((edit plan) => plan = example.plan())}>
+          {example.title}
+        </menus.MenuItem>
+      }
+    </menus.Menu>
+  </div>
+}
