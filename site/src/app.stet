@@ -2,6 +2,7 @@
 import icons { Icon }
 import widgets/shortcuts
 import widgets/tooltips
+import ./advice { Advice }
 import ./desk
 import ./path_chart { PathChart }
 import ./toolbar { Toolbar }
@@ -37,6 +38,7 @@ view Page() {
         <Verdict/>
         <PathChart shown={desk.verdict}/>
       </section>
+      <Advice/>
     </main>
     <tooltips.Tooltips/>
   </div>

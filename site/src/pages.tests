@@ -32,3 +32,16 @@ pub fn point_at_path(tab: BrowserTab, meters: Int, elevation: F64) {
   spot = spot_at(tab, meters, elevation)
   tab.point_at(css("#path-chart"), spot.x, spot.y)
 }
+
+pub fn number_of(tab: BrowserTab, selector: Str, attribute: Str) -> F64 {
+  tab.attribute(css(selector), attribute)?.to_float() else panic("that attribute is a number")
+}
+
+// Reads a polyline or a polygon back from the page.
+pub fn spots_of(tab: BrowserTab, selector: Str) -> List<Spot> {
+  points = tab.attribute(css(selector), "points") else panic("that shape has points")
+  points.split(' ').list().map(pair => {
+    numbers = pair.split(',').list().filter_map(number => number.to_float())
+    Spot { x: numbers[0], y: numbers[1] }
+  })
+}

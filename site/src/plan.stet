@@ -1,6 +1,7 @@
 // A link with its antennas in place. This is what's saved, and what Undo goes back through.
 import json { Json }
 import ./link { End, Link, Pair }
+import ./trade
 
 pub type Plan { pub readonly link: Link, pub readonly heights: Pair }
   claim @heights.a <= @link.a.height and @heights.b <= @link.b.height
@@ -19,6 +20,13 @@ pub fn Plan.move_antenna(edit self, end: End, height: Int) {
     :a => @heights.a = height.clamp(1, @link.a.height)
     :b => @heights.b = height.clamp(1, @link.b.height)
   }
+}
+
+// Does nothing if no pair passes.
+pub fn Plan.move_to_cheapest(edit self) {
+  claim @link == old @link and @heights == (trade.cheapest(@link) else old @heights)
+
+  if trade.cheapest(@link) is some(best) { @heights = best }
 }
 
 pub fn Plan.swapped(self) -> Plan {

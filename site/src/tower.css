@@ -10,4 +10,5 @@
 .antenna:hover .reach { fill-opacity: 0.28 }
 .antenna:focus-visible .reach { stroke: var(--primary-text); stroke-width: 2 }
 .knob { fill: var(--primary); stroke: var(--panel); stroke-width: 2.5 }
+.clashes .knob { fill: var(--taken) }
 .dish { fill: var(--primary-foreground); stroke: var(--primary-foreground); stroke-width: 1.5; stroke-linecap: round }

@@ -42,6 +42,7 @@ pub view Tower(scene: Scene, end: End, on.grab: PointerEvent) {
     // A shape in an SVG can't have a touch-action, so preventing the touch is what stops a scroll.
     <g
       class="antenna"
+      class.clashes={not @mast.is_free(@height)}
       transform="translate({@antenna.x} {@antenna.y})"
       role="slider"
       tabindex="0"

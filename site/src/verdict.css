@@ -1,7 +1,8 @@
 .verdict { --tone: var(--fail); display: flex; align-items: center; gap: 14px; padding: 14px 16px }
 .verdict.passes { --tone: var(--pass) }
 .verdict h2 { color: var(--tone); font-size: 1.4rem; font-variant-numeric: tabular-nums }
-.obstacle { color: var(--muted-foreground) }
+.words { display: flex; flex-wrap: wrap; align-items: center; gap: 2px 10px }
+.obstacle { width: 100%; color: var(--muted-foreground) }
 .obstacle strong { color: var(--foreground) }
 
 .seal {

@@ -1,6 +1,7 @@
 // The answer at the top of the page: whether the link passes, and what controls it.
 import icons { Icon }
 import ./desk
+import ./link { End }
 import ./wording
 
 pub view Verdict() {
@@ -12,10 +13,14 @@ pub view Verdict() {
     <span class="seal">
       <Icon name={if @passes { icons.check } else { icons.x }}/>
     </span>
-    <div>
+    <div class="words">
       <h2>
         "{if @passes { "Link passes" } else { "Link fails" }}, {wording.margin(desk.verdict.margin)}"
       </h2>
+      for end in End.all {
+        if desk.link.mast(end).is_free(desk.heights.at(end)) { continue }
+        <span class="badge warning">"{end.letter} {desk.heights.at(end)} m is taken"</span>
+      }
       <p class="obstacle">
         "Controlling obstacle: "
         <strong>"{wording.obstacle(desk.link.profile, @point)}"</strong>

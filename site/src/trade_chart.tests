@@ -1,0 +1,55 @@
+import test_tabs { BrowserTab, css }
+import ./mast { Span }
+import ./pages { antennas, open_link, spots_of, verdict }
+import ./samples { knoll, link_over }
+
+with test_tabs
+
+// Mast A is 60 m and mast B is 40 m, across 274 units and up 250.
+fn uneven() -> Link {
+  var link = link_over(knoll)
+  link.b.height = 40
+  link.a.taken = [Span { from: 45, to: 58 }]
+  link
+}
+
+fn x_of(a: F64) -> F64 { 44.0 + (a - 0.5) * 274.0 / 60.0 }
+fn y_of(b: F64) -> F64 { 260.0 - (b - 0.5) * 250.0 / 40.0 }
+fn place(a: F64, b: F64) -> Text { Spot { x: x_of(a), y: y_of(b) }.text() }
+
+test "the green begins where 3a + b reaches 138" {
+  tab = open_link(30, 20, link: uneven())
+  edge = spots_of(tab, ".passing").map(spot => spot.text())
+  expect edge[..5] == [
+    place(32.5, 40.5), place(32.5, 38.5), place(33.5, 38.5), place(33.5, 35.5), place(34.5, 35.5),
+  ]
+  expect edge[edge.size - 2..] == [place(60.5, 2.5), place(60.5, 40.5)]
+}
+
+test "the dot, the star, the line and the taken band are where they belong" {
+  tab = open_link(30, 20, link: uneven())
+  expect (pages.number_of(tab, ".here", "cx") - x_of(30.0)).abs() < 0.01
+  expect (pages.number_of(tab, ".here", "cy") - y_of(20.0)).abs() < 0.01
+  expect tab.attribute(css("#trade-chart .best"), "transform") == "translate({place(44.0, 6.0)})"
+  expect (pages.number_of(tab, ".band", "x") - x_of(44.5)).abs() < 0.01
+  expect (pages.number_of(tab, ".band", "width") - 14.0 * 274.0 / 60.0).abs() < 0.01
+
+  // At $100 and $300 a meter, both ends of the line cost $6,200.
+  plot = Plot(uneven())
+  line = spots_of(tab, ".same-cost")
+  expect line.map(it => whole(plot.across.value(it.x) + 3.0 * plot.up.value(it.y))) == [62, 62]
+}
+
+test "a drag on the plot moves both antennas, as one step" {
+  tab = open_link(30, 20, link: uneven())
+  tab.point_at(css("#trade-chart"), x_of(40.0), y_of(17.0))
+  tab.pointer_down()
+  expect antennas(tab) == ["40 m", "17 m"] and verdict(tab) == "Link fails, 0.3 m short"
+  tab.point_at(css("#trade-chart"), x_of(40.0), y_of(18.0))
+  expect verdict(tab) == "Link passes, 0.0 m to spare"
+  tab.point_at(css("#trade-chart"), 0.0, -20.0)
+  tab.pointer_up()
+  expect antennas(tab) == ["1 m", "40 m"]
+  tab.click("Undo")
+  expect antennas(tab) == ["30 m", "20 m"]
+}
