@@ -1,9 +1,11 @@
 // A planner for a microwave link, which checks that the whole beam clears the ground.
 import icons { Icon }
 import widgets/shortcuts
+import widgets/toasts
 import widgets/tooltips
 import ./advice { Advice }
 import ./desk
+import ./mast_panel { MastPanel }
 import ./path_chart { PathChart }
 import ./toolbar { Toolbar }
 import ./verdict { Verdict }
@@ -39,7 +41,12 @@ view Page() {
         <PathChart shown={desk.verdict}/>
       </section>
       <Advice/>
+      <div class="settings across">
+        <MastPanel end={:a}/>
+        <MastPanel end={:b}/>
+      </div>
     </main>
+    <toasts.ToastList/>
     <tooltips.Tooltips/>
   </div>
 }

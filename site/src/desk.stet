@@ -3,6 +3,7 @@ import storage
 import extra/undo
 import ./clearance
 import ./examples { Example }
+import ./link { Link }
 import ./plan { Plan }
 import ./trade
 
@@ -32,6 +33,10 @@ pub fn change(make_change: fn(edit Plan), is_same_step: Bool = false) {
   var changed = copy @settled
   make_change(edit changed)
   keep(changed, is_same_step)
+}
+
+pub fn change_link(make_change: fn(edit Link)) {
+  change((edit edited) => edited.change_link(make_change))
 }
 
 fn keep(changed: Plan, is_same_step: Bool) {

@@ -33,3 +33,13 @@ pub fn Mast.lowest_free(self, least: Int) -> Height? {
 
   none
 }
+
+pub fn Mast.mark_taken(edit self, span: Span) {
+  claim every height: Height {
+    @is_free(height) == (old @is_free(height) and not span.from <= height <= span.to)
+  }
+
+  if @taken.has(span) { return }
+  @taken.push(span)
+  @taken.sort_by(it => it.from)
+}

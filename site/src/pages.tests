@@ -45,3 +45,10 @@ pub fn spots_of(tab: BrowserTab, selector: Str) -> List<Spot> {
     Spot { x: numbers[0], y: numbers[1] }
   })
 }
+
+pub fn enter(tab: BrowserTab, field: Str, text: Str) {
+  tab.type(field, text)
+  tab.press("enter")
+}
+
+pub fn recommended(tab: BrowserTab) -> Text { tab.texts(css(".recommendation .best")).join("") }

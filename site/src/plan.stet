@@ -14,6 +14,12 @@ pub fn Plan.new(take link: Link, heights: Pair) -> Plan {
   Plan { link, heights: fitted }
 }
 
+pub fn Plan.change_link(edit self, make_change: fn(edit Link)) {
+  var link = copy @link
+  make_change(edit link)
+  self = Plan(link, @heights)
+}
+
 // Moves an antenna as near to a height as its mast allows.
 pub fn Plan.move_antenna(edit self, end: End, height: Int) {
   match end {

@@ -1,5 +1,6 @@
 // How the page puts figures and places into words.
 import ./link { Air, End, Link }
+import ./mast { Span }
 import ./profile { Kilometers, Point, Profile, Tenths }
 
 // Drops the zeros at the end of a decimal, so that 7.600 reads as 7.6.
@@ -51,4 +52,8 @@ pub fn air_name(condition: Air) -> Text {
 pub fn air(condition: Air) -> Text {
   share = if condition.share == 100 { "" } else { ", {condition.share}% of the zone" }
   "{air_name(condition)} air (k = {trimmed("{condition.k}")}{share})"
+}
+
+pub fn span(taken: Span) -> Text {
+  if taken.from == taken.to { "{taken.from} m" } else { "{taken.from}–{taken.to} m" }
 }
