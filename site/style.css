@@ -54,7 +54,7 @@ html, body { background: var(--desk) }
 
 svg text { fill: var(--ink); font-size: 12px; font-variant-numeric: tabular-nums; user-select: none }
 
-.settings { display: grid; gap: 16px; align-items: start; grid-template-columns: repeat(auto-fit, minmax(min(100%, 290px), 1fr)) }
+.settings { display: grid; gap: 16px; grid-template-columns: repeat(auto-fit, minmax(min(100%, 290px), 1fr)) }
 .panel h3 { font-size: 0.95rem }
 .panel label { min-width: 0; color: var(--muted-foreground); font-size: 0.87rem }
 .panel label input { width: 100%; min-width: 0; color: var(--foreground); font-size: 1rem }
@@ -62,4 +62,5 @@ svg text { fill: var(--ink); font-size: 12px; font-variant-numeric: tabular-nums
 .fields { display: grid; gap: 10px 12px; grid-template-columns: 1fr 1fr }
 .inline-form { display: flex; flex-flow: row wrap; align-items: end; gap: 8px }
 .inline-form label { flex: 1 1 64px }
+.inline-form button { align-self: end }
 .inline-form p { width: 100% }

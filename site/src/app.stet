@@ -6,9 +6,9 @@ import widgets/tooltips
 import ./advice { Advice }
 import ./desk
 import ./mast_panel { MastPanel }
-import ./path_chart { PathChart }
+import ./path_panel { PathPanel }
+import ./radio_panel { RadioPanel }
 import ./toolbar { Toolbar }
-import ./verdict { Verdict }
 
 type Shortcut = undo | redo | cancel
 
@@ -36,13 +36,11 @@ view Page() {
       <Toolbar/>
     </header>
     <main>
-      <section class="panel path" aria-label="The path">
-        <Verdict/>
-        <PathChart shown={desk.verdict}/>
-      </section>
+      <PathPanel/>
       <Advice/>
       <div class="settings across">
         <MastPanel end={:a}/>
+        <RadioPanel/>
         <MastPanel end={:b}/>
       </div>
     </main>

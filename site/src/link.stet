@@ -43,3 +43,17 @@ pub fn Link.swapped(self) -> Link { Link { ..self, profile: @profile.reversed(),
 pub fn Link.can_mount(self, pair: Pair) -> Bool { @a.is_free(pair.a) and @b.is_free(pair.b) }
 
 pub fn Link.cost(self, pair: Pair) -> Int { pair.a * @a.price + pair.b * @b.price }
+
+// These three do nothing if that would leave too many air conditions or none, or if there's none at
+// that position.
+pub fn Link.add_air(edit self, take air: Air) {
+  if @airs.size < max_airs { @airs.push(air) }
+}
+
+pub fn Link.remove_air(edit self, index: Size) {
+  if @airs.size > 1 and index < @airs.size { _ = @airs.remove(index) }
+}
+
+pub fn Link.change_air(edit self, index: Size, make_change: fn(edit Air)) {
+  if index < @airs.size { make_change(edit @airs[index]) }
+}

@@ -93,6 +93,25 @@ pub fn Profile.reversed(self) -> Profile {
   Profile { length: @length, points }
 }
 
+// The same shape over another length. Of points that land on the same meter, the highest is kept.
+pub fn Profile.stretched(self, length: PathLength) -> Profile {
+  var points: List<Point> = [@first()]
+  for point in @points[1..@points.size - 1] {
+    scaled =
+      point.at.mul_div(length.units, @length.units, :half_even) else panic("it's on the path")
+    at = Kilometers.units(scaled.units.clamp(1, length.units - 1))
+    if points[points.size - 1].at == at {
+      if points[points.size - 1].top() >= point.top() { continue }
+      _ = points.pop()
+    }
+
+    points.push(Point { ..point, at })
+  }
+
+  points.push(Point { ..@last(), at: length })
+  Profile.through(points) else panic("stretching keeps the points in order")
+}
+
 // The position of the point that's nearest to a place on the path.
 pub fn Profile.nearest(self, meters: Meters) -> Size {
   after = min(@points.partition_point(point => point.at.units < meters), @points.size - 1)

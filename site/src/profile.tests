@@ -42,3 +42,17 @@ test "the nearest point is found on either side" {
   expect [0, 49, 51, 9951, 20_000].map(meters => Int(profile.nearest(meters)))
     == [0, 0, 1, 100, 100]
 }
+
+test "stretching keeps the ends and the highest point" (sketch: Sketch, length: PathLength) {
+  before = profile_of(sketch.points())
+  after = before.stretched(length)
+  expect after.first() == before.first() and after.last() == Point { ..before.last(), at: length }
+
+  highest = after.points.map(point => point.top()).max() else panic("a profile has points")
+  expect before.points.all(point => point.top() <= highest)
+}
+
+test "of points that are squeezed together, the highest stays" {
+  profile = profile_of([bare(0, 0), bare(50.01, 7), bare(50.02, 9), bare(50.03, 8), bare(100, 0)])
+  expect profile.stretched(1).points.has(bare(0.5, 9))
+}

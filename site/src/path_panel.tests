@@ -1,0 +1,41 @@
+import test_tabs { BrowserTab, css }
+import ./pages { number_of, open_link, spot_at, spots_of, verdict }
+
+with test_tabs
+
+// Whether the edge that has to be clear is drawn at this elevation, half way along the path.
+fn is_drawn_at(tab: BrowserTab, line: Str, elevation: F64) -> Bool {
+  (spots_of(tab, line)[36].y - spot_at(tab, 10_000, elevation).y).abs() < 0.2
+}
+
+// Half way, the straight line is at 139 m and the zone's radius is 15.81 m. The bulge is 5.90 m in
+// standard air and 11.71 m in thin air.
+test "choosing an air condition changes the picture, and not the verdict" {
+  tab = open_link(38, 20)
+  expect tab.texts(css(".air-choices button"))
+    == ["Worst case Sub-refractive", "Standard 3.3 m to spare", "Sub-refractive 1.0 m short"]
+  expect is_drawn_at(tab, ".limit", 111.48) and is_drawn_at(tab, ".other-limit", 117.29)
+  expect tab.texts(css(".pinch")) == ["1.0 m short"] and tab.count(css(".intrusion")) == 1
+
+  tab.click(css(".air-choices .air-0"))
+  expect is_drawn_at(tab, ".limit", 117.29) and is_drawn_at(tab, ".other-limit", 111.48)
+  expect tab.texts(css(".pinch")) == ["3.3 m to spare"] and tab.count(css(".intrusion")) == 0
+  expect verdict(tab) == "Link fails, 1.0 m short"
+}
+
+test "the ground, the trees and the obstacle's mark are drawn at the knoll" {
+  tab = open_link(38, 20)
+  (foot, top) = (spot_at(tab, 5000, 105.0), spot_at(tab, 5000, 117.0))
+  expect spots_of(tab, ".ground").any(spot => spot.text() == foot.text())
+  expect spots_of(tab, ".canopy").any(spot => spot.text() == top.text())
+  expect (tab.attribute(css(".forest"), "d") else "").contains("L{top.text()}L")
+  expect (number_of(tab, ".pinch circle", "cx"), number_of(tab, ".pinch circle", "cy"))
+    == (top.x, top.y)
+}
+
+test "the picture goes back to the worst case if the chosen air is removed" {
+  tab = open_link(38, 20)
+  tab.click(css(".air-choices .air-1"))
+  tab.click("Remove air 2")
+  expect tab.texts(css(".air-choices [aria-pressed=true]")) == ["Worst case Standard"]
+}

@@ -1,0 +1,52 @@
+import test_tabs { css }
+import ./pages { enter, open_link, saved_plan, verdict }
+
+with test_tabs
+
+// The beam crosses the knoll 23 m above the trees. At 6 GHz the zone's radius there is 13.69 m, and
+// the bulge is 4.43 m in standard air and 8.79 m in thin air.
+test "each field changes the margin as the formulas say" {
+  tab = open_link(40, 20)
+  expect verdict(tab) == "Link passes, 0.5 m to spare"
+  enter(tab, "Frequency, GHz", "1.5")
+  expect verdict(tab) == "Link fails, 13.2 m short"
+  enter(tab, "Frequency, GHz", "6")
+  enter(tab, "k factor of air 2", "0.5")
+  expect verdict(tab) == "Link fails, 2.5 m short"
+  enter(tab, "Zone to clear in air 2", "90")
+  expect verdict(tab) == "Link fails, 1.1 m short"
+  expect tab.has_text(css(".obstacle"), "Sub-refractive air (k = 0.5, 90% of the zone).")
+}
+
+test "a new length stretches the ground" {
+  tab = open_link(40, 20)
+  enter(tab, "Path length, km", "10")
+  expect verdict(tab) == "Link passes, 11.1 m to spare"
+  expect tab.has_text(css(".obstacle"), "Trees on Knoll at 2.5 km")
+}
+
+test "values that make no sense change nothing" {
+  tab = open_link(40, 20)
+  for field in [
+    "Frequency, GHz",
+    "Path length, km",
+    "k factor of air 1",
+    "Zone to clear in air 1",
+  ] {
+    for text in ["0", "-1", "900"] { enter(tab, field, text) }
+  }
+
+  expect tab.is_disabled("Undo")
+}
+
+test "air conditions are added up to six, and removed down to one" {
+  tab = open_link(40, 20)
+  for _ in 0..4 {
+    tab.click("Add an air condition")
+    tab.click("Ground fog air (k = 0.5)")
+  }
+
+  expect verdict(tab) == "Link fails, 2.5 m short" and tab.is_disabled("Add an air condition")
+  for _ in 0..5 { tab.click("Remove air 2") }
+  expect verdict(tab) == "Link passes, 4.8 m to spare" and tab.is_disabled("Remove air 1")
+}
