@@ -38,7 +38,9 @@ pub fn Link.foot(self, end: End) -> Point {
   if end == :a { @profile.first() } else { @profile.last() }
 }
 
-pub fn Link.swapped(self) -> Link { Link { ..self, profile: @profile.reversed(), a: @b, b: @a } }
+pub fn Link.swapped(self) -> Link {
+  Link { ..copy self, profile: @profile.reversed(), a: copy @b, b: copy @a }
+}
 
 pub fn Link.can_mount(self, pair: Pair) -> Bool { @a.is_free(pair.a) and @b.is_free(pair.b) }
 

@@ -1,4 +1,9 @@
 #path-chart { display: block; width: 100%; --halo: light-dark(#e6f2fa, #12263a) }
+#path-chart:not(.with-inspect) { cursor: crosshair; touch-action: none }
+#path-chart.with-hills { cursor: ns-resize }
+
+.cursor { fill: var(--ink); pointer-events: none }
+.cursor line { stroke: var(--ink); opacity: 0.35 }
 
 .sky { fill: url(#sky) }
 .sky-high { stop-color: light-dark(#bfe0f5, #0a1830) }

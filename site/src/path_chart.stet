@@ -1,59 +1,87 @@
 // The side view of the path, with the ground, the masts and the beam.
+import ./brush { Place }
 import ./clearance { Reading }
 import ./desk
+import ./grip { Grip, Tool }
 import ./link { End }
+import ./physics { Meters }
 import ./profile { Kilometers }
-import ./scale { Spot, outline, whole }
+import ./scale { Spot, outline }
 import ./scene { Scene }
 import ./screen
 import ./tower { Tower }
 import ./wording
 
-// An antenna that has been picked up, with its height and the pointer's place at that moment.
-data Grip { end: End, height: Int, client_y: F64 }
-
-// `shown` is the tightest point in the air condition whose beam is drawn in full.
-pub view PathChart(shown: Reading) {
+// `shown` is the tightest point in the air condition whose beam is drawn in full, and `pointed` is
+// how far along the path the pointer is.
+pub view PathChart(shown: Reading, tool: Tool, edit pointed: Meters?) {
+  // The scale comes from the settled plan, so the picture keeps still under a brush.
   live scene = Scene(desk.settled.link, screen.path_chart_width, screen.path_chart_height)
-  var grip: Grip? = none
 
-  fn grab(pressed: Grip, event: PointerEvent) {
+  var grip: Grip? = none
+  var pressed_y = 0.0
+
+  fn place_of(event: PointerEvent) -> Place {
+    zoom = @scene.width / event.width
+    @scene.place(Spot { x: event.x * zoom, y: event.y * zoom })
+  }
+
+  fn grab(held: Grip, event: PointerEvent) {
     if event.button != 0 { return }
     desk.begin_drag(event.id)
-    @grip = pressed
+    (@grip, @pressed_y) = (held, event.client_y)
   }
 
   fn move(event: PointerEvent) {
-    if not desk.is_dragging(event.id) { return }
+    place = place_of(event)
+    @pointed = place.at
     held = @grip else return
-    pulled = (held.client_y - event.client_y) * @scene.width / event.width
-    meters = @scene.up.value(0.0) - @scene.up.value(pulled)
-    desk.change_draft((edit plan) => plan.move_antenna(held.end, held.height + whole(meters)))
+    if not desk.is_dragging(event.id) { return }
+
+    // While an antenna is dragged, the figures to watch are those of the tightest point.
+    if held is :antenna(_) { @pointed = none }
+    pixels = (@pressed_y - event.client_y) * @scene.width / event.width
+    rise = @scene.up.value(0.0) - @scene.up.value(pixels)
+    before = desk.settled
+    desk.change_draft((edit draft) => held.apply(edit draft, before, place, rise))
+    @grip = held.moved_to(place)
   }
 
   <svg
     id="path-chart"
+    class="with-{tool.name}"
     viewBox="0 0 {@scene.width} {@scene.height}"
     role="group"
     aria-label="Side view of the path"
+    on.pointerdown={
+      if tool.grip(place_of(event)) is some(held) { grab(held, event) }
+      move(event)
+    }
     on.pointermove={move(event)}
     on.pointerup={if desk.is_dragging(event.id) { desk.finish_drag() }}
     on.pointercancel={if desk.is_dragging(event.id) { desk.cancel_drag() }}
+    on.pointerleave={if not event.touch { @pointed = none }}
   >
     <Sky scene={@scene}/>
     <Land scene={@scene}/>
     <Beam scene={@scene} shown={shown}/>
     <Axes scene={@scene}/>
     <Landmarks scene={@scene}/>
+    if @pointed is some(at) { <Cursor scene={@scene} at={at}/> }
     <Pinch scene={@scene} shown={shown}/>
     for end in End.all {
-      <Tower
-        scene={@scene}
-        end={end}
-        on.grab={grab(Grip { end, height: desk.heights.at(end), client_y: value.client_y }, value)}
-      />
+      <Tower scene={@scene} end={end} on.grab={grab(:antenna(end), value)}/>
     }
   </svg>
+}
+
+view Cursor(scene: Scene, at: Meters) {
+  top = scene.top(desk.link.profile.points[desk.link.profile.nearest(at)])
+
+  <g class="cursor">
+    <line x1={top.x} x2={top.x} y1="0" y2={scene.up.start}/>
+    <circle cx={top.x} cy={top.y} r="3"/>
+  </g>
 }
 
 view Sky(scene: Scene) {

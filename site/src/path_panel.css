@@ -17,3 +17,6 @@
 .keyed::before { content: ""; display: inline-block; width: 14px; margin: 0 6px 4px 0; border-top: 3px solid var(--air) }
 .passes { color: var(--pass) }
 .fails { color: var(--fail) }
+
+.tools { display: flex; flex-wrap: wrap; align-items: center; gap: 4px 14px; padding: 0 16px 10px }
+.tools p { color: var(--muted-foreground); font-size: 0.9rem }

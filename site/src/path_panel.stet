@@ -1,22 +1,31 @@
-// The side view, with the verdict above it and the choice of air condition below.
+// The side view, with the verdict and the tools above it, and its figures below.
+import icons { Icon }
 import ./clearance { Reading }
 import ./desk
+import ./grip { Tool }
 import ./path_chart { PathChart }
+import ./physics { Meters }
+import ./readout { Readout }
 import ./verdict { Verdict }
 import ./wording
 
 pub view PathPanel() {
   // While none is chosen, the picture follows the air condition that controls.
   var chosen_air: Size? = none
+  var tool = Tool.inspect
+  var pointed: Meters? = none
 
   live readings =
     List.filled_by(desk.link.airs.size, air => clearance.tightest(desk.link, desk.heights, air))
   live chosen: Reading? = @readings.first_where(reading => reading.air == @chosen_air)
   live shown = @chosen else desk.verdict
+  live read_point = @pointed.map(at => desk.link.profile.nearest(at)) else @shown.point
 
   <section class="panel path" aria-label="The path">
     <Verdict/>
-    <PathChart shown={@shown}/>
+    <ToolChoices tool={edit @tool}/>
+    <PathChart shown={@shown} tool={@tool} pointed={edit @pointed}/>
+    <Readout point={desk.link.profile.points[@read_point]} air={desk.link.airs[@shown.air]}/>
     <div class="air-choices" role="group" aria-label="Air condition to draw">
       <button class="plain" aria-pressed={@chosen is none} on.click={@chosen_air = none}>
         <span>"Worst case"</span>
@@ -36,4 +45,23 @@ pub view PathPanel() {
       }
     </div>
   </section>
+}
+
+view ToolChoices(edit tool: Tool) {
+  <div class="tools">
+    <div class="segmented" role="group" aria-label="Tool">
+      for choice in Tool.all {
+        <button class="small" aria-pressed={@tool == choice} on.click={@tool = choice}>
+          match choice {
+            :inspect => <Icon name={icons.mouse_pointer_2}/>
+            :hills => <Icon name={icons.mountain}/>
+            :ground => <Icon name={icons.pencil}/>
+            :trees => <Icon name={icons.trees}/>
+          }
+          {choice.label}
+        </button>
+      }
+    </div>
+    <p>{@tool.hint}</p>
+  </div>
 }

@@ -119,3 +119,10 @@ pub fn Profile.nearest(self, meters: Meters) -> Size {
   is_nearer = meters - @points[after - 1].at.units <= @points[after].at.units - meters
   if is_nearer { after - 1 } else { after }
 }
+
+// Changes what's at a point, which stays where it is.
+pub fn Profile.set_point(edit self, index: Size, take point: Point) {
+  require index < @points.size
+
+  @points[index] = Point { ..point, at: @points[index].at }
+}

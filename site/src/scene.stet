@@ -3,6 +3,7 @@
 // The ground is drawn on the real earth's curve, so it stays still, and the beam bends by as much
 // as each air condition differs from that. The gap between them is the one that's judged.
 import math
+import ./brush { Place }
 import ./clearance
 import ./link { Air, End, Link, Pair }
 import ./physics { Meters }
@@ -109,4 +110,10 @@ pub fn Scene.beam(self, link: Link, pair: Pair, air: Air) -> List<Section> {
     along = (1.0 - (math.pi * F64(step) / F64(beam_steps)).cos()) / 2.0
     @section(link, pair, air, whole(along * F64(@length)))
   })
+}
+
+// The place under a spot, or the nearest one that's on the path and in the picture.
+pub fn Scene.place(self, spot: Spot) -> Place {
+  at = whole(@across.value(spot.x)).clamp(0, @length)
+  Place { at, elevation: @up.value(spot.y).clamp(@up.low, @up.high) - curve(@length, at) }
 }

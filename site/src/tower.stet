@@ -52,7 +52,10 @@ pub view Tower(scene: Scene, end: End, on.grab: PointerEvent) {
       aria-valuemax={@mast.height}
       aria-valuenow={@height}
       aria-valuetext="{@height} meters"
-      on.pointerdown={on.grab(event)}
+      on.pointerdown={
+        event.stop_propagation()
+        on.grab(event)
+      }
       on.pointermove={}
       on.touchstart.prevent={}
       on.keydown={press(event)}

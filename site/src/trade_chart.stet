@@ -6,7 +6,7 @@ import ./trade
 import ./wording
 
 const width = 328.0
-const height = 300.0
+const height = 400.0
 
 // Each whole meter has a cell, which reaches half a meter to each side of it.
 data Plot { across: Scale, up: Scale }

@@ -5,7 +5,7 @@ import ./samples { knoll, link_over }
 
 with test_tabs
 
-// Mast A is 60 m and mast B is 40 m, across 274 units and up 250.
+// Mast A is 60 m and mast B is 40 m, across 274 units and up 350.
 fn uneven() -> Link {
   var link = link_over(knoll)
   link.b.height = 40
@@ -14,7 +14,7 @@ fn uneven() -> Link {
 }
 
 fn x_of(a: F64) -> F64 { 44.0 + (a - 0.5) * 274.0 / 60.0 }
-fn y_of(b: F64) -> F64 { 260.0 - (b - 0.5) * 250.0 / 40.0 }
+fn y_of(b: F64) -> F64 { 360.0 - (b - 0.5) * 350.0 / 40.0 }
 fn place(a: F64, b: F64) -> Text { Spot { x: x_of(a), y: y_of(b) }.text() }
 
 test "the green begins where 3a + b reaches 138" {

@@ -1,0 +1,48 @@
+// The ways to shape a profile by hand.
+import math
+import ./physics { Meters }
+import ./profile { Elevation, Point, Profile, Tenths, TreeHeight }
+import ./scale { whole }
+
+// A place in the side view. `elevation` is in meters above sea level.
+pub data Place { at: Meters, elevation: F64 }
+
+pub type Layer = ground | trees
+
+// A hill's slopes reach this share of the path to each side.
+const hill_reach = 0.11
+
+// Raises a smooth hill, or digs a hollow if `rise` is negative. The trees go with the ground.
+pub fn pull_hill(edit land: Profile, center: Meters, rise: F64) {
+  reach = F64(land.length.units) * hill_reach
+  for index, point in copy land.points {
+    away = F64(point.at.units - center).abs() / reach
+    if away >= 1.0 { continue }
+    lift = rise * (1.0 + (math.pi * away).cos()) / 2.0
+    land.set_point(index, Point { ..point, ground: ground_near(F64(point.ground) + lift) })
+  }
+}
+
+// Brings the ground or the treetops to a straight line, so that a quick stroke misses no point.
+pub fn draw_line(edit land: Profile, layer: Layer, from: Place, to: Place) {
+  for index in land.nearest(min(from.at, to.at))..=land.nearest(max(from.at, to.at)) {
+    var point = copy land.points[index]
+    elevation = elevation_between(from, to, point.at.units)
+    match layer {
+      :ground => point.ground = ground_near(elevation)
+      :trees => point.trees = trees_near(elevation - F64(point.ground))
+    }
+
+    land.set_point(index, point)
+  }
+}
+
+fn elevation_between(from: Place, to: Place, at: Meters) -> F64 {
+  if from.at == to.at { return to.elevation }
+  along = (F64(at - from.at) / F64(to.at - from.at)).clamp(0.0, 1.0)
+  from.elevation + (to.elevation - from.elevation) * along
+}
+
+fn ground_near(meters: F64) -> Elevation { Tenths.units(whole(meters * 10.0).clamp(-5000, 90_000)) }
+
+fn trees_near(meters: F64) -> TreeHeight { Tenths.units(whole(meters * 10.0).clamp(0, 5000)) }
