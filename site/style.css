@@ -56,9 +56,9 @@ svg text { fill: var(--ink); font-size: 12px; font-variant-numeric: tabular-nums
 
 .settings { display: grid; gap: 16px; grid-template-columns: repeat(auto-fit, minmax(min(100%, 290px), 1fr)) }
 .panel h3 { font-size: 0.95rem }
-.panel label { min-width: 0; color: var(--muted-foreground); font-size: 0.87rem }
-.panel label input { width: 100%; min-width: 0; color: var(--foreground); font-size: 1rem }
-.panel input:user-invalid { border-color: var(--fail) }
+label { min-width: 0; color: var(--muted-foreground); font-size: 0.87rem }
+label input { width: 100%; min-width: 0; color: var(--foreground); font-size: 1rem }
+input:user-invalid { border-color: var(--fail) }
 .fields { display: grid; gap: 10px 12px; grid-template-columns: 1fr 1fr }
 .inline-form { display: flex; flex-flow: row wrap; align-items: end; gap: 8px }
 .inline-form label { flex: 1 1 64px }

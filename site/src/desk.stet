@@ -24,6 +24,7 @@ pub live heights = @current.heights
 pub live verdict = clearance.controlling(@link, @heights)
 pub live cheapest = trade.cheapest(@link)
 
+pub live has_drag = @drag is not none
 pub live can_undo = @history.can_undo()
 pub live can_redo = @history.can_redo()
 

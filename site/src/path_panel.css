@@ -19,4 +19,4 @@
 .fails { color: var(--fail) }
 
 .tools { display: flex; flex-wrap: wrap; align-items: center; gap: 4px 14px; padding: 0 16px 10px }
-.tools p { color: var(--muted-foreground); font-size: 0.9rem }
+.tools > p { flex: 1 1 200px; color: var(--muted-foreground); font-size: 0.9rem }

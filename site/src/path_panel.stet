@@ -5,6 +5,7 @@ import ./desk
 import ./grip { Tool }
 import ./path_chart { PathChart }
 import ./physics { Meters }
+import ./points_sheet { PointsSheet }
 import ./readout { Readout }
 import ./verdict { Verdict }
 import ./wording
@@ -48,6 +49,8 @@ pub view PathPanel() {
 }
 
 view ToolChoices(edit tool: Tool) {
+  var shows_points = false
+
   <div class="tools">
     <div class="segmented" role="group" aria-label="Tool">
       for choice in Tool.all {
@@ -63,5 +66,9 @@ view ToolChoices(edit tool: Tool) {
       }
     </div>
     <p>{@tool.hint}</p>
+    <button class="ghost small" on.click={@shows_points = true}>
+      <Icon name={icons.table_2}/>"Points"
+    </button>
+    if @shows_points { <PointsSheet on.close={@shows_points = false}/> }
   </div>
 }

@@ -126,3 +126,12 @@ pub fn Profile.set_point(edit self, index: Size, take point: Point) {
 
   @points[index] = Point { ..point, at: @points[index].at }
 }
+
+// Adds a point, in place of any that's at the same distance.
+pub fn Profile.put(edit self, take point: Point) {
+  require point.at <= @length
+
+  var points = @points.filter(other => other.at != point.at)
+  points.insert(points.partition_point(other => other.at < point.at), point)
+  self = Profile.through(points) else panic("the points are still in order")
+}

@@ -56,3 +56,10 @@ test "of points that are squeezed together, the highest stays" {
   profile = profile_of([bare(0, 0), bare(50.01, 7), bare(50.02, 9), bare(50.03, 8), bare(100, 0)])
   expect profile.stretched(1).points.has(bare(0.5, 9))
 }
+
+test "a point is put between its neighbors, or in place of another" {
+  var profile = profile_of([bare(0, 0), bare(10, 0)])
+  for point in [bare(0.15, 7), bare(0.2, 8), bare(0, 9)] { profile.put(point) }
+  expect profile.points[..5]
+    == [bare(0, 9), bare(0.1, 0), bare(0.15, 7), bare(0.2, 8), bare(0.3, 0)]
+}

@@ -14,9 +14,7 @@ pub view Verdict() {
       <Icon name={if @passes { icons.check } else { icons.x }}/>
     </span>
     <div class="words">
-      <h2>
-        "{if @passes { "Link passes" } else { "Link fails" }}, {wording.margin(desk.verdict.margin)}"
-      </h2>
+      <h2>{wording.verdict(desk.verdict)}</h2>
       for end in End.all {
         if desk.link.mast(end).is_free(desk.heights.at(end)) { continue }
         <span class="badge warning">"{end.letter} {desk.heights.at(end)} m is taken"</span>

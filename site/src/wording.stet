@@ -1,4 +1,5 @@
 // How the page puts figures and places into words.
+import ./clearance { Reading }
 import ./link { Air, End, Link }
 import ./mast { Span }
 import ./profile { Kilometers, Point, Profile, Tenths }
@@ -21,6 +22,11 @@ pub fn dollars(amount: Int) -> Text { "${amount.with_commas()}" }
 pub fn margin(millimeters: Int) -> Text {
   tenths = Tenths.units(millimeters.floor_div(100))
   if tenths < 0 { "{-tenths} m short" } else { "{tenths} m to spare" }
+}
+
+pub fn verdict(controlling: Reading) -> Text {
+  outcome = if controlling.passes() { "Link passes" } else { "Link fails" }
+  "{outcome}, {margin(controlling.margin)}"
 }
 
 pub fn mast_name(link: Link, end: End) -> Text {

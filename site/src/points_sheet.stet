@@ -1,0 +1,99 @@
+// The profile as a table, for entering exact figures.
+import extra/data_table
+import extra/data_table/grid
+import widgets/dialog
+import widgets/toasts
+import ./desk
+import ./keys
+import ./profile { Distance, Elevation, Point, TreeHeight }
+import ./report { Line }
+import ./wording
+
+const columns = [
+  data_table.column("at", "Km", width: 76, numeric: true),
+  data_table.column("ground", "Ground, m", width: 106, numeric: true),
+  data_table.column("trees", "Trees, m", width: 96, numeric: true),
+  data_table.column("margin", "Margin, m", width: 106, numeric: true),
+  data_table.column("name", "Landmark", width: 160),
+]
+
+fn put_points(points: [Point]) {
+  desk.change_link((edit link) => for point in points { link.profile.put(point) })
+}
+
+pub view PointsSheet(on.close) {
+  <dialog.Sheet side={:right} class="points" aria-label="Profile points" on.close={on.close()}>
+    // A key that's pressed in a dialog doesn't reach the page.
+    <div class="contents" on.keydown={keys.press(event)}>
+      <header>
+        <hgroup>
+          <h2>"Profile points"</h2>
+          <p>
+            "{desk.link.profile.points.size.with_commas()} points. {wording.verdict(desk.verdict)}."
+          </p>
+        </hgroup>
+        <button class="primary" on.click={on.close()}>"Done"</button>
+      </header>
+      <PointForm/>
+      <PointTable/>
+    </div>
+  </dialog.Sheet>
+}
+
+view PointTable() {
+  // This follows the settled plan, so that a drag doesn't sort the rows at every move.
+  live lines = report.lines(desk.settled)
+  live table =
+    data_table.table(@lines, line => "{line.at}", columns, default_sort: "at", is_paged: false)
+  live cursor = grid.cursor(
+    @table,
+    can_edit: (_, field) => field is "ground" | "trees" | "name",
+    on.edit: put_points(value.map(change => change.after.point())),
+  )
+
+  <p class="muted">
+    "Type over a point's ground, trees or landmark, or paste a column from a spreadsheet."
+  </p>
+  <grid.Grid table={@table} cursor={@cursor} label="Profile points" class="table">
+    view cell(line, field) {
+      <span class.blocked={field == "margin" and line.margin < 0}>
+        {@table.cell_text(line, field)}
+      </span>
+    }
+  </grid.Grid>
+}
+
+view PointForm() {
+  var at: Distance? = none
+  var ground: Elevation? = none
+  var trees: TreeHeight? = none
+  var name = ""
+  var problem = ""
+
+  fn submit() {
+    (some(distance), some(elevation)) = (@at, @ground) else {
+      @problem = "A point needs a distance and the ground's elevation."
+      return
+    }
+
+    if distance > desk.link.profile.length {
+      @problem = "The path is only {wording.kilometers(desk.link.profile.length)} long."
+      return
+    }
+
+    put_points([
+      Point { at: distance, ground: elevation, trees: @trees else 0, name: @name.trim() },
+    ])
+    toasts.show("Set the point at {wording.kilometers(distance)}.")
+    (@at, @ground, @trees, @name, @problem) = (none, none, none, "", "")
+  }
+
+  <form class="inline-form" on.submit={submit()} on.input={@problem = ""}>
+    <label>"Km from A" <input inputmode="decimal" value={edit @at}/></label>
+    <label>"Elevation, m" <input value={edit @ground}/></label>
+    <label>"Tree height, m" <input inputmode="decimal" value={edit @trees}/></label>
+    <label>"Name" <input maxlength="24" value={edit @name}/></label>
+    <button>"Set point"</button>
+    if not @problem.is_empty() { <p class="danger" role="alert">{@problem}</p> }
+  </form>
+}

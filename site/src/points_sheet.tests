@@ -1,0 +1,67 @@
+import test_tabs { BrowserTab, css }
+import ./pages { open_link, saved_plan, verdict }
+
+with test_tabs
+
+// Opens the table with the tightest point first.
+fn open_table() -> BrowserTab {
+  tab = open_link(38, 20)
+  tab.click("Points")
+  tab.click("Margin, m")
+  tab
+}
+
+fn first_row(tab: BrowserTab) -> Text {
+  tab.texts(css("tbody tr")).first_where(it => not it.is_empty()) else ""
+}
+
+test "the table gives each point's least margin" {
+  tab = open_table()
+  expect first_row(tab) == "5.000 105.0 12.0 -1.0 Knoll"
+  expect tab.texts(css(".blocked")) == ["-1.0"]
+}
+
+test "an edit in a sorted table changes the right point" {
+  tab = open_table()
+  tab.click(css("td", text: "12.0"))
+  tab.press("9")
+  tab.press("enter")
+  expect verdict(tab) == "Link passes, 2.0 m to spare"
+  expect saved_plan(tab).link.profile.points
+    .has(Point { at: 5, ground: 105, trees: 9, name: "Knoll" })
+}
+
+test "Undo works in the table, and Escape closes it" {
+  tab = open_table()
+  tab.click(css("td", text: "12.0"))
+  for key in ["9", "enter", "ctrl+z"] { tab.press(key) }
+  expect tab.is_visible("103 points. Link fails, 1.0 m short.")
+  tab.press("escape")
+  expect tab.count(css("dialog")) == 0
+}
+
+test "trees can't have a negative height" {
+  tab = open_table()
+  tab.click(css("td", text: "12.0"))
+  for key in ["-", "9", "enter"] { tab.press(key) }
+  expect tab.has_text(css("body"), "Enter from 0 to 500 m.") and tab.is_disabled("Undo")
+}
+
+test "a new point can become the obstacle" {
+  tab = open_table()
+  tab.type("Km from A", "21")
+  tab.click("Set point")
+  expect tab.is_visible("A point needs a distance and the ground's elevation.")
+
+  tab.type("Elevation, m", "130")
+  tab.type("Name", "Silo")
+  tab.click("Set point")
+  expect tab.is_visible("The path is only 20 km long.")
+
+  // The beam is at 139 m there, and the bulge and the zone need 27.5 m.
+  tab.type("Km from A", "10")
+  tab.click("Set point")
+  expect verdict(tab) == "Link fails, 18.6 m short"
+    and tab.has_text(css(".obstacle"), "Silo at 10 km")
+  expect tab.value("Name") == ""
+}
