@@ -1,8 +1,10 @@
 // The buttons that act on the whole plan.
 import icons { Icon }
+import uploads
 import widgets/menus
 import ./desk
 import ./examples { Example }
+import ./files
 
 pub view Toolbar() {
   <div class="toolbar">
@@ -34,6 +36,14 @@ pub view Toolbar() {
           {example.title}
         </menus.MenuItem>
       }
+    </menus.Menu>
+    <uploads.FileButton class="ghost" accept=".csv,.tsv,.txt,.json" multiple={false} on.files={for file in value { files.open(file) }}>
+      <Icon name={icons.folder_open}/>"Open"
+    </uploads.FileButton>
+    <menus.Menu class="ghost">
+      view label() { <Icon name={icons.download}/>"Save" }
+      <menus.MenuItem on.click={files.download_plan()}>"The whole plan, as JSON"</menus.MenuItem>
+      <menus.MenuItem on.click={files.download_survey()}>"The points and their margins, as CSV"</menus.MenuItem>
     </menus.Menu>
   </div>
 }

@@ -1,0 +1,52 @@
+import csv
+import test_tabs { BrowserTab, css }
+import ./pages { antennas, open_link, saved_plan, verdict }
+
+with test_tabs
+
+fn drop(tab: BrowserTab, name: Str, contents: [u8]) {
+  tab.add_file(name, "text/plain", contents)
+  tab.drop_files(css(".verdict"), [name])
+}
+
+test "a survey replaces the ground, and the flat between its points is checked" {
+  tab = open_link(60, 60)
+  tab.add_file("lake.csv", "text/csv", "distance_km,ground_m\n0,0\n50,0\n")
+  tab.type(css("input[type=file]"), "lake.csv")
+
+  // In the middle, the bulge is 73.21 m and the zone's radius is 24.99 m.
+  expect tab.is_visible("Opened lake.csv.") and verdict(tab) == "Link fails, 38.3 m short"
+  expect tab.has_text(css(".obstacle"), "Ground at 25 km") and antennas(tab) == ["60 m", "60 m"]
+}
+
+test "a plan that's downloaded opens again" {
+  tab = open_link(38, 20)
+  before = saved_plan(tab)
+  tab.click("Save")
+  tab.click("The whole plan, as JSON")
+  tab.click("Swap ends")
+  drop(tab, "mine.json", tab.downloads()[0].body)
+  expect tab.is_visible("Opened mine.json.") and saved_plan(tab) == before
+}
+
+test "the profile is downloaded with its margins" {
+  tab = open_link(38, 20)
+  tab.click("Save")
+  tab.click("The points and their margins, as CSV")
+  expect csv.rows(tab.downloads()[0].text(), ',')[27][..5]
+    == ["5.000", "105.0", "12.0", "Knoll", "-1.0"]
+}
+
+test "a file that can't be used changes nothing, and the page says why" {
+  tab = open_link(38, 20)
+  drop(tab, "late.csv", "distance_km,ground_m\n1,0\n")
+  expect tab.is_visible("Couldn't open late.csv: line 2: the first distance has to be 0.")
+  drop(tab, "photo.png", [0x89, 0xff])
+  expect tab.is_visible("Couldn't open photo.png: it isn't UTF-8 text.")
+
+  var no_air = json.encode(saved_plan(tab))
+  (start, end) = (no_air.find_bytes(`"airs":[`) else 0, no_air.find_bytes(`],"a"`) else 0)
+  drop(tab, "no-air.json", concat([no_air.bytes[..start + 8], no_air.bytes[end..]]))
+  expect tab.is_visible("Couldn't open no-air.json: it isn't a plan from this page.")
+  expect tab.is_disabled("Undo")
+}

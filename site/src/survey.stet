@@ -1,0 +1,88 @@
+// Reads and writes a profile as CSV.
+import csv
+import ./plan { Plan }
+import ./profile { Distance, Elevation, Kilometers, Point, Profile, Tenths, TreeHeight }
+import ./report
+
+pub const max_rows = 5000
+
+pub data Unreadable { reason: Text }
+
+// The figures are floats, since a mapping tool writes more decimals than the page keeps.
+data Row is csv.Csv { distance_km: F64, ground_m: F64, trees_m: F64?, name: Text? }
+
+const options = csv.RecordOptions {
+  allow_missing: ["trees_m", "name"],
+  trim_cells: true,
+  unescape_formulas: true,
+}
+
+pub fn read(text: Str) -> Profile {
+  points = read_points(text) catch problem {
+    match problem {
+      Unreadable(unreadable) => fail unreadable
+      else => fail Unreadable { reason: "{problem}" }
+    }
+  }
+
+  Profile.through(points) else fail Unreadable { reason: "the path has to be at least 0.2 km long" }
+}
+
+fn read_points(text: Str) -> List<Point> {
+  var reader = csv.named_reader(text, csv.guess_separator(text))
+  if not ["distance_km", "ground_m"].all(name => reader.names.any(it => it.trim() == name)) {
+    fail Unreadable { reason: "its first line has to name the columns distance_km and ground_m" }
+  }
+
+  var points = List<Point>()
+  while reader.next() {
+    if points.size == max_rows {
+      fail Unreadable { reason: "it has more than {max_rows.with_commas()} points" }
+    }
+
+    point = to_point(reader.decode<Row>(options), points.last()) catch Unreadable(problem) {
+      fail Unreadable { reason: "line {reader.line}: {problem.reason}" }
+    }
+
+    points.push(point)
+  }
+
+  points
+}
+
+fn to_point(row: Row, previous: Point?) -> Point {
+  at = distance_of(row.distance_km)
+    else fail Unreadable { reason: "a distance is from 0 to 150 km" }
+  ground = elevation_of(row.ground_m)
+    else fail Unreadable { reason: "the ground is from -500 to 9000 m" }
+  trees = trees_of(row.trees_m else 0.0)
+    else fail Unreadable { reason: "trees are from 0 to 500 m" }
+  if previous is none and at != 0 { fail Unreadable { reason: "the first distance has to be 0" } }
+  if previous is some(before) and at <= before.at {
+    fail Unreadable { reason: "each distance has to be at least a meter past the one before" }
+  }
+
+  Point { at, ground, trees, name: row.name else "" }
+}
+
+fn distance_of(km: F64) -> Distance? { Distance.of(try Kilometers.from_float(km, :half_up)) }
+fn elevation_of(meters: F64) -> Elevation? { Elevation.of(try Tenths.from_float(meters, :half_up)) }
+fn trees_of(meters: F64) -> TreeHeight? { TreeHeight.of(try Tenths.from_float(meters, :half_up)) }
+
+// The profile in the form that `read` takes, with each point's margin beside it.
+pub fn write(plan: Plan) -> Text {
+  var sheet = csv.Writer.for_people(',')
+  sheet.write_row(["distance_km", "ground_m", "trees_m", "name", "margin_m", "worst_air"])
+  for line in report.lines(plan) {
+    sheet.write_row([
+      "{line.at}",
+      "{line.ground}",
+      "{line.trees}",
+      line.name,
+      "{line.margin}",
+      line.air,
+    ])
+  }
+
+  sheet.take_text()
+}

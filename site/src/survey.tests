@@ -1,0 +1,45 @@
+import ./link { Pair }
+import ./samples { Sketch, knoll, link_over, profile_of }
+
+fn reason(text: Str) -> Text {
+  _ = read(text) catch problem { return problem.reason }
+  "it was read"
+}
+
+test "a survey needs only distances and ground, which are rounded" {
+  expected = profile_of([Point { at: 0, ground: 100.1 }, Point { at: 2.001, ground: -3.5 }])
+  expect read("distance_km, ground_m\n0, 100.12345678901\n\n2.00061, -3.46\n") == expected
+  expect read("\u{feff}ground_m\tdistance_km\r\n100.1\t0\r\n-3.5\t2.001\r\n") == expected
+}
+
+test "a survey that can't be used says why" {
+  expect reason("") == "its first line has to name the columns distance_km and ground_m"
+  expect reason("0,100\n5,120\n") == reason("")
+
+  head = "distance_km,ground_m,trees_m\n"
+  expect reason(head) == "the path has to be at least 0.2 km long"
+  expect reason("{head}1,5,\n") == "line 2: the first distance has to be 0"
+  expect reason("{head}0,5,\n2400,5,\n") == "line 3: a distance is from 0 to 150 km"
+  expect reason("{head}0,-32768,\n") == "line 2: the ground is from -500 to 9000 m"
+  expect reason("{head}0,5,-1\n") == "line 2: trees are from 0 to 500 m"
+  expect reason("{head}0,5,\n3,5,\n2,5,\n").starts_with("line 4: each distance has to be")
+  expect reason("{head}0,5,\n3,,\n").contains("ground_m")
+}
+
+test "a survey may have 5,000 points, and no more" {
+  rows = List.filled_by(5001, i => "{Kilometers.units(i * 30)},7\n")
+  expect read("distance_km,ground_m\n" + rows[..5000].join("")).points.size == 5000
+  expect reason("distance_km,ground_m\n" + rows.join("")) == "it has more than 5,000 points"
+}
+
+test "what's written reads back" (sketch: Sketch) {
+  var points = sketch.points()
+  points[0].name = `=Bell, "the" hill`
+  plan = Plan(link_over(points), Pair { a: 10, b: 10 })
+  expect read(write(plan)) == plan.link.profile
+}
+
+test "the margins are written beside the points" {
+  text = write(Plan(link_over(knoll), Pair { a: 38, b: 20 }))
+  expect csv.rows(text, ',')[27] == ["5.000", "105.0", "12.0", "Knoll", "-1.0", "Sub-refractive"]
+}
