@@ -36,7 +36,6 @@ main { display: grid; gap: 16px; grid-template-columns: minmax(0, 1fr) }
 
 .masthead { display: flex; flex-wrap: wrap; align-items: center; gap: 6px 16px; padding: 12px 0 }
 .masthead h1 { display: flex; align-items: center; gap: 8px; margin: 0; font-size: 1.25rem }
-.toolbar { display: flex; flex-wrap: wrap; gap: 2px; margin-inline-start: auto }
 .masthead h1 svg { color: var(--primary-text) }
 
 .panel {

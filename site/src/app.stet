@@ -7,6 +7,7 @@ import ./advice { Advice }
 import ./files
 import ./keys
 import ./mast_panel { MastPanel }
+import ./notes { Notes }
 import ./path_panel { PathPanel }
 import ./radio_panel { RadioPanel }
 import ./toolbar { Toolbar }
@@ -28,6 +29,7 @@ view Page() {
         </div>
       </main>
     </uploads.DropZone>
+    <Notes/>
     <toasts.ToastList/>
     <tooltips.Tooltips/>
   </div>

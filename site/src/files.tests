@@ -16,7 +16,8 @@ test "a survey replaces the ground, and the flat between its points is checked" 
 
   // In the middle, the bulge is 73.21 m and the zone's radius is 24.99 m.
   expect tab.is_visible("Opened lake.csv.") and verdict(tab) == "Link fails, 38.3 m short"
-  expect tab.has_text(css(".obstacle"), "Ground at 25 km") and antennas(tab) == ["60 m", "60 m"]
+  expect tab.has_text(css(".obstacle"), "The earth's curve at 25 km")
+    and antennas(tab) == ["60 m", "60 m"]
 }
 
 test "a plan that's downloaded opens again" {

@@ -9,7 +9,7 @@ pub table Tool | label: Str | hint: Str {
   inspect      | "Inspect"  | "Drag an antenna up or down its mast."
   hills        | "Hills"    | "Drag up to raise a hill, or down to dig."
   ground       | "Ground"   | "Draw the line of the ground."
-  trees        | "Trees"    | "Draw the treetops. Draw below the ground to fell them."
+  trees        | "Trees"    | "Draw the treetops, or go below the ground to fell."
 }
 
 // What the pointer has hold of. A stroke remembers how far it has got.

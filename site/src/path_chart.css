@@ -36,3 +36,8 @@
 .pinch circle { fill: var(--panel); stroke: var(--tone); stroke-width: 2.5 }
 .pinch rect { fill: var(--tone) }
 .pinch text { fill: var(--panel); font-size: 13px; font-weight: 600; text-anchor: middle }
+
+/* A phone has no room for the label between the masts' names. */
+@media (max-width: 560px) {
+  .pinch :is(.leader, rect, text) { display: none }
+}

@@ -10,10 +10,10 @@ import ./report { Line }
 import ./wording
 
 const columns = [
-  data_table.column("at", "Km", width: 76, numeric: true),
-  data_table.column("ground", "Ground, m", width: 106, numeric: true),
-  data_table.column("trees", "Trees, m", width: 96, numeric: true),
-  data_table.column("margin", "Margin, m", width: 106, numeric: true),
+  data_table.column("at", "Km", width: 74, numeric: true),
+  data_table.column("ground", "Ground", width: 98, numeric: true),
+  data_table.column("trees", "Trees", width: 84, numeric: true),
+  data_table.column("margin", "Margin", width: 94, numeric: true),
   data_table.column("name", "Landmark", width: 160),
 ]
 
@@ -52,7 +52,7 @@ view PointTable() {
   )
 
   <p class="muted">
-    "Type over a point's ground, trees or landmark, or paste a column from a spreadsheet."
+    "Heights are in meters. Type over the ground, trees or landmark, or paste a column."
   </p>
   <grid.Grid table={@table} cursor={@cursor} label="Profile points" class="table">
     view cell(line, field) {

@@ -7,7 +7,7 @@ with test_tabs
 fn open_table() -> BrowserTab {
   tab = open_link(38, 20)
   tab.click("Points")
-  tab.click("Margin, m")
+  tab.click("Margin")
   tab
 }
 

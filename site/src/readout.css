@@ -5,7 +5,8 @@
 .passes dd { color: var(--pass); font-weight: 600 }
 .fails dd { color: var(--fail); font-weight: 600 }
 
-@media (max-width: 720px) {
-  .readout { grid-template-columns: repeat(3, 1fr) }
-  .readout > :last-child { grid-column: span 3 }
+@media (max-width: 720px), (min-width: 1000px) and (max-width: 1090px) {
+  .readout { grid-template-columns: repeat(4, 1fr) }
+  .readout dt { font-size: 0.73rem }
+  .readout > :last-child { grid-column: span 2 }
 }

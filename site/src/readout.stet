@@ -22,7 +22,7 @@ pub view Readout(point: Point, air: Air) {
       <dt>"− Earth bulge"</dt><dd>{wording.meters(physics.bulge(from_a, from_b, air.k))}</dd>
     </div>
     <div>
-      <dt>"− Fresnel zone"</dt>
+      <dt>"− Zone radius"</dt>
       <dd>{wording.meters(clearance.room_needed(desk.link, point, air))}</dd>
     </div>
     <div class={if margin >= 0 { "passes" } else { "fails" }}>

@@ -1,26 +1,28 @@
-// The size of the window. The charts are drawn at about a unit to a pixel, so that their words stay
-// the same size on a phone.
+// The size of the side view. It's drawn at about a unit to a pixel, so that its words stay the same
+// size on a phone.
 
-var width = Window.size().0
+var window = Window.size()
 
 task follow_window {
   loop {
     await Window.wait_for(["resize"])
-    @width = Window.size().0
+    @window = Window.size()
   }
 }
 
-// These follow the columns in style.css.
+// These follow the layout in style.css.
 const widest_page = 1480
 const two_column_page = 1000
-const trade_column = 360
+const beside_chart = 424
+const phone_margins = 24
+const above_chart = 200
 
-pub live path_chart_width = F64(
-  if @width >= two_column_page {
-    min(@width, widest_page) - trade_column - 64
-  } else {
-    max(@width - 24, 280)
-  }
-)
+fn chart_width(window_width: Int) -> Int {
+  if window_width >= two_column_page { return min(window_width, widest_page) - beside_chart }
+  max(window_width - phone_margins, 280)
+}
 
-pub live path_chart_height = (@path_chart_width * 0.54).round().clamp(320.0, 520.0)
+pub live path_chart_width = F64(chart_width(@window.0))
+
+pub live path_chart_height =
+  min(@path_chart_width * 0.54, F64(@window.1 - above_chart)).round().clamp(320.0, 520.0)

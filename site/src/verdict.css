@@ -1,8 +1,10 @@
-.verdict { --tone: var(--fail); display: flex; align-items: center; gap: 14px; padding: 14px 16px }
+.verdict { --tone: var(--fail); position: relative; display: flex; align-items: center; gap: 14px; padding: 14px 16px }
 .verdict.passes { --tone: var(--pass) }
 .verdict h2 { color: var(--tone); font-size: 1.4rem; font-variant-numeric: tabular-nums }
+.clashes { display: flex; gap: 6px }
 .words { display: flex; flex-wrap: wrap; align-items: center; gap: 2px 10px }
 .obstacle { width: 100%; color: var(--muted-foreground) }
+.obstacle span { display: inline-block }
 .obstacle strong { color: var(--foreground) }
 
 .seal {
@@ -16,4 +18,16 @@
   color: var(--panel);
   font-size: 1.5rem;
   transition: background 0.2s;
+}
+
+/* The verdict keeps its height as its words change, or the picture would jump during a drag. */
+@media (max-width: 1270px) {
+  .clashes { position: absolute; top: -9px; right: 12px }
+  .obstacle span { display: block }
+}
+
+@media (max-width: 560px) {
+  .seal { display: none }
+  .verdict h2 { font-size: 1.25rem }
+  .obstacle { min-height: 3lh; font-size: 0.9rem }
 }

@@ -15,14 +15,17 @@ pub view Verdict() {
     </span>
     <div class="words">
       <h2>{wording.verdict(desk.verdict)}</h2>
-      for end in End.all {
-        if desk.link.mast(end).is_free(desk.heights.at(end)) { continue }
-        <span class="badge warning">"{end.letter} {desk.heights.at(end)} m is taken"</span>
-      }
+      <div class="clashes">
+        for end in End.all {
+          if desk.link.mast(end).is_free(desk.heights.at(end)) { continue }
+          <span class="badge warning">"{end.letter} {desk.heights.at(end)} m is taken"</span>
+        }
+      </div>
       <p class="obstacle">
         "Controlling obstacle: "
         <strong>"{wording.obstacle(desk.link.profile, @point)}"</strong>
-        " at {wording.kilometers(@point.at)}, in {wording.air(@air)}."
+        " "
+        <span>"at {wording.kilometers(@point.at)}, in {wording.air(@air)}."</span>
       </p>
     </div>
   </div>

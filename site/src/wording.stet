@@ -2,6 +2,7 @@
 import ./clearance { Reading }
 import ./link { Air, End, Link }
 import ./mast { Span }
+import ./physics
 import ./profile { Kilometers, Point, Profile, Tenths }
 
 // Drops the zeros at the end of a decimal, so that 7.600 reads as 7.6.
@@ -35,7 +36,7 @@ pub fn mast_name(link: Link, end: End) -> Text {
 }
 
 // A landmark lends its name to points within the path's length divided by this.
-const landmark_reach = 25
+const landmark_reach = 20
 
 // Names a point, as in "Trees near Miller's Ridge".
 pub fn obstacle(profile: Profile, point: Point) -> Text {
@@ -44,10 +45,21 @@ pub fn obstacle(profile: Profile, point: Point) -> Text {
   }
 
   kind = if point.trees > 0 { "Trees" } else { "Ground" }
+  if landmark_near(profile, point) is some(name) { return "{kind} near {name}" }
+  if is_lifted_by_the_curve(profile, point) { "The earth's curve" } else { kind }
+}
+
+fn landmark_near(profile: Profile, point: Point) -> Text? {
   named = profile.points.filter(other => not other.name.is_blank())
-  nearest = named.min_by(other => (other.at - point.at).abs()) else return kind
-  is_near = (nearest.at - point.at).abs() * landmark_reach <= profile.length
-  if is_near { "{kind} near {nearest.name}" } else { kind }
+  nearest = try named.min_by(other => (other.at - point.at).abs())
+  if (nearest.at - point.at).abs() * landmark_reach > profile.length { return none }
+  nearest.name
+}
+
+// Whether this is bare ground that's no higher than either end, on a bulge of 10 m or more.
+fn is_lifted_by_the_curve(profile: Profile, point: Point) -> Bool {
+  is_low = point.trees == 0 and point.ground <= min(profile.first().ground, profile.last().ground)
+  is_low and physics.bulge(point.at.units, (profile.length - point.at).units, 1) >= 10_000
 }
 
 pub fn air_name(condition: Air) -> Text {

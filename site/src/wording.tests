@@ -15,6 +15,13 @@ test "an obstacle is named after a landmark, if one is near" {
   profile = profile_of(knoll)
   expect obstacle(profile, knoll[2]) == "Trees on Knoll"
   expect obstacle(profile, Point { ..knoll[2], trees: 0 }) == "Knoll"
-  expect obstacle(profile, Point { at: 5.8, ground: 0 }) == "Ground near Knoll"
-  expect obstacle(profile, Point { at: 4.199, ground: 0, trees: 3 }) == "Trees"
+  expect obstacle(profile, Point { at: 6, ground: 0 }) == "Ground near Knoll"
+  expect obstacle(profile, Point { at: 3.999, ground: 0, trees: 3 }) == "Trees"
+}
+
+test "low ground in the middle of a long path is put down to the earth's curve" {
+  lake = profile_of([Point { at: 0, ground: 5 }, Point { at: 50, ground: 9 }])
+  expect obstacle(lake, Point { at: 25, ground: 5 }) == "The earth's curve"
+  expect obstacle(lake, Point { at: 25, ground: 6 }) == "Ground"
+  expect obstacle(lake, Point { at: 1, ground: 5 }) == "Ground"
 }

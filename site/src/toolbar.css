@@ -1,0 +1,11 @@
+.toolbar { display: flex; flex-wrap: wrap; gap: 2px; margin-inline-start: auto }
+
+/* On a phone the buttons keep their words only for screen readers. */
+@media (max-width: 560px) {
+  .toolbar { width: 100%; justify-content: space-between }
+  .toolbar span { position: absolute; width: 1px; height: 1px; overflow: hidden; clip-path: inset(50%) }
+}
+
+@media print {
+  .toolbar { display: none }
+}
