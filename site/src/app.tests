@@ -1,5 +1,7 @@
 import test_tabs { css, open_blank_tab, open_tab }
-import ./pages { antennas, recommended, verdict }
+import ./pages { antennas, open_link, recommended, verdict }
+import ./profile { Kilometers, Point, Tenths }
+import ./samples { link_over, thin }
 
 with test_tabs
 
@@ -36,4 +38,32 @@ test "the page fits its window, and the picture keeps still as the verdict chang
 test "random clicking and typing breaks nothing" {
   set_time_limit(180s)
   open_tab("/").run_random_steps(80)
+}
+
+test "the largest link that can be entered is judged, and can be shaped" {
+  set_time_limit(120s)
+  points = List.filled_by(5000, i => Point {
+    at: Kilometers.units(i * 30),
+    ground: Tenths.units(if i == 0 or i == 4999 { 9000 } else { i % 700 }),
+    trees: 20,
+  })
+
+  var link = link_over(points, airs: List.filled(6, thin))
+  (link.a.height, link.b.height) = (500, 500)
+  tab = open_link(100, 100, link: link)
+  expect verdict(tab).starts_with("Link passes")
+  tab.click("Hills")
+  tab.point_at(css("#path-chart"), 428.0, 400.0)
+  tab.pointer_down()
+  for step in 1..=20 {
+    tab.point_at(css("#path-chart"), 428.0, 400.0 - 10.0 * F64(step))
+  }
+
+  tab.pointer_up()
+  expect verdict(tab).starts_with("Link fails")
+
+  // The obstacle's place in the list is far past the end of the next profile.
+  tab.click("Examples")
+  tab.click("Two ridges, 24 km")
+  expect verdict(tab) == "Link fails, 12.5 m short" and tab.texts(css(".pinch")) == ["12.5 m short"]
 }

@@ -39,6 +39,9 @@ pub fn Link.foot(self, end: End) -> Point {
 }
 
 pub fn Link.swapped(self) -> Link {
+  claim result.a == @b and result.b == @a and result.profile == @profile.reversed()
+  claim result.frequency == @frequency and result.airs == @airs
+
   Link { ..copy self, profile: @profile.reversed(), a: copy @b, b: copy @a }
 }
 
