@@ -53,7 +53,10 @@ main { display: grid; gap: 16px; grid-template-columns: minmax(0, 1fr) }
 .panel h2 { font-size: 1.05rem }
 .panel.path { gap: 0; padding: 0 }
 
-svg text { fill: var(--ink); font-size: 12px; font-variant-numeric: tabular-nums; user-select: none }
+svg text { fill: var(--ink); font-size: 12px; font-variant-numeric: tabular-nums }
+
+/* A drag in a chart would otherwise select the words around it. */
+svg { user-select: none }
 
 .settings { display: grid; gap: 16px; grid-template-columns: repeat(auto-fit, minmax(min(100%, 290px), 1fr)) }
 .panel h3 { font-size: 0.95rem }

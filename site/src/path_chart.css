@@ -17,7 +17,7 @@
 .contour { fill: none; stroke: var(--ink); opacity: 0.12 }
 .footing { fill: var(--panel) }
 .tick { stroke: var(--muted-foreground) }
-.elevation { font-size: 11px; opacity: 0.8 }
+.elevation { paint-order: stroke; stroke: var(--halo); stroke-opacity: 0.7; stroke-width: 3; stroke-linejoin: round; font-size: 11px }
 .distance { fill: var(--muted-foreground); text-anchor: middle }
 .landmark { font-style: italic; text-anchor: middle }
 

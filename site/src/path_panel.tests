@@ -1,9 +1,12 @@
 import test_tabs { BrowserTab, css }
+import ./link { Air }
+import ./mast
+import ./samples
 import ./pages { number_of, open_link, spot_at, spots_of, verdict }
 
 with test_tabs
 
-// Whether the edge that has to be clear is drawn at this elevation, half way along the path.
+// Whether a line of the beam is drawn at this elevation, half way along the path.
 fn is_drawn_at(tab: BrowserTab, line: Str, elevation: F64) -> Bool {
   (spots_of(tab, line)[36].y - spot_at(tab, 10_000, elevation).y).abs() < 0.2
 }
@@ -38,4 +41,25 @@ test "the picture goes back to the worst case if the chosen air is removed" {
   tab.click(css(".air-choices .air-1"))
   tab.click("Remove air 2")
   expect tab.texts(css(".air-choices [aria-pressed=true]")) == ["Worst case Standard"]
+}
+
+test "the antennas and the taken positions are drawn at their heights" {
+  var link = samples.link_over(samples.knoll)
+  link.b.taken = [mast.Span { from: 30, to: 90 }]
+  tab = open_link(38, 20, link: link)
+  (a, b) = (spot_at(tab, 0, 138.0), spot_at(tab, 20_000, 140.0))
+  expect tab.attribute(css(".end-a .antenna"), "transform") == "translate({a.text()})"
+  expect tab.attribute(css(".end-b .antenna"), "transform") == "translate({b.text()})"
+
+  // The stretch is cut off at the top of the mast.
+  top = number_of(tab, ".taken", "y")
+  expect (top - spot_at(tab, 20_000, 180.5).y).abs() < 0.01
+  expect (top + number_of(tab, ".taken", "height") - spot_at(tab, 20_000, 149.5).y).abs() < 0.01
+}
+
+test "the zone is drawn in full, even where only part of it has to be clear" {
+  link = samples.link_over(samples.knoll, airs: [Air { ..samples.thin, share: 60 }])
+  tab = open_link(38, 20, link: link)
+  expect is_drawn_at(tab, ".ray", 127.29) and is_drawn_at(tab, ".zone", 143.1)
+  expect is_drawn_at(tab, ".limit", 117.8)
 }

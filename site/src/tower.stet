@@ -43,7 +43,7 @@ pub view Tower(scene: Scene, end: End, on.grab: PointerEvent) {
     <g
       class="antenna"
       class.clashes={not @mast.is_free(@height)}
-      transform="translate({@antenna.x} {@antenna.y})"
+      transform="translate({@antenna.text()})"
       role="slider"
       tabindex="0"
       aria-label="Antenna {end.letter}"

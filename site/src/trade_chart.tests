@@ -53,3 +53,15 @@ test "a drag on the plot moves both antennas, as one step" {
   tab.click("Undo")
   expect antennas(tab) == ["30 m", "20 m"]
 }
+
+test "a finger that scrolls the page over the plot moves nothing, but a tap does" {
+  tab = open_link(30, 20, link: uneven())
+  tab.finger_down(css("#trade-chart"), x_of(40.0), y_of(10.0))
+  tab.finger_move(css("#trade-chart"), x_of(40.0), y_of(30.0))
+  tab.finger_up()
+  expect antennas(tab) == ["30 m", "20 m"] and tab.is_disabled("Undo")
+
+  tab.finger_down(css("#trade-chart"), x_of(40.0), y_of(10.0))
+  tab.finger_up()
+  expect antennas(tab) == ["40 m", "10 m"]
+}
