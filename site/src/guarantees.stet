@@ -47,15 +47,9 @@ pub proof fn swapping_keeps_the_cost(link: Link) {
     link.cost(here) == other.cost(there)
   }
 
-  if cheapest(link) is some(best) {
-    swapping_keeps_the_verdict(link, best)
-    prove is_option(other, best.swapped())
-  }
+  if cheapest(link) is some(best) { swapping_keeps_the_verdict(link, best) }
 
-  if cheapest(other) is some(best) {
-    swapping_keeps_the_verdict(link, best.swapped())
-    prove is_option(link, best.swapped())
-  }
+  if cheapest(other) is some(best) { swapping_keeps_the_verdict(link, best.swapped()) }
 }
 
 // Rounding never passes a link that has something in its way.
@@ -134,7 +128,6 @@ proof fn the_gap_holds_the_room(link: Link, pair: Pair, point: Point, air: Air) 
   (a, b) = (clearance.antenna_level(link, :a, pair.a), clearance.antenna_level(link, :b, pair.b))
   scaling_keeps_order(needed, clearance.beam_level(link, pair, point), length)
   scaling_keeps_order(needed * length, a * far + b * near, diameter)
-  scaling_keeps_order(near * far * 100 * 1000, bulge * diameter, length)
 }
 
 proof fn squares_keep_order(
@@ -152,12 +145,9 @@ proof fn squares_keep_order(
   claim gap >= 0
     and gap * gap * 100 * 100 * 1_000_000 * divisor >= share * share * square * parts * parts
 
-  scaling_keeps_order(radius * share, 100 * room, parts)
   (small, large) = (radius * share * parts, 100_000 * gap)
   prove 0 <= small <= large
-  prove small * small <= large * large
   scaling_keeps_order(small * small, large * large, divisor)
-  scaling_keeps_order(square, radius * radius * divisor, share * share * parts * parts)
 }
 
 proof fn scaling_keeps_order(small: Int, large: Int, factor: Int) {

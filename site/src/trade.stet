@@ -121,6 +121,7 @@ pub fn cheapest(link: Link) -> Pair? {
 
   var best: Pair? = none
   for below, least in least_heights(link) {
+    // The best so far is an option, and beats any other whose A has been tried.
     invariant if best is some(found) { is_option(link, found) }
     invariant every option: Pair {
       if option.a <= below and is_option(link, option) {
