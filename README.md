@@ -16,7 +16,7 @@ It's written in Stet, and runs in the browser with no server. Stet's pages are e
 - **Enter** the frequency, the length, up to six air conditions, and each mast's height, price and taken positions.
 - **Open** a CSV survey with the columns `distance_km` and `ground_m`, and optionally `trees_m` and `name`. **Save** downloads the plan, or the points with their margins.
 
-The plan is kept in the browser. Every change can be undone, until the page is reloaded or another tab changes the plan.
+The plan is kept in the browser. The last 200 changes can be undone, until the page is reloaded or another tab changes the plan.
 
 ## The rules
 

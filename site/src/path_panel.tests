@@ -63,3 +63,10 @@ test "the zone is drawn in full, even where only part of it has to be clear" {
   expect is_drawn_at(tab, ".ray", 127.29) and is_drawn_at(tab, ".zone", 143.1)
   expect is_drawn_at(tab, ".limit", 117.8)
 }
+
+test "the axes' labels stand where their figures are drawn" {
+  tab = open_link(38, 20)
+  (elevation, distance) = (css(".elevation", text: "100 m"), css(".distance", text: "4 km"))
+  expect tab.attribute(elevation, "y")?.to_float() == spot_at(tab, 0, 100.0).y + 4.0
+  expect tab.attribute(distance, "x")?.to_float() == spot_at(tab, 4000, 0.0).x
+}

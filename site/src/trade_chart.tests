@@ -65,3 +65,16 @@ test "a finger that scrolls the page over the plot moves nothing, but a tap does
   tab.finger_up()
   expect antennas(tab) == ["40 m", "10 m"]
 }
+
+test "mast A is along the bottom and mast B is up the side, with B's taken band across" {
+  var link = link_over(knoll)
+  (link.b.height, link.b.taken) = (40, [Span { from: 11, to: 15 }])
+  tab = open_link(30, 20, link: link)
+  expect tab.texts(css(".title:not([transform])")) == ["A · West, m"]
+  expect tab.texts(css(".title[transform]")) == ["B · East, m"]
+  expect (pages.number_of(tab, ".band", "y") - y_of(15.5)).abs() < 0.01
+
+  across = tab.attribute(css(".figure[text-anchor=middle]", text: "40"), "x")?.to_float() else 0.0
+  up = tab.attribute(css(".figure[text-anchor=end]", text: "40"), "y")?.to_float() else 0.0
+  expect (across - x_of(40.0)).abs() < 0.01 and (up - 4.0 - y_of(40.0)).abs() < 0.01
+}
