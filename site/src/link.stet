@@ -52,13 +52,27 @@ pub fn Link.cost(self, pair: Pair) -> Int { pair.a * @a.price + pair.b * @b.pric
 // These three do nothing if that would leave too many air conditions or none, or if there's none at
 // that position.
 pub fn Link.add_air(edit self, take air: Air) {
+  claim self == Link { ..old self, airs: @airs }
+  claim if old @airs.size < max_airs { @airs == old @airs + [air] } else { @airs == old @airs }
+
   if @airs.size < max_airs { @airs.push(air) }
 }
 
 pub fn Link.remove_air(edit self, index: Size) {
+  spec before = old @airs
+  claim self == Link { ..old self, airs: @airs }
+  claim if before.size > 1 and index < before.size {
+    @airs == before[..index] + before[index + 1..]
+  } else {
+    @airs == before
+  }
+
   if @airs.size > 1 and index < @airs.size { _ = @airs.remove(index) }
 }
 
 pub fn Link.change_air(edit self, index: Size, make_change: fn(edit Air)) {
+  claim self == Link { ..old self, airs: @airs } and @airs.size == old @airs.size
+  claim every other, air in old @airs { other == index or @airs[other] == air }
+
   if index < @airs.size { make_change(edit @airs[index]) }
 }

@@ -50,3 +50,10 @@ test "air conditions are added up to six, and removed down to one" {
   for _ in 0..5 { tab.click("Remove air 2") }
   expect verdict(tab) == "Link passes, 4.8 m to spare" and tab.is_disabled("Remove air 1")
 }
+
+test "removing a mild air condition leaves the harsh one to be checked" {
+  tab = open_link(38, 20)
+  tab.click("Remove air 1")
+  expect verdict(tab) == "Link fails, 1.0 m short"
+  expect tab.value("Name of air 1") == "Sub-refractive" and tab.value("k factor of air 1") == "0.67"
+}
