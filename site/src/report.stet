@@ -21,9 +21,33 @@ pub fn Line.point(self) -> Point {
   Point { at: @at, ground: @ground, trees: @trees, name: @name.trim() }
 }
 
-pub fn lines(plan: Plan) -> List<Line> { plan.link.profile.points.map(point => line(plan, point)) }
+pub fn lines(plan: Plan) -> List<Line> {
+  spec points = plan.link.profile.points
+  claim result.size == points.size
+  claim every i, point in points { result[i] == line(plan, point) }
+
+  // The table and the verdict never disagree.
+  claim (every each_line in result { each_line.margin >= 0 })
+    == clearance.is_clear(plan.link, plan.heights)
+
+  plan.link.profile.points.map(point => line(plan, point))
+}
 
 fn line(plan: Plan, point: Point) -> Line {
+  require point.at <= plan.link.profile.length
+  claim result.at == point.at and result.name == point.name
+  claim result.ground == point.ground and result.trees == point.trees
+
+  // It shows no more room than any air condition leaves, and names one that leaves just that much.
+  claim every air in plan.link.airs {
+    100 * result.margin.units <= clearance.margin(plan.link, plan.heights, point, air)
+  }
+
+  claim any air in plan.link.airs {
+    result.air == wording.air_name(air)
+      and clearance.margin(plan.link, plan.heights, point, air) < 100 * (result.margin.units + 1)
+  }
+
   worst = plan.link.airs.max_by(air => clearance.level_needed(plan.link, point, air))
     else panic("a link has an air condition")
   Line {
