@@ -1,6 +1,6 @@
 import test_tabs { BrowserTab, css }
 import ./mast { Span }
-import ./pages { antennas, open_link, verdict }
+import ./pages { antennas, open_link, point_at_path, recommended, verdict }
 import ./samples { knoll, link_over }
 
 with test_tabs
@@ -40,4 +40,41 @@ test "the page says why no pair passes" {
   tab = open_link(5, 5, link: full)
   expect tab.texts(css(".why-not")) == ["Each pair that would clear needs a position that's taken."]
   expect tab.count(css("#trade-chart .best")) == 0
+}
+
+// All that the page says of the link, apart from the side view, whose scale waits for a drag to
+// end.
+fn findings(tab: BrowserTab) -> List<Text> {
+  words = tab.texts(css(".verdict, .readout, .air-choices, .pinch, .recommendation, .own-cost"))
+  words + [tab.attribute(css("#trade-chart .passing"), "points") else panic("the green is drawn")]
+}
+
+test "the recommendation follows a brush stroke before it's let go" {
+  tab = open_link(45, 4)
+  expect recommended(tab) == "A 45 m, B 4 m $5,700"
+  tab.click("Trees")
+  point_at_path(tab, 4000, 45.0)
+  tab.pointer_down()
+  point_at_path(tab, 6000, 45.0)
+
+  // With the knoll's 12 m of trees felled, 3a + b only has to be 90. From so low on mast A, it
+  // takes 5 m at B to reach the 124.5 m that the slope needs at 19 km.
+  expect recommended(tab) == "A 29 m, B 5 m $4,400"
+  expect tab.attribute(css("#trade-chart .best"), "transform") == "translate(174.2,333.8)"
+  tab.press("escape")
+  expect recommended(tab) == "A 45 m, B 4 m $5,700"
+}
+
+test "letting go of a brush changes nothing that the page says" {
+  tab = open_link(45, 4)
+  before = findings(tab)
+  tab.click("Ground")
+  point_at_path(tab, 9000, 70.0)
+  tab.pointer_down()
+
+  // Some pairs clear the lower of these hills, and none clears the higher.
+  point_at_path(tab, 11_000, each(125.0, 170.0))
+  during = findings(tab)
+  tab.pointer_up()
+  expect during == findings(tab) and during != before
 }

@@ -2,7 +2,7 @@ import test_tabs { BrowserTab, css }
 import ./link { Air }
 import ./mast
 import ./samples
-import ./pages { number_of, open_link, spot_at, spots_of, verdict }
+import ./pages { number_of, open_link, point_at_path, spot_at, spots_of, verdict }
 
 with test_tabs
 
@@ -69,4 +69,27 @@ test "the axes' labels stand where their figures are drawn" {
   (elevation, distance) = (css(".elevation", text: "100 m"), css(".distance", text: "4 km"))
   expect tab.attribute(elevation, "y")?.to_float() == spot_at(tab, 0, 100.0).y + 4.0
   expect tab.attribute(distance, "x")?.to_float() == spot_at(tab, 4000, 0.0).x
+}
+
+// The beam crosses the knoll at 138.75 m, and the zone's radius there is 13.69 m.
+test "the readout gives the sum for the air condition that's chosen" {
+  airs: List<Air> = [Air { ..samples.standard, share: 60 }, samples.thin]
+  tab = open_link(43, 6, link: samples.link_over(samples.knoll, airs: airs))
+  in_thin_air: List<Text> = [
+    "5 km", "138.8 m", "105.0 m", "12.0 m", "8.8 m", "13.7 m", "0.8 m short",
+  ]
+  expect tab.texts(css(".readout dd")) == in_thin_air and tab.count(css(".readout .fails")) == 1
+
+  // In standard air it's the slope below mast B that's tightest.
+  tab.click(css(".air-choices .air-0"))
+  expect tab.texts(css(".readout dd"))
+    == ["19.801 km", "126.2 m", "119.1 m", "0.0 m", "0.2 m", "1.9 m", "4.9 m to spare"]
+
+  point_at_path(tab, 5000, 150.0)
+  expect tab.texts(css(".readout dd"))
+    == ["5 km", "138.8 m", "105.0 m", "12.0 m", "4.4 m", "8.2 m", "9.1 m to spare"]
+  expect tab.count(css(".readout .passes")) == 1
+
+  tab.click(css(".air-choices button", text: "Worst case Sub-refractive"))
+  expect tab.texts(css(".readout dd")) == in_thin_air
 }
