@@ -33,28 +33,74 @@ fn is_step(from: Point, to: Point, length: PathLength) -> Bool {
 // Takes surveyed points, which have to be in order from 0 km, and adds points on the straight line
 // between any two that are far apart.
 pub fn Profile.through(surveyed: [Point]) -> Profile? {
+  claim never panics
+  claim (result is not none) == is_survey(surveyed)
+  claim if result is some(made) { made.length == surveyed[surveyed.size - 1].at }
+
+  // No point is lost, and none is made up.
+  claim if result is some(made) {
+    every point in surveyed { made.points.has(point) }
+  }
+
+  claim if result is some(made) {
+    every point in made.points {
+      surveyed.has(point)
+        or any i in 1..surveyed.size { is_filling(point, surveyed[i - 1], surveyed[i]) }
+    }
+  }
+
   length = try PathLength.of((try surveyed.last()).at)
+  if surveyed[0].at != 0 { return none }
   var points: List<Point> = [surveyed[0]]
   for i in 1..surveyed.size {
+    invariant points.size >= i and points[0].at == 0 and points[points.size - 1] == surveyed[i - 1]
+    invariant every point in points { point.at <= surveyed[i - 1].at }
+    invariant every j in 1..points.size { is_step(points[j - 1], points[j], length) }
+    invariant every point in surveyed[..i] { points.has(point) }
+    invariant every point in points {
+      surveyed.has(point)
+        or any j in 1..surveyed.size { is_filling(point, surveyed[j - 1], surveyed[j]) }
+    }
+
     if surveyed[i].at <= surveyed[i - 1].at { return none }
     points.extend(points_between(surveyed[i - 1], surveyed[i], length.units / least_steps))
     points.push(surveyed[i])
   }
 
-  checked(length, points)
-}
-
-fn checked(length: PathLength, take points: List<Point>) -> Profile? {
-  if points.size < 2 or points[0].at != 0 or points[points.size - 1].at != length { return none }
-  if points.any(point => point.at > length) { return none }
-  for i in 1..points.size {
-    if not is_step(points[i - 1], points[i], length) { return none }
-  }
-
   Profile { length, points }
 }
 
-fn points_between(from: Point, to: Point, longest_step: Int) -> List<Point> {
+spec fn is_survey(points: [Point]) -> Bool {
+  points.size >= 2
+    and points[0].at == 0
+    and points[points.size - 1].at >= 0.2
+    and every i in 1..points.size { points[i - 1].at < points[i].at }
+}
+
+// Whether a point is between two others, with its ground and its trees on the straight lines.
+spec fn is_filling(point: Point, from: Point, to: Point) -> Bool {
+  (done, rest) = (point.at.units - from.at.units, to.at.units - point.at.units)
+  done > 0
+    and rest > 0
+    and point.name == ""
+    and is_on_line(point.ground.units, from.ground.units, to.ground.units, done, rest)
+    and is_on_line(point.trees.units, from.trees.units, to.trees.units, done, rest)
+}
+
+// A height is never below the line, where it could hide an obstacle, nor a whole tenth above it.
+spec fn is_on_line(tenths: Int, first: Int, second: Int, done: Int, rest: Int) -> Bool {
+  (tenths - 1) * (done + rest) < first * rest + second * done <= tenths * (done + rest)
+}
+
+fn points_between(from: Point, to: Point, longest_step: Meters) -> List<Point> {
+  require from.at < to.at and longest_step >= 2
+  claim every point in result { is_filling(point, from, to) }
+  claim 0 < (result.first() else to).at.units - from.at.units <= longest_step
+  claim 0 < to.at.units - (result.last() else from).at.units <= longest_step
+  claim every i in 1..result.size {
+    0 < result[i].at.units - result[i - 1].at.units <= longest_step
+  }
+
   gap = (to.at - from.at).units
   var steps = gap.ceil_div(longest_step)
 
@@ -66,6 +112,9 @@ fn points_between(from: Point, to: Point, longest_step: Int) -> List<Point> {
 }
 
 fn point_along(from: Point, to: Point, meters: Int) -> Point {
+  require 0 < meters < to.at.units - from.at.units
+  claim result.at.units == from.at.units + meters and is_filling(result, from, to)
+
   rest = (to.at - from.at).units - meters
   Point {
     at: from.at + Kilometers.units(meters),
@@ -75,7 +124,11 @@ fn point_along(from: Point, to: Point, meters: Int) -> Point {
 }
 
 // The height on a straight line, `done` meters after `first` and `rest` before `second`.
-fn blend(first: Tenths, second: Tenths, done: Int, rest: Int) -> Tenths {
+fn blend(first: Elevation, second: Elevation, done: Meters, rest: Meters) -> Tenths {
+  require done + rest > 0
+  claim is_on_line(result.units, first.units, second.units, done, rest)
+  claim min(first, second) <= result <= max(first, second)
+
   Tenths.units((first.units * rest + second.units * done).ceil_div(done + rest))
 }
 

@@ -9,6 +9,13 @@ test "a long stretch is filled in along a straight line" {
   expect profile.points[25] == Point { at: 2.5, ground: 125, trees: 5 }
 }
 
+test "a filled point is rounded up, so that it's never below the surveyed line" {
+  profile = profile_of([bare(0, -0.1), Point { at: 10, ground: 0.1, trees: 0.1 }])
+  expect profile.points[1] == Point { at: 0.1, ground: 0, trees: 0.1 }
+  expect profile.points[50] == Point { at: 5, ground: 0, trees: 0.1 }
+  expect profile.points[51] == Point { at: 5.1, ground: 0.1, trees: 0.1 }
+}
+
 test "points that are out of order, repeated or too few make no profile" {
   expect Profile.through([]) is none
   expect Profile.through([bare(0, 5)]) is none
