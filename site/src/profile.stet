@@ -49,6 +49,12 @@ pub fn Profile.through(surveyed: [Point]) -> Profile? {
     }
   }
 
+  // Points that leave no long gap are taken as they are.
+  claim if result is some(made)
+      and every i in 1..surveyed.size { is_step(surveyed[i - 1], surveyed[i], made.length) } {
+    made.points == surveyed
+  }
+
   length = try PathLength.of((try surveyed.last()).at)
   if surveyed[0].at != 0 { return none }
   var points: List<Point> = [surveyed[0]]
@@ -57,6 +63,10 @@ pub fn Profile.through(surveyed: [Point]) -> Profile? {
     invariant every point in points { point.at <= surveyed[i - 1].at }
     invariant every j in 1..points.size { is_step(points[j - 1], points[j], length) }
     invariant every point in surveyed[..i] { points.has(point) }
+    invariant if every j in 1..i { is_step(surveyed[j - 1], surveyed[j], length) } {
+      points == surveyed[..i]
+    }
+
     invariant every point in points {
       surveyed.has(point)
         or any j in 1..surveyed.size { is_filling(point, surveyed[j - 1], surveyed[j]) }
@@ -95,6 +105,7 @@ spec fn is_on_line(tenths: Int, first: Int, second: Int, done: Int, rest: Int) -
 fn points_between(from: Point, to: Point, longest_step: Meters) -> List<Point> {
   require from.at < to.at and longest_step >= 2
   claim every point in result { is_filling(point, from, to) }
+  claim if to.at.units - from.at.units <= longest_step { result.is_empty() }
   claim 0 < (result.first() else to).at.units - from.at.units <= longest_step
   claim 0 < to.at.units - (result.last() else from).at.units <= longest_step
   claim every i in 1..result.size {
@@ -148,11 +159,25 @@ pub fn Profile.reversed(self) -> Profile {
 
 // The same shape over another length. Of points that land on the same meter, the highest is kept.
 pub fn Profile.stretched(self, length: PathLength) -> Profile {
+  claim never panics
+  claim result.length == length
+  claim result.first() == @first() and result.last() == Point { ..@last(), at: length }
+  claim every point in @points {
+    any kept in result.points { stands_for(kept, length, point, @length) }
+  }
+
   var points: List<Point> = [@first()]
-  for point in @points[1..@points.size - 1] {
-    scaled =
-      point.at.mul_div(length.units, @length.units, :half_even) else panic("it's on the path")
-    at = Kilometers.units(scaled.units.clamp(1, length.units - 1))
+  for i in 1..@points.size - 1 {
+    invariant points.size >= 1 and points[0] == @first()
+    invariant every j in 1..points.size { points[j - 1].at < points[j].at }
+    invariant points[points.size - 1].at <= moved(@points[i - 1].at, @length, length)
+    invariant every point in @points[..i] {
+      any kept in points { stands_for(kept, length, point, @length) }
+    }
+
+    point = @points[i]
+    at = moved(point.at, @length, length)
+    proof moving_keeps_order(@points[i - 1].at, point.at, @length, length)
     if points[points.size - 1].at == at {
       if points[points.size - 1].top() >= point.top() { continue }
       _ = points.pop()
@@ -162,11 +187,50 @@ pub fn Profile.stretched(self, length: PathLength) -> Profile {
   }
 
   points.push(Point { ..@last(), at: length })
+  prove stands_for(points[points.size - 1], length, @last(), @length)
+  prove every point in @points {
+    any kept in points { stands_for(kept, length, point, @length) }
+  }
+
   Profile.through(points) else panic("stretching keeps the points in order")
+}
+
+// Where a point between the masts goes when the path is stretched. It's never onto a mast.
+fn moved(at: Distance, old_length: PathLength, length: PathLength) -> Distance {
+  require at <= old_length
+  claim 0 < result < length
+  claim if 0 < at < old_length {
+    (result.units * old_length.units - at.units * length.units).abs() < old_length.units
+  }
+
+  scaled = at.mul_div(length.units, old_length.units, :half_even) else panic("it's on the path")
+  Kilometers.units(scaled.units.clamp(1, length.units - 1))
+}
+
+proof fn moving_keeps_order(
+  near: Distance,
+  far: Distance,
+  old_length: PathLength,
+  length: PathLength,
+) {
+  require near < far <= old_length
+  claim moved(near, old_length, length) <= moved(far, old_length, length)
+}
+
+// Whether a point on a stretched path is within a meter of an old point's place, and has treetops
+// at least as high.
+spec fn stands_for(kept: Point, length: PathLength, point: Point, old_length: PathLength) -> Bool {
+  kept.ground.units + kept.trees.units >= point.ground.units + point.trees.units
+    and (kept.at.units * old_length.units - point.at.units * length.units).abs() < old_length.units
 }
 
 // The position of the point that's nearest to a place on the path.
 pub fn Profile.nearest(self, meters: Meters) -> Size {
+  claim result < @points.size
+  claim every point in @points {
+    (@points[result].at.units - meters).abs() <= (point.at.units - meters).abs()
+  }
+
   after = min(@points.partition_point(point => point.at.units < meters), @points.size - 1)
   if after == 0 { return 0 }
   is_nearer = meters - @points[after - 1].at.units <= @points[after].at.units - meters
@@ -176,6 +240,10 @@ pub fn Profile.nearest(self, meters: Meters) -> Size {
 // Changes what's at a point, which stays where it is.
 pub fn Profile.set_point(edit self, index: Size, take point: Point) {
   require index < @points.size
+  claim @length == old @length and @points.size == old @points.size
+  claim every i, before in old @points {
+    @points[i] == if i == index { Point { ..point, at: before.at } } else { before }
+  }
 
   @points[index] = Point { ..point, at: @points[index].at }
 }
@@ -183,8 +251,13 @@ pub fn Profile.set_point(edit self, index: Size, take point: Point) {
 // Adds a point, in place of any that's at the same distance.
 pub fn Profile.put(edit self, take point: Point) {
   require point.at <= @length
+  claim never panics
+  claim @length == old @length and @points.has(point)
+  claim every other in old @points { other.at == point.at or @points.has(other) }
+  claim every other in @points { other == point or (old @points).has(other) }
 
-  var points = @points.filter(other => other.at != point.at)
-  points.insert(points.partition_point(other => other.at < point.at), point)
+  var points = @points
+  index = points.partition_point(other => other.at < point.at)
+  if points[index].at == point.at { points[index] = point } else { points.insert(index, point) }
   self = Profile.through(points) else panic("the points are still in order")
 }

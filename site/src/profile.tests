@@ -64,6 +64,27 @@ test "of points that are squeezed together, the highest stays" {
   expect profile.stretched(1).points.has(bare(0.5, 9))
 }
 
+test "it's the treetops that count when points are squeezed together" {
+  wood = Point { at: each(50.01, 50.03), ground: 2, trees: 20, name: "Wood" }
+  around = [bare(0, 0), bare(50.02, 9), wood, bare(100, 0)].sorted_by(point => point.at)
+  expect profile_of(around).stretched(1).points.has(Point { ..wood, at: 0.5 })
+}
+
+test "a point that's squeezed toward a mast doesn't take the place of its foot" {
+  cliffs = [
+    bare(0, 1), bare(0.001, 80), bare(0.002, 0), bare(149.998, 0), bare(149.999, 70), bare(150, 2),
+  ]
+  points = profile_of(cliffs).stretched(0.2).points
+  expect points[..2] == [bare(0, 1), bare(0.001, 80)]
+  expect points[points.size - 2..] == [bare(0.199, 70), bare(0.2, 2)]
+}
+
+test "doubling the length doubles each distance, and changes nothing else" (sketch: Sketch) {
+  before = profile_of(Sketch { ..sketch, length: min(sketch.length, 75) }.points())
+  expect before.stretched(before.length * 2).points
+    == before.points.map(point => Point { ..point, at: point.at * 2 })
+}
+
 test "a point is put between its neighbors, or in place of another" {
   var profile = profile_of([bare(0, 0), bare(10, 0)])
   for point in [bare(0.15, 7), bare(0.2, 8), bare(0, 9)] { profile.put(point) }
