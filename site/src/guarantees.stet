@@ -55,19 +55,52 @@ pub proof fn swapping_keeps_the_cost(link: Link) {
 // Rounding never passes a link that has something in its way.
 pub proof fn a_pass_is_real(link: Link, pair: Pair) {
   require controlling(link, pair).passes()
-  claim every point in link.profile.points {
-    every air in link.airs { truly_clears(link, pair, point, air) }
+  claim all_clear_by(link, pair, 0)
+
+  prove every point in link.profile.points {
+    every air in link.airs { clears_by(link, pair, point, air, 0) }
   } by {
-    a_margin_is_real(link, pair, point, air)
+    rounding_adds_nothing(link, pair, point, air, 0)
   }
 }
 
-// The physics with no rounding, written apart from the code. The gap under the beam is at least the
-// air's share of √(λ · near · far / length), with both sides squared and nothing divided.
-spec fn truly_clears(link: Link, pair: Pair, point: Point, air: Air) -> Bool {
+// Nor does it fail one that has 3 mm to spare.
+pub proof fn a_failure_is_real(link: Link, pair: Pair) {
+  require all_clear_by(link, pair, 3)
+  claim controlling(link, pair).passes()
+
+  prove every point in link.profile.points {
+    every air in link.airs { margin(link, pair, point, air) >= 0 }
+  } by {
+    rounding_takes_little(link, pair, point, air, 0)
+  }
+}
+
+// A margin is never more than the exact one, and is less than 4 mm below it.
+pub proof fn a_margin_is_real(link: Link, pair: Pair, point: Point, air: Air) {
+  require point.at <= link.profile.length
+
+  spec found = margin(link, pair, point, air)
+  claim clears_by(link, pair, point, air, found)
+    and not clears_by(link, pair, point, air, found + 4)
+
+  rounding_adds_nothing(link, pair, point, air, found)
+  rounding_takes_little(link, pair, point, air, found + 1)
+}
+
+spec fn all_clear_by(link: Link, pair: Pair, spare: Int) -> Bool {
+  every point in link.profile.points {
+    every air in link.airs { clears_by(link, pair, point, air, spare) }
+  }
+}
+
+// The physics with no rounding, written apart from the code. With `spare` millimeters taken off it,
+// the gap under the beam is at least the air's share of √(λ · near · far / length). Both sides are
+// squared, and nothing is divided.
+spec fn clears_by(link: Link, pair: Pair, point: Point, air: Air, spare: Int) -> Bool {
   (length, near) = (link.profile.length.units, point.at.units)
-  gap = exact_gap(link, pair, point, air)
-  parts = parts_to_a_meter(link, air)
+  gap = 1000 * exact_gap(link, pair, point, air) - spare * parts_to_a_meter(link, air)
+  parts = 1000 * parts_to_a_meter(link, air)
   hertz = link.frequency.units * 1_000_000
   gap >= 0
     and gap * gap * 100 * 100 * hertz * length
@@ -93,41 +126,65 @@ spec fn exact_gap(link: Link, pair: Pair, point: Point, air: Air) -> Int {
   beam - obstacle - bulge
 }
 
-proof fn a_margin_is_real(link: Link, pair: Pair, point: Point, air: Air) {
-  require point.at <= link.profile.length and margin(link, pair, point, air) >= 0
-  claim truly_clears(link, pair, point, air)
+proof fn rounding_adds_nothing(link: Link, pair: Pair, point: Point, air: Air, spare: Int) {
+  require point.at <= link.profile.length and margin(link, pair, point, air) >= spare
+  claim clears_by(link, pair, point, air, spare)
 
   (near, far) = clearance.distances(link, point)
-  room = clearance.room_needed(link, point, air)
-  gap = exact_gap(link, pair, point, air)
   parts = parts_to_a_meter(link, air)
-  radius = physics.zone_radius(near, far, link.frequency)
-  the_gap_holds_the_room(link, pair, point, air)
+  room = clearance.room_needed(link, point, air)
+  the_gap_is_close(link, pair, point, air)
+  scaling_keeps_order(spare, margin(link, pair, point, air), parts)
   squares_keep_order(
-    gap,
+    1000 * exact_gap(link, pair, point, air) - spare * parts,
     parts,
     room,
-    radius,
+    physics.zone_radius(near, far, link.frequency),
     air.share,
     link.frequency.units * (near + far),
     299_792_458 * near * far,
   )
 }
 
-proof fn the_gap_holds_the_room(link: Link, pair: Pair, point: Point, air: Air) {
-  require point.at <= link.profile.length and margin(link, pair, point, air) >= 0
-  claim 1000 * exact_gap(link, pair, point, air)
-    >= clearance.room_needed(link, point, air) * parts_to_a_meter(link, air)
+// The beam, the bulge, the radius and its share each lose less than a millimeter.
+proof fn rounding_takes_little(link: Link, pair: Pair, point: Point, air: Air, spare: Int) {
+  require point.at <= link.profile.length and margin(link, pair, point, air) < spare
+  claim not clears_by(link, pair, point, air, spare + 3)
+
+  (near, far) = clearance.distances(link, point)
+  parts = parts_to_a_meter(link, air)
+  room = clearance.room_needed(link, point, air)
+  the_gap_is_close(link, pair, point, air)
+  scaling_keeps_order(margin(link, pair, point, air) + 1, spare, parts)
+  squares_fall_short(
+    1000 * exact_gap(link, pair, point, air) - (spare + 3) * parts,
+    parts,
+    room,
+    physics.zone_radius(near, far, link.frequency),
+    air.share,
+    link.frequency.units * (near + far),
+    299_792_458 * near * far,
+  )
+}
+
+// The gap that the code finds is the exact one, or less than 2 mm below it.
+proof fn the_gap_is_close(link: Link, pair: Pair, point: Point, air: Air) {
+  require point.at <= link.profile.length
+
+  spec found = margin(link, pair, point, air) + clearance.room_needed(link, point, air)
+  spec parts = parts_to_a_meter(link, air)
+  claim found * parts <= 1000 * exact_gap(link, pair, point, air) < (found + 2) * parts
 
   (near, far) = clearance.distances(link, point)
   length = link.profile.length.units
   diameter = 2 * air.k.units * 6_371_000
   bulge = physics.bulge(near, far, air.k)
-  needed =
-    100 * (point.ground.units + point.trees.units) + bulge + clearance.room_needed(link, point, air)
+  beam = clearance.beam_level(link, pair, point)
   (a, b) = (clearance.antenna_level(link, :a, pair.a), clearance.antenna_level(link, :b, pair.b))
-  scaling_keeps_order(needed, clearance.beam_level(link, pair, point), length)
-  scaling_keeps_order(needed * length, a * far + b * near, diameter)
+  scaling_keeps_order(beam * length, a * far + b * near, diameter)
+  scaling_keeps_order(a * far + b * near + 1, (beam + 1) * length, diameter)
+  scaling_keeps_order(near * far * 100_000, bulge * diameter, length)
+  scaling_keeps_order((bulge - 1) * diameter, near * far * 100_000, length)
 }
 
 proof fn squares_keep_order(
@@ -140,14 +197,40 @@ proof fn squares_keep_order(
   square: Int,
 ) {
   require parts > 0 and radius >= 0 and share > 0 and divisor > 0
-  require 1000 * gap >= room * parts and 100 * room >= radius * share
+  require gap >= room * parts and 100 * room >= radius * share
   require radius * radius * divisor >= square
-  claim gap >= 0
-    and gap * gap * 100 * 100 * 1_000_000 * divisor >= share * share * square * parts * parts
+  claim gap >= 0 and gap * gap * 100 * 100 * divisor >= share * share * square * parts * parts
 
-  (small, large) = (radius * share * parts, 100_000 * gap)
+  (small, large) = (radius * share * parts, 100 * gap)
   prove 0 <= small <= large
   scaling_keeps_order(small * small, large * large, divisor)
+}
+
+proof fn squares_fall_short(
+  gap: Int,
+  parts: Int,
+  room: Int,
+  radius: Int,
+  share: Int,
+  divisor: Int,
+  square: Int,
+) {
+  require parts > 0 and radius >= 0 and 0 < share <= 100 and divisor > 0
+  require gap < (room - 2) * parts and 100 * (room - 1) < radius * share
+  require radius == 0 or (radius - 1) * (radius - 1) * divisor < square
+  claim gap < 0 or gap * gap * 100 * 100 * divisor < share * share * square * parts * parts
+
+  (small, large) = (100 * gap, (radius - 1) * share * parts)
+  scaling_keeps_order(100 * (room - 2), (radius - 1) * share, parts)
+  if gap >= 0 {
+    prove 0 <= small < large and radius > 0
+    scaling_keeps_order(small * small, large * large, divisor)
+    scaling_keeps_order(
+      (radius - 1) * (radius - 1) * divisor + 1,
+      square,
+      share * share * parts * parts,
+    )
+  }
 }
 
 proof fn scaling_keeps_order(small: Int, large: Int, factor: Int) {
