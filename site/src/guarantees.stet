@@ -1,8 +1,10 @@
-// What a planner can rely on about a verdict. These are only proofs, and none of them runs.
+// What a planner can rely on about a verdict and a recommendation. These are only proofs, and none
+// of them runs.
 import ./clearance { controlling, is_clear, margin }
 import ./link { Air, Link, Pair }
+import ./mast { Mast }
 import ./physics
-import ./profile { Point }
+import ./profile { Point, Profile }
 import ./trade { cheapest, is_option }
 
 // Swapping the two ends changes neither the verdict nor the margin.
@@ -86,6 +88,54 @@ pub proof fn a_margin_is_real(link: Link, pair: Pair, point: Point, air: Air) {
 
   rounding_adds_nothing(link, pair, point, air, found)
   rounding_takes_little(link, pair, point, air, found + 1)
+}
+
+// The recommended pair can be mounted, and clears by the exact formula.
+pub proof fn the_recommendation_works(link: Link) {
+  claim if cheapest(link) is some(best) {
+    has_room(link.a, best.a) and has_room(link.b, best.b) and all_clear_by(link, best, 0)
+  }
+
+  if cheapest(link) is some(best) { a_pass_is_real(link, best) }
+}
+
+// It costs no more than any pair that can be mounted and has 3 mm to spare.
+pub proof fn nothing_that_works_is_cheaper(link: Link, rival: Pair) {
+  require has_room(link.a, rival.a) and has_room(link.b, rival.b) and all_clear_by(link, rival, 3)
+  claim cheapest(link) is some(best) and dollars(link, best) <= dollars(link, rival)
+
+  a_failure_is_real(link, rival)
+}
+
+pub proof fn the_cost_is_right(link: Link, pair: Pair) {
+  claim link.cost(pair) == dollars(link, pair)
+}
+
+// These two are written apart from `Link.can_mount` and `Link.cost`, which the search relies on.
+spec fn has_room(mast: Mast, height: Int) -> Bool {
+  1 <= height <= mast.height and not any span in mast.taken { span.from <= height <= span.to }
+}
+
+spec fn dollars(link: Link, pair: Pair) -> Int { link.a.price * pair.a + link.b.price * pair.b }
+
+// Raising an antenna never fails a link. So if it fails from the tops of both masts, no pair
+// passes.
+pub proof fn raising_keeps_a_pass(link: Link, low: Pair, high: Pair) {
+  require low.a <= high.a and low.b <= high.b and controlling(link, low).passes()
+  claim controlling(link, high).passes()
+
+  prove every point in link.profile.points {
+    clearance.beam_level(link, low, point) <= clearance.beam_level(link, high, point)
+  }
+}
+
+// The points run from one mast to the other, no more than a hundredth of the path apart.
+pub proof fn no_stretch_goes_unchecked(profile: Profile) {
+  spec points = profile.points
+  claim points[0].at == 0 and points[points.size - 1].at == profile.length
+  claim every i in 1..points.size {
+    0 < 100 * (points[i].at.units - points[i - 1].at.units) <= profile.length.units
+  }
 }
 
 spec fn all_clear_by(link: Link, pair: Pair, spare: Int) -> Bool {
