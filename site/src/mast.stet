@@ -35,6 +35,7 @@ pub fn Mast.lowest_free(self, least: Int) -> Height? {
 }
 
 pub fn Mast.mark_taken(edit self, span: Span) {
+  claim self == Mast { ..old self, taken: @taken }
   claim every height: Height {
     @is_free(height) == (old @is_free(height) and not span.from <= height <= span.to)
   }

@@ -10,11 +10,17 @@ pub Plan is Json
 
 // An antenna that would be above its mast comes down to the top.
 pub fn Plan.new(take link: Link, heights: Pair) -> Plan {
+  claim result.link == link
+  claim result.heights.a == if heights.a > link.a.height { link.a.height } else { heights.a }
+  claim result.heights.b == if heights.b > link.b.height { link.b.height } else { heights.b }
+
   fitted = Pair { a: min(heights.a, link.a.height), b: min(heights.b, link.b.height) }
   Plan { link, heights: fitted }
 }
 
 pub fn Plan.change_link(edit self, make_change: fn(edit Link)) {
+  claim self == Plan(@link, old @heights)
+
   var link = copy @link
   make_change(edit link)
   self = Plan(link, @heights)
@@ -22,6 +28,12 @@ pub fn Plan.change_link(edit self, make_change: fn(edit Link)) {
 
 // Moves an antenna as near to a height as its mast allows.
 pub fn Plan.move_antenna(edit self, end: End, height: Int) {
+  claim @link == old @link
+  claim if end == :a { @heights.b == old @heights.b } else { @heights.a == old @heights.a }
+  claim every other in 1..=@link.mast(end).height {
+    (@heights.at(end) - height).abs() <= (other - height).abs()
+  }
+
   match end {
     :a => @heights.a = height.clamp(1, @link.a.height)
     :b => @heights.b = height.clamp(1, @link.b.height)
