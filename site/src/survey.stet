@@ -30,9 +30,7 @@ pub fn read(text: Str) -> Profile {
 
 fn read_points(text: Str) -> List<Point> {
   var reader = csv.named_reader(text, csv.guess_separator(text))
-  if not ["distance_km", "ground_m"].all(name => reader.names.any(it => it.trim() == name)) {
-    fail Unreadable { reason: "its first line has to name the columns distance_km and ground_m" }
-  }
+  check_headings(reader.names.map(name => Text(name.trim())))
 
   var points = List<Point>()
   while reader.next() {
@@ -48,6 +46,18 @@ fn read_points(text: Str) -> List<Point> {
   }
 
   points
+}
+
+fn check_headings(headings: [Text]) {
+  if not headings.has("distance_km") or not headings.has("ground_m") {
+    fail Unreadable { reason: "its first line has to name the columns distance_km and ground_m" }
+  }
+
+  // Other columns are passed over, and a link could pass if the trees went with them.
+  if headings.has("trees_m") { return }
+  if headings.first_where(heading => heading.lower_ascii().starts_with("tree")) is some(other) {
+    fail Unreadable { reason: "its trees have to be in a column named trees_m, and not {other}" }
+  }
 }
 
 fn to_point(row: Row, previous: Point?) -> Point {

@@ -26,6 +26,19 @@ test "a survey that can't be used says why" {
   expect reason("{head}0,5,\n3,,\n").contains("ground_m")
 }
 
+test "trees under another heading are refused, and not left out" {
+  heading = each("Trees_m", "trees", "tree_height_m")
+  expect reason("distance_km,ground_m, {heading}\n0,5,0\n1,5,30\n2,5,0\n")
+    == "its trees have to be in a column named trees_m, and not {heading}"
+}
+
+test "other columns are passed over" {
+  wood = Point { at: 1, ground: 5, trees: 30 }
+  expect read("distance_km,ground_m, trees_m,tree_kind\n0,5,,\n1,5,30,oak\n").last() == wood
+  expect read("street,distance_km,ground_m\nHigh,0,5\nLow,1,5\n").last()
+    == Point { ..wood, trees: 0 }
+}
+
 test "a survey may have 5,000 points, and no more" {
   rows = List.filled_by(5001, i => "{Kilometers.units(i * 30)},7\n")
   expect read("distance_km,ground_m\n" + rows[..5000].join("")).points.size == 5000
