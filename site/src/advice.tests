@@ -27,6 +27,7 @@ test "an antenna at a taken position is pointed out" {
   expect tab.texts(css(".verdict .badge")) == ["A 45 m is taken", "B 4 m is taken"]
   tab.press_in("Antenna B", "up")
   expect tab.texts(css(".verdict .badge")) == ["A 45 m is taken"]
+  expect tab.texts(css(".antenna.clashes")) == ["45 m"]
 }
 
 test "the page says why no pair passes" {

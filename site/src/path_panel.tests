@@ -93,3 +93,47 @@ test "the readout gives the sum for the air condition that's chosen" {
   tab.click(css(".air-choices button", text: "Worst case Sub-refractive"))
   expect tab.texts(css(".readout dd")) == in_thin_air
 }
+
+// The marks that are green on a pass. The last three are for the air condition that's drawn.
+fn green_marks(tab: BrowserTab) -> List<Text> {
+  marks: List<Text> = [".verdict", ".here", ".yours", ".beam", ".pinch", ".readout div"]
+  marks.filter(mark => tab.count(css("{mark}.passes")) == 1)
+}
+
+const tick = "M20 6 9 17l-5-5"
+
+fn has_tick(tab: BrowserTab) -> Bool { tab.attribute(css(".seal path"), "d") == tick }
+
+test "nothing is green that doesn't pass" {
+  tab = open_link(39, 20)
+  expect green_marks(tab) == [] and not has_tick(tab)
+  expect tab.texts(css(".air-choices .passes")) == ["4.1 m to spare"]
+  expect tab.texts(css(".air-choices .fails")) == ["0.3 m short"]
+
+  tab.click(css(".air-choices .air-0"))
+  expect green_marks(tab) == [".beam", ".pinch", ".readout div"]
+
+  tab.press_in("Antenna B", "up")
+  expect green_marks(tab) == [".verdict", ".here", ".yours", ".beam", ".pinch", ".readout div"]
+  expect has_tick(tab)
+}
+
+test "the verdict names the air condition that controls, wherever it's listed" {
+  airs: List<Air> = [samples.standard, samples.thin, Air { name: "", k: 3 }]
+  tab = open_link(38, 20, link: samples.link_over(samples.knoll, airs: airs))
+  expect tab.texts(css(".obstacle"))
+    == ["Controlling obstacle: Trees on Knoll at 5 km, in Sub-refractive air (k = 0.67)."]
+  expect tab.texts(css(".air-choices span"))
+    == ["Worst case", "Standard", "Sub-refractive", "Unnamed"]
+}
+
+test "the ground is redrawn under a brush before it's let go" {
+  tab = open_link(38, 20)
+  tab.click("Trees")
+  point_at_path(tab, 4000, 45.0)
+  tab.pointer_down()
+  point_at_path(tab, 6000, 45.0)
+  expect spots_of(tab, ".canopy") == spots_of(tab, ".ground")
+  tab.press("escape")
+  expect spots_of(tab, ".canopy") != spots_of(tab, ".ground")
+}
