@@ -19,6 +19,7 @@ test "a stroke sets every point that it crosses, in either direction" {
   (from, to) = each((left, right), (right, left))
   draw_line(edit land, :ground, from, to)
   expect land.points[9..16].map(it => it.ground.units / 10) == [100, 110, 105, 100, 95, 90, 100]
+  expect land.points.all(point => point.trees == 5)
 }
 
 test "a stroke of treetops leaves the ground, and fells the trees where it's below that" {

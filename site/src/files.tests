@@ -1,5 +1,7 @@
 import csv
 import test_tabs { BrowserTab, css }
+import ./examples { Example }
+import ./link { Link }
 import ./pages { antennas, open_link, saved_plan, verdict }
 
 with test_tabs
@@ -50,4 +52,18 @@ test "a file that can't be used changes nothing, and the page says why" {
   drop(tab, "no-air.json", concat([no_air.bytes[..start + 8], no_air.bytes[end..]]))
   expect tab.is_visible("Couldn't open no-air.json: it isn't a plan from this page.")
   expect tab.is_disabled("Undo")
+}
+
+test "a survey leaves the masts, the frequency and the air conditions as they were" {
+  before = Example.ridges.plan()
+  tab = open_link(before.heights.a, before.heights.b, link: before.link)
+  drop(tab, "lake.csv", "distance_km,ground_m\n0,0\n50,0\n")
+  after = saved_plan(tab).link
+  expect after.profile.length == 50 and after == Link { ..before.link, profile: after.profile }
+}
+
+test "a file that's too large isn't read" {
+  tab = open_link(38, 20)
+  drop(tab, "huge.csv", "distance_km,ground_m\n0,0\n50,0\n".pad_end(4_000_001, fill: '\n'))
+  expect tab.is_visible("Couldn't open huge.csv: it's too large.") and tab.is_disabled("Undo")
 }

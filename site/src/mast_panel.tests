@@ -1,5 +1,6 @@
 import test_tabs { css, role }
 import ./pages { antennas, enter, open_link, recommended, saved_plan }
+import ./samples
 
 with test_tabs
 
@@ -60,4 +61,13 @@ test "a stretch has to be given, and to be on the mast" {
   expect tab.is_visible("Enter the heights that are taken.")
   enter(tab, field("b", "from"), "61")
   expect tab.is_visible("This mast is only 60 m tall.") and saved_plan(tab).link.b.taken == []
+}
+
+test "freeing one stretch leaves the others taken" {
+  var link = samples.link_over(samples.knoll)
+  link.a.taken = [Span { from: 5, to: 9 }, Span { from: 5, to: 20 }, Span { from: 45, to: 58 }]
+  link.b.taken = link.a.taken
+  tab = open_link(30, 30, link: link)
+  tab.click("Free 5–9 m on mast A")
+  expect tab.texts(css("#mast-a li")) == ["5–20 m", "45–58 m"] and saved_plan(tab).link.b == link.b
 }

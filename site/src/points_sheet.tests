@@ -65,3 +65,42 @@ test "a new point can become the obstacle" {
     and tab.has_text(css(".obstacle"), "Silo at 10 km")
   expect tab.value("Name") == ""
 }
+
+test "a point that only just clears isn't marked as blocked" {
+  tab = open_link(40, 18)
+  tab.click("Points")
+  tab.click("Margin")
+  expect first_row(tab) == "5.000 105.0 12.0 0.0 Knoll" and tab.count(css(".blocked")) == 0
+}
+
+test "a new point's trees count" {
+  tab = open_table()
+  tab.type("Km from A", "10")
+  tab.type("Elevation, m", "100")
+  tab.type("Tree height, m", "30")
+  tab.click("Set point")
+  expect verdict(tab) == "Link fails, 18.6 m short"
+}
+
+test "a pasted block reaches each of its points, as one step" {
+  tab = open_link(38, 20)
+  before = saved_plan(tab)
+  tab.click("Points")
+  tab.click(css("td", text: "98.0"))
+  tab.paste("Profile points", "91\t3\n92\t4.5\n")
+
+  points = saved_plan(tab).link.profile.points
+  expect points[1..3]
+    == [Point { at: 0.196, ground: 91, trees: 3 }, Point { at: 0.392, ground: 92, trees: 4.5 }]
+  expect points[3..] == before.link.profile.points[3..]
+  tab.press("ctrl+z")
+  expect saved_plan(tab) == before
+}
+
+test "a point's distance can't be typed over" {
+  tab = open_table()
+  before = saved_plan(tab)
+  tab.click(css("td", text: "5.000"))
+  for key in ["7", "enter"] { tab.press(key) }
+  expect saved_plan(tab) == before
+}

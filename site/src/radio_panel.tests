@@ -1,5 +1,6 @@
 import test_tabs { css }
 import ./pages { enter, open_link, saved_plan, verdict }
+import ./samples
 
 with test_tabs
 
@@ -56,4 +57,24 @@ test "removing a mild air condition leaves the harsh one to be checked" {
   tab.click("Remove air 1")
   expect verdict(tab) == "Link fails, 1.0 m short"
   expect tab.value("Name of air 1") == "Sub-refractive" and tab.value("k factor of air 1") == "0.67"
+}
+
+test "each row's fields change that row's air condition" {
+  tab = open_link(40, 20)
+  enter(tab, "Name of air 1", " Dawn ")
+  enter(tab, "k factor of air 1", "0.9")
+  enter(tab, "Zone to clear in air 1", "80")
+  expect saved_plan(tab).link.airs == [Air { name: "Dawn", k: 0.9, share: 80 }, samples.thin]
+}
+
+test "the air conditions on offer have the usual k factors, and need the whole zone" {
+  tab = open_link(40, 20)
+  tab.click("Add an air condition")
+  expect tab.texts(css("#radio [role=menuitem]")) == [
+    "Standard air (k = 1.33)",
+    "Unbent air (k = 1)",
+    "Sub-refractive air (k = 0.67)",
+    "Ground fog air (k = 0.5)",
+    "Super-refractive air (k = 3)",
+  ]
 }
