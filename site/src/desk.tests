@@ -1,5 +1,7 @@
 import test_tabs { BrowserTab, css, open_tab }
+import ./link { Pair }
 import ./pages { antennas, open_link, point_at_path, saved_plan, spot_at, verdict }
+import ./samples
 
 with test_tabs
 
@@ -104,4 +106,52 @@ test "the page goes on working when nothing can be saved" {
   tab.press_in("Antenna A", "end")
   tab.press_in("Antenna A", "down")
   expect antennas(tab) == ["59 m", "20 m"]
+}
+
+test "a key that's pressed during a drag keeps the drag, as a step of its own" {
+  tab = open_link(30, 20)
+  pull_antenna_a(tab, 30.0, 42.0)
+  tab.press_in("Antenna B", "pagedown")
+  point_at_path(tab, 0, 150.0)
+  tab.pointer_up()
+  expect antennas(tab) == ["42 m", "10 m"]
+  tab.press("home")
+  expect antennas(tab) == ["42 m", "1 m"]
+  for _ in 0..2 { tab.click("Undo") }
+  expect antennas(tab) == ["42 m", "20 m"]
+}
+
+test "a second finger takes over, and what the first one did is kept" {
+  tab = open_link(30, 20)
+  chart = css("#path-chart")
+  (a, b) = (spot_at(tab, 0, 130.0), spot_at(tab, 20_000, 140.0))
+  tab.finger_down(chart, a.x, a.y)
+  tab.finger_move(chart, a.x, spot_at(tab, 0, 150.0).y)
+  tab.finger_down(chart, b.x, b.y, finger: 2)
+  tab.finger_move(chart, a.x, spot_at(tab, 0, 110.0).y)
+  tab.finger_up()
+  tab.finger_move(chart, b.x, spot_at(tab, 20_000, 160.0).y, finger: 2)
+  tab.finger_up(finger: 2)
+  expect antennas(tab) == ["50 m", "40 m"] and saved_plan(tab).heights == Pair { a: 50, b: 40 }
+}
+
+test "Redo during a drag isn't overwritten when the pointer is let go" {
+  tab = open_link(30, 20)
+  tab.press_in("Antenna B", "up")
+  tab.press("ctrl+z")
+  pull_antenna_a(tab, 30.0, 42.0)
+  tab.press("ctrl+shift+z")
+  tab.pointer_up()
+  expect antennas(tab) == ["30 m", "21 m"]
+}
+
+test "the last 200 changes can be undone" {
+  set_time_limit(180s)
+  var tall = samples.link_over(samples.knoll)
+  tall.a.height = 300
+  tab = open_link(10, 20, link: tall)
+  tab.focus("Antenna A")
+  for _ in 0..201 { tab.press("up") }
+  for _ in 0..200 { tab.press("ctrl+z") }
+  expect antennas(tab) == ["11 m", "20 m"] and tab.is_disabled("Undo")
 }
