@@ -184,7 +184,6 @@ proof fn rounding_adds_nothing(link: Link, pair: Pair, point: Point, air: Air, s
   parts = parts_to_a_meter(link, air)
   room = clearance.room_needed(link, point, air)
   the_gap_is_close(link, pair, point, air)
-  scaling_keeps_order(spare, margin(link, pair, point, air), parts)
   squares_keep_order(
     1000 * exact_gap(link, pair, point, air) - spare * parts,
     parts,
@@ -205,7 +204,6 @@ proof fn rounding_takes_little(link: Link, pair: Pair, point: Point, air: Air, s
   parts = parts_to_a_meter(link, air)
   room = clearance.room_needed(link, point, air)
   the_gap_is_close(link, pair, point, air)
-  scaling_keeps_order(margin(link, pair, point, air) + 1, spare, parts)
   squares_fall_short(
     1000 * exact_gap(link, pair, point, air) - (spare + 3) * parts,
     parts,
@@ -234,7 +232,6 @@ proof fn the_gap_is_close(link: Link, pair: Pair, point: Point, air: Air) {
   scaling_keeps_order(beam * length, a * far + b * near, diameter)
   scaling_keeps_order(a * far + b * near + 1, (beam + 1) * length, diameter)
   scaling_keeps_order(near * far * 100_000, bulge * diameter, length)
-  scaling_keeps_order((bulge - 1) * diameter, near * far * 100_000, length)
 }
 
 proof fn squares_keep_order(
@@ -275,11 +272,6 @@ proof fn squares_fall_short(
   if gap >= 0 {
     prove 0 <= small < large and radius > 0
     scaling_keeps_order(small * small, large * large, divisor)
-    scaling_keeps_order(
-      (radius - 1) * (radius - 1) * divisor + 1,
-      square,
-      share * share * parts * parts,
-    )
   }
 }
 

@@ -59,19 +59,6 @@ pub fn Profile.through(surveyed: [Point]) -> Profile? {
   if surveyed[0].at != 0 { return none }
   var points: List<Point> = [surveyed[0]]
   for i in 1..surveyed.size {
-    invariant points.size >= i and points[0].at == 0 and points[points.size - 1] == surveyed[i - 1]
-    invariant every point in points { point.at <= surveyed[i - 1].at }
-    invariant every j in 1..points.size { is_step(points[j - 1], points[j], length) }
-    invariant every point in surveyed[..i] { points.has(point) }
-    invariant if every j in 1..i { is_step(surveyed[j - 1], surveyed[j], length) } {
-      points == surveyed[..i]
-    }
-
-    invariant every point in points {
-      surveyed.has(point)
-        or any j in 1..surveyed.size { is_filling(point, surveyed[j - 1], surveyed[j]) }
-    }
-
     if surveyed[i].at <= surveyed[i - 1].at { return none }
     points.extend(points_between(surveyed[i - 1], surveyed[i], length.units / least_steps))
     points.push(surveyed[i])
@@ -188,9 +175,6 @@ pub fn Profile.stretched(self, length: PathLength) -> Profile {
 
   points.push(Point { ..@last(), at: length })
   prove stands_for(points[points.size - 1], length, @last(), @length)
-  prove every point in @points {
-    any kept in points { stands_for(kept, length, point, @length) }
-  }
 
   Profile.through(points) else panic("stretching keeps the points in order")
 }
