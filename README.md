@@ -45,23 +45,52 @@ It checks clearance only. It knows nothing of power, rain, reflections or interf
 
 ## What's proved
 
-These hold for every link that the page can hold.
+These hold for every link that the page can hold. "The exact formula" is the one above with no rounding, on the figures as they're kept. It's written apart from the code, in `guarantees.stet`.
 
-- The verdict is a pass exactly when no point's margin is negative in any air condition, and the controlling obstacle has the least margin of all (`clearance.stet`).
-- Margins are worked out in whole millimeters, and rounding never passes a link that the exact formula would fail. That formula is written out separately (`guarantees.stet`).
-- The recommended pair is whole meters, on the masts, at no taken position, and passes. No such pair costs less, and there's no recommendation only if there's no such pair (`trade.stet`).
-- The heights that the trade plot is drawn from divide the pairs that pass from those that fail, exactly (`trade.stet`).
-- Swapping the ends changes neither the verdict, the margin nor the cheapest pair's cost (`guarantees.stet`). If obstacles or pairs tie, a different one may be named.
-- A profile always runs in order from one mast to the other with no long gap, and an antenna is never above its mast. A profile that's built from points, and a plan that's read from a file, are checked for this each time.
+**The verdict** (`clearance.stet`, `guarantees.stet`, `report.stet`)
+
+- It's a pass exactly when no point's margin is negative in any air condition, and the controlling obstacle has the least margin of all.
+- A margin is never more than the exact formula's, and is less than 4 mm below it. A link that passes truly clears, and one that truly clears with 3 mm to spare passes. One with less to spare may fail.
+- Raising an antenna never turns a pass into a failure.
+- The table and the CSV are made from a line for each point, with its least margin in any air condition, rounded down. Some line is negative exactly when the link fails.
+
+**The recommendation** (`trade.stet`, `guarantees.stet`)
+
+- It's whole meters, on the masts, at no taken position, and passes. No such pair costs less, and there's no recommendation only if there's no such pair.
+- That holds by the exact formula too, except that a pair with less than 3 mm to spare may be passed over.
+- A pair's cost is each height times its own mast's price, and a tie goes to the pair whose higher antenna is lower.
+- The heights that the trade plot is drawn from divide the pairs that pass from those that fail, exactly.
+
+**Swapping the ends** changes neither the verdict, the margin nor the cheapest pair's cost (`guarantees.stet`). If obstacles or pairs tie, a different one may be named.
+
+**What's entered is what's judged** (`profile.stet`, `link.stet`, `mast.stet`, `plan.stet`)
+
+- A profile runs in order from one mast to the other, with its points no more than a hundredth of the path apart.
+- Any points that run in order from 0 to at least 0.2 km make a profile, which has every one of them. The only others are between two of those, with the ground and the trees each on the straight line or less than 0.1 m above it.
+- Setting a point keeps all those at other distances, and adds no other.
+- Stretching keeps both ends. Each point leaves one within a meter of its new place, with treetops at least as high. That stretching raises nothing is only tested.
+- Adding or removing an air condition does just that, unless it would leave none or more than six. Changing one leaves the others alone.
+- Marking a stretch as taken takes those positions, and no others.
+- An antenna is never above its mast. Moving one changes nothing else, and a change to the link only moves an antenna that its mast has become too short for.
+
+The proofs stop at plain functions. None says that a control calls the right one, or that the page shows its answer.
+
+## What's checked as it runs
+
+A plan from a file or from the browser's storage is checked each time that it's read, for its ranges, its profile's order and gaps, its number of air conditions and its antennas' heights. If it fails, it isn't used.
 
 ## What's only tested
 
-- That rounding takes at most 4 mm off a margin, against the textbook formula in floats.
-- The sum that gives a pair's cost, which the proof of the cheapest pair relies on.
-- Filling gaps, stretching, the brushes, and reading and writing files.
-- All that the page draws and says, including the obstacle's name and the table's margins, and its dragging, fields, undo and saving.
+- The brushes, and reading and writing files, including how a survey's figures are rounded.
+- That the fields, the table and the buttons change what they name, including freeing a taken stretch.
+- All that the page draws and says, including the obstacle's name, the readout's sum and what's green, and that it follows a drag.
+- Dragging, undo and saving, including two fingers or two tabs at once.
 
-The largest link, with 5,000 points, six air conditions and 500 m masts, redrew about six times a second under a brush when it was measured.
+## Limits
+
+A link with 5,000 points, six air conditions and 500 m masts redrew about six times a second under a brush when it was measured.
+
+A survey may have 5,000 rows, and filled gaps or added points can take a profile past that. Its CSV is then too long to open again, so save the plan to keep it.
 
 ## The code
 
