@@ -1,5 +1,5 @@
 import csv
-import test_tabs { BrowserTab, css }
+import test_tabs { BrowserTab, css, wait }
 import ./examples { Example }
 import ./link { Link }
 import ./pages { antennas, open_link, saved_plan, verdict }
@@ -66,4 +66,20 @@ test "a file that's too large isn't read" {
   tab = open_link(38, 20)
   drop(tab, "huge.csv", "distance_km,ground_m\n0,0\n50,0\n".pad_end(4_000_001, fill: '\n'))
   expect tab.is_visible("Couldn't open huge.csv: it's too large.") and tab.is_disabled("Undo")
+}
+
+test "trees that a survey has under an unrelated heading aren't left out in silence" {
+  tab = open_link(38, 20)
+  drop(tab, "wood.csv", "distance_km,ground_m,canopy_m\n0,0,0\n1,0,80\n2,0,0\n")
+  wait(10m)
+  expect tab.is_visible(
+    "Opened wood.csv, but passed over canopy_m. Only ground_m and trees_m count as obstacles."
+  )
+}
+
+test "a plan whose trees are under another name isn't opened without them" {
+  tab = open_link(38, 20)
+  drop(tab, "edited.json", json.encode(saved_plan(tab)).replace(`"trees":12`, `"trees_m":12`))
+  expect verdict(tab) == "Link fails, 1.0 m short"
+  expect tab.is_visible("Couldn't open edited.json: it isn't a plan from this page.")
 }
