@@ -83,3 +83,19 @@ test "a plan whose trees are under another name isn't opened without them" {
   expect verdict(tab) == "Link fails, 1.0 m short"
   expect tab.is_visible("Couldn't open edited.json: it isn't a plan from this page.")
 }
+
+test "a plan is refused if any of its fields has a name that the page doesn't know" {
+  plan = Example.ridges.plan()
+  text = json.encode(plan)
+  names = Set.of(text.split_text(`":`).list().filter_map(part => part.cut_last('"').1.map(Text)))
+  expect names.has("trees") and names.has("taken") and names.has("share")
+
+  tab = open_link(38, 20)
+  for name in names {
+    drop(tab, "{name}.json", text.replace("\"{name}\":", "\"{name}_m\":"))
+    expect tab.is_visible("Couldn't open {name}.json: it isn't a plan from this page.")
+    wait(20s)
+  }
+
+  expect tab.is_disabled("Undo")
+}

@@ -56,3 +56,33 @@ test "the margins are written beside the points" {
   text = write(Plan(link_over(knoll), Pair { a: 38, b: 20 }))
   expect csv.rows(text, ',')[27] == ["5.000", "105.0", "12.0", "Knoll", "-1.0", "Sub-refractive"]
 }
+
+type Place = Int where 0 <= it <= 2
+
+test "no column's figures are without effect, whatever its heading" (
+  heading: Text,
+  place: Place,
+  has_trees: Bool,
+) {
+  // The page writes these two itself, and works them out again.
+  if heading.trim() is "margin_m" | "worst_air" { return }
+
+  var sheets = List<Text>()
+  for figure in ["", "80"] {
+    var sheet = csv.Writer.for_programs(',')
+    var rows: List<List<Text>> = [["distance_km", "ground_m"], ["0", "0"], ["1", "0"], ["2", "0"]]
+    for i, cell in [heading[..], "", figure, ""] {
+      rows[i].insert(place, cell)
+      if has_trees {
+        rows[i].push(if i == 0 { "trees_m" } else { "0" })
+      }
+
+      sheet.write_row(rows[i])
+    }
+
+    sheets.push(sheet.take_text())
+  }
+
+  // The survey is refused, or else the figure is among the points or the columns to warn of.
+  expect reason(sheets[1]) != "it was read" or read(sheets[1]) != read(sheets[0])
+}
