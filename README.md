@@ -38,7 +38,7 @@ Where the brief was silent, the page decides as follows.
 - Positions run from 1 m to the mast's top. An antenna can be tried at a taken one. The page then warns of it, and the verdict is still just about clearance.
 - Points are never more than a hundredth of the path apart, so that a sparse survey can't hide the earth's bulge. Gaps are filled along straight lines, and nothing between two points is checked.
 - Distances are kept to the meter, and elevations and trees to 0.1 m. A survey's figures are rounded to the nearest. A margin is shown rounded against the link, so the figures beside it may add up 0.1 m differently.
-- A survey's other columns are passed over. But if it has no `trees_m`, and another heading starts with "tree", it's refused, so that its trees aren't left out unnoticed.
+- A survey's other columns are passed over, and a warning that stays until it's dismissed names each one that has anything in it. If there's no `trees_m`, and another heading starts with "tree", the survey is refused. So is a plan with a field that the page doesn't know.
 - A new path length stretches the profile. Paths run from 0.2 to 150 km, frequencies from 0.1 to 100 GHz, and masts up to 500 m.
 
 It checks clearance only. It knows nothing of power, rain, reflections or interference.

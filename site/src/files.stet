@@ -15,19 +15,32 @@ pub action open(file: File) {
   name = Files.name(file)
   if Files.size(file) > max_bytes { return refuse(name, "it's too large") }
   text = (await Files.read_text(file)) else return refuse(name, "it isn't UTF-8 text")
-  take_in(text) catch problem { return refuse(name, problem.reason) }
-  toasts.show("Opened {name}.", kind: :success)
+  passed_over = take_in(text) catch problem { return refuse(name, problem.reason) }
+  if passed_over.is_empty() { return toasts.show("Opened {name}.", kind: :success) }
+
+  // The verdict may be wrong without those columns, so this stays until it's dismissed.
+  toasts.show(
+    "Opened {name}, but passed over {passed_over.join(", ")}. Only ground_m and trees_m count as obstacles.",
+    kind: :warning,
+    duration: 0s,
+  )
 }
 
-// A plan replaces everything, while a survey replaces just the ground.
-fn take_in(text: Str) {
+// A plan replaces everything, while a survey replaces just the ground. Returns the columns that
+// weren't read.
+fn take_in(text: Str) -> List<Text> {
   if text.trim().starts_with("\{") {
-    opened = json.try_decode<Plan>(text)
-      else fail Unreadable { reason: "it isn't a plan from this page" }
+    // A misspelled field would otherwise get its default, such as no trees or nothing taken.
+    opened = json.decode_strict<Plan>(text) catch _ {
+      fail Unreadable { reason: "it isn't a plan from this page" }
+    }
+
     desk.change((edit plan) => plan = opened)
+    []
   } else {
-    ground = survey.read(text)
-    desk.change_link((edit link) => link.profile = ground)
+    found = survey.read(text)
+    desk.change_link((edit link) => link.profile = found.profile)
+    found.passed_over
   }
 }
 

@@ -17,22 +17,33 @@ const options = csv.RecordOptions {
   unescape_formulas: true,
 }
 
-pub fn read(text: Str) -> Profile {
-  points = read_points(text) catch problem {
+// `passed_over` names the columns that have something in them, and weren't read. Any of them might
+// hold an obstacle, so the planner has to be told.
+pub data Survey { profile: Profile, passed_over: List<Text> }
+
+// These are written beside the points, and are worked out afresh when the file is opened again.
+const result_columns: List<Text> = ["margin_m", "worst_air"]
+
+pub fn read(text: Str) -> Survey {
+  (points, passed_over) = read_rows(text) catch problem {
     match problem {
       Unreadable(unreadable) => fail unreadable
       else => fail Unreadable { reason: "{problem}" }
     }
   }
 
-  Profile.through(points) else fail Unreadable { reason: "the path has to be at least 0.2 km long" }
+  profile = Profile.through(points)
+    else fail Unreadable { reason: "the path has to be at least 0.2 km long" }
+  Survey { profile, passed_over }
 }
 
-fn read_points(text: Str) -> List<Point> {
+fn read_rows(text: Str) -> (List<Point>, List<Text>) {
   var reader = csv.named_reader(text, csv.guess_separator(text))
-  check_headings(reader.names.map(name => Text(name.trim())))
+  headings = reader.names.map(name => Text(name.trim()))
+  check_headings(headings)
 
-  var points = List<Point>()
+  known = csv.column_names<Row>() + result_columns
+  var points = List<Point>(), passed_over = Set<Text>()
   while reader.next() {
     if points.size == max_rows {
       fail Unreadable { reason: "it has more than {max_rows.with_commas()} points" }
@@ -43,9 +54,13 @@ fn read_points(text: Str) -> List<Point> {
     }
 
     points.push(point)
+    for i, heading in headings {
+      if known.has(heading) or reader.row[i].is_blank() { continue }
+      passed_over.add(if heading.is_empty() { "column {i + 1}" } else { heading })
+    }
   }
 
-  points
+  (points, passed_over.keys())
 }
 
 fn check_headings(headings: [Text]) {
@@ -53,7 +68,7 @@ fn check_headings(headings: [Text]) {
     fail Unreadable { reason: "its first line has to name the columns distance_km and ground_m" }
   }
 
-  // Other columns are passed over, and a link could pass if the trees went with them.
+  // A column that's plainly meant as the trees gets more than a warning.
   if headings.has("trees_m") { return }
   if headings.first_where(heading => heading.lower_ascii().starts_with("tree")) is some(other) {
     fail Unreadable { reason: "its trees have to be in a column named trees_m, and not {other}" }

@@ -8,8 +8,8 @@ fn reason(text: Str) -> Text {
 
 test "a survey needs only distances and ground, which are rounded" {
   expected = profile_of([Point { at: 0, ground: 100.1 }, Point { at: 2.001, ground: -3.5 }])
-  expect read("distance_km, ground_m\n0, 100.12345678901\n\n2.00061, -3.46\n") == expected
-  expect read("\u{feff}ground_m\tdistance_km\r\n100.1\t0\r\n-3.5\t2.001\r\n") == expected
+  expect read("distance_km, ground_m\n0, 100.12345678901\n\n2.00061, -3.46\n").profile == expected
+  expect read("\u{feff}ground_m\tdistance_km\r\n100.1\t0\r\n-3.5\t2.001\r\n").profile == expected
 }
 
 test "a survey that can't be used says why" {
@@ -34,14 +34,19 @@ test "trees under another heading are refused, and not left out" {
 
 test "other columns are passed over" {
   wood = Point { at: 1, ground: 5, trees: 30 }
-  expect read("distance_km,ground_m, trees_m,tree_kind\n0,5,,\n1,5,30,oak\n").last() == wood
-  expect read("street,distance_km,ground_m\nHigh,0,5\nLow,1,5\n").last()
+  expect read("distance_km,ground_m, trees_m,tree_kind\n0,5,,\n1,5,30,oak\n").profile.last() == wood
+  expect read("street,distance_km,ground_m\nHigh,0,5\nLow,1,5\n").profile.last()
     == Point { ..wood, trees: 0 }
+}
+
+test "a column is only said to be passed over if it has something in it" {
+  text = "lat,distance_km,ground_m, roofs_m,notes,,\n51,0,5,, ,,\n52,1,5,9,,,3\n"
+  expect read(text).passed_over == ["lat", "roofs_m", "column 7"]
 }
 
 test "a survey may have 5,000 points, and no more" {
   rows = List.filled_by(5001, i => "{Kilometers.units(i * 30)},7\n")
-  expect read("distance_km,ground_m\n" + rows[..5000].join("")).points.size == 5000
+  expect read("distance_km,ground_m\n" + rows[..5000].join("")).profile.points.size == 5000
   expect reason("distance_km,ground_m\n" + rows.join("")) == "it has more than 5,000 points"
 }
 
@@ -49,7 +54,7 @@ test "what's written reads back" (sketch: Sketch) {
   var points = sketch.points()
   points[0].name = `=Bell, "the" hill`
   plan = Plan(link_over(points), Pair { a: 10, b: 10 })
-  expect read(write(plan)) == plan.link.profile
+  expect read(write(plan)) == Survey { profile: plan.link.profile, passed_over: [] }
 }
 
 test "the margins are written beside the points" {
