@@ -91,3 +91,10 @@ test "no column's figures are without effect, whatever its heading" (
   // The survey is refused, or else the figure is among the points or the columns to warn of.
   expect reason(sheets[1]) != "it was read" or read(sheets[1]) != read(sheets[0])
 }
+
+test "a full survey whose gap has been filled is saved, and opens again" {
+  rows = List.filled_by(4999, i => "{Kilometers.units(i * 10)},7\n")
+  land = read("distance_km,ground_m\n{rows.join("")}60,7\n").profile
+  expect land.points.size > max_rows
+  expect reason(write(Plan(link_over(land.points), Pair { a: 10, b: 10 }))) == "it was read"
+}
