@@ -1,8 +1,11 @@
 import csv
 import test_tabs { BrowserTab, css, wait }
 import ./examples { Example }
-import ./link { Link }
+import ./link { Air, Link, Pair }
 import ./pages { antennas, open_link, saved_plan, verdict }
+import ./physics
+import ./profile { Kilometers, Point }
+import ./samples { link_over }
 
 with test_tabs
 
@@ -98,4 +101,18 @@ test "a plan is refused if any of its fields has a name that the page doesn't kn
   }
 
   expect tab.is_disabled("Undo")
+}
+
+// No profile has more points than this one, or longer figures, and its names fill their fields.
+test "the largest plan is saved in files that aren't too large to open" {
+  name = "W".repeat(24)
+  points = List.filled_by(physics.max_path_meters + 1, meters => Point {
+    at: Kilometers.units(meters),
+    ground: 9000,
+    trees: 500,
+    name,
+  })
+
+  plan = Plan(link_over(points, airs: [Air { name, k: 0.2 }]), Pair { a: 1, b: 1 })
+  expect json.encode(plan).size < max_bytes and survey.write(plan).size < max_bytes
 }

@@ -98,3 +98,10 @@ test "a full survey whose gap has been filled is saved, and opens again" {
   expect land.points.size > max_rows
   expect reason(write(Plan(link_over(land.points), Pair { a: 10, b: 10 }))) == "it was read"
 }
+
+test "what's written reads back, however many points it has" {
+  count = each(max_rows - 1, max_rows, max_rows + 1, 4 * max_rows)
+  points = List.filled_by(count, i => Point { at: Kilometers.units(i * 7), ground: 7, trees: 3 })
+  plan = Plan(link_over(points), Pair { a: 10, b: 10 })
+  expect read(write(plan)).profile == plan.link.profile
+}
