@@ -90,7 +90,7 @@ A plan from a file or from the browser's storage is checked each time that it's 
 
 A link with 5,000 points, six air conditions and 500 m masts redrew about six times a second under a brush when it was measured.
 
-A survey may have 5,000 rows, and filled gaps or added points can take a profile past that. Its CSV is then too long to open again, so save the plan to keep it.
+A survey may have 5,000 rows, unless the page saved it. A file may have 16 MB, which is room for a point at every meter with a name of 24 letters. The browser keeps about 5 MB, and the page says so if a plan won't fit.
 
 ## The code
 

@@ -6,8 +6,8 @@ import ./desk
 import ./plan { Plan }
 import ./survey { Unreadable }
 
-// This is several times the size of the largest survey, and keeps a wrong file from being read in.
-const max_bytes = 4_000_000
+// This has room for a plan with a point at every meter, and keeps a wrong file from being read in.
+const max_bytes = 16_000_000
 
 pub action open(file: File) {
   queue if running

@@ -67,7 +67,7 @@ test "a survey leaves the masts, the frequency and the air conditions as they we
 
 test "a file that's too large isn't read" {
   tab = open_link(38, 20)
-  drop(tab, "huge.csv", "distance_km,ground_m\n0,0\n50,0\n".pad_end(4_000_001, fill: '\n'))
+  drop(tab, "huge.csv", "distance_km,ground_m\n0,0\n50,0\n".pad_end(16_000_001, fill: '\n'))
   expect tab.is_visible("Couldn't open huge.csv: it's too large.") and tab.is_disabled("Undo")
 }
 

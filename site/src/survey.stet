@@ -42,10 +42,13 @@ fn read_rows(text: Str) -> (List<Point>, List<Text>) {
   headings = reader.names.map(name => Text(name.trim()))
   check_headings(headings)
 
+  // Filled gaps and added points can take a profile past the limit, and what's saved has to open.
+  is_saved_here = result_columns.all(column => headings.has(column))
+
   known = csv.column_names<Row>() + result_columns
   var points = List<Point>(), passed_over = Set<Text>()
   while reader.next() {
-    if points.size == max_rows {
+    if points.size == max_rows and not is_saved_here {
       fail Unreadable { reason: "it has more than {max_rows.with_commas()} points" }
     }
 
