@@ -104,3 +104,12 @@ test "a point's distance can't be typed over" {
   for key in ["7", "enter"] { tab.press(key) }
   expect saved_plan(tab) == before
 }
+
+test "correcting a point's elevation keeps its trees and its name" {
+  tab = open_table()
+  tab.type("Km from A", "5")
+  tab.type("Elevation, m", "106")
+  tab.click("Set point")
+  expect verdict(tab) == "Link fails, 2.0 m short"
+  expect tab.has_text(css(".obstacle"), "Trees on Knoll at 5 km")
+}
