@@ -81,9 +81,7 @@ view PointForm() {
       return
     }
 
-    put_points([
-      Point { at: distance, ground: elevation, trees: @trees else 0, name: @name.trim() },
-    ])
+    put_points([desk.link.profile.entered(distance, elevation, @trees, @name.trim())])
     toasts.show("Set the point at {wording.kilometers(distance)}.")
     (@at, @ground, @trees, @name, @problem) = (none, none, none, "", "")
   }

@@ -245,3 +245,29 @@ pub fn Profile.put(edit self, take point: Point) {
   if points[index].at == point.at { points[index] = point } else { points.insert(index, point) }
   self = Profile.through(points) else panic("the points are still in order")
 }
+
+// A point with the figures that the planner has entered for it. She may leave the last two blank.
+pub fn Profile.entered(
+  self,
+  at: Distance,
+  ground: Elevation,
+  trees: TreeHeight?,
+  name: Str,
+) -> Point {
+  claim result.at == at and result.ground == ground
+  claim if trees is some(height) { result.trees == height }
+  claim name.is_empty() or result.name == name
+
+  // A blank never fells trees or erases a name, and doesn't make any up.
+  claim if trees is none {
+    (any point in @points { point.at == at and point.trees == result.trees })
+      or (result.trees == 0 and every point in @points { point.at != at })
+  }
+
+  claim if name.is_empty() {
+    (any point in @points { point.at == at and point.name == result.name })
+      or (result.name == "" and every point in @points { point.at != at })
+  }
+
+  Point { at, ground, trees: trees else 0, name }
+}
