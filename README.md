@@ -39,6 +39,7 @@ Where the brief was silent, the page decides as follows.
 - Points are never more than a hundredth of the path apart, so that a sparse survey can't hide the earth's bulge. Gaps are filled along straight lines, and nothing between two points is checked.
 - Distances are kept to the meter, and elevations and trees to 0.1 m. A survey's figures are rounded to the nearest. A margin is shown rounded against the link, so the figures beside it may add up 0.1 m differently.
 - A survey's other columns are passed over, and a warning that stays until it's dismissed names each one that has anything in it. If there's no `trees_m`, and another heading starts with "tree", the survey is refused. So is a plan with a field that the page doesn't know.
+- Set point leaves a point's trees and name as they are if those fields are blank. Type 0 to fell the trees, and erase a name in the table.
 - A new path length stretches the profile. Paths run from 0.2 to 150 km, frequencies from 0.1 to 100 GHz, and masts up to 500 m.
 
 It checks clearance only. It knows nothing of power, rain, reflections or interference.
@@ -67,7 +68,7 @@ These hold for every link that the page can hold. "The exact formula" is the one
 
 - A profile runs in order from one mast to the other, with its points no more than a hundredth of the path apart.
 - Any points that run in order from 0 to at least 0.2 km make a profile, which has every one of them. The only others are between two of those, with the ground and the trees each on the straight line or less than 0.1 m above it.
-- Setting a point keeps all those at other distances, and adds no other.
+- Setting a point keeps all those at other distances, and adds no other. It has the figures that were entered, and a blank keeps the trees or the name that were there.
 - Stretching keeps both ends. Each point leaves one within a meter of its new place, with treetops at least as high. That stretching raises nothing is only tested.
 - Adding or removing an air condition does just that, unless it would leave none or more than six. Changing one leaves the others alone.
 - Marking a stretch as taken takes those positions, and no others.

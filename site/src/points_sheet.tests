@@ -113,3 +113,12 @@ test "correcting a point's elevation keeps its trees and its name" {
   expect verdict(tab) == "Link fails, 2.0 m short"
   expect tab.has_text(css(".obstacle"), "Trees on Knoll at 5 km")
 }
+
+test "a point's trees are felled by typing 0" {
+  tab = open_table()
+  tab.type("Km from A", "5")
+  tab.type("Elevation, m", "105")
+  tab.type("Tree height, m", "0")
+  tab.click("Set point")
+  expect saved_plan(tab).link.profile.points.has(Point { at: 5, ground: 105, name: "Knoll" })
+}

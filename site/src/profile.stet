@@ -269,5 +269,11 @@ pub fn Profile.entered(
       or (result.name == "" and every point in @points { point.at != at })
   }
 
-  Point { at, ground, trees: trees else 0, name }
+  there = @points.first_where(point => point.at == at) else Point { at, ground }
+  Point {
+    at,
+    ground,
+    trees: trees else there.trees,
+    name: if name.is_empty() { there.name } else { name },
+  }
 }
