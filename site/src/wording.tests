@@ -25,3 +25,16 @@ test "low ground in the middle of a long path is put down to the earth's curve" 
   expect obstacle(lake, Point { at: 25, ground: 6 }) == "Ground"
   expect obstacle(lake, Point { at: 1, ground: 5 }) == "Ground"
 }
+
+test "a hill between two higher masts isn't put down to the earth's curve" {
+  hill = Point { at: 15, ground: 495 }
+  valleys = profile_of([
+    Point { at: 0, ground: 500 },
+    Point { at: 10, ground: 100 },
+    hill,
+    Point { at: 20, ground: 100 },
+    Point { at: 30, ground: 500 },
+  ])
+
+  expect obstacle(valleys, hill) == "Ground"
+}
