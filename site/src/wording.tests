@@ -1,3 +1,4 @@
+import ./profile { Elevation }
 import ./samples { knoll, profile_of }
 
 test "a margin is rounded against the link" {
@@ -37,4 +38,22 @@ test "a hill between two higher masts isn't put down to the earth's curve" {
   ])
 
   expect obstacle(valleys, hill) == "Ground"
+}
+
+type LongPath = Int where 20 <= it <= 150
+
+test "the earth's curve is only named where it lifts a point more than the land does" (
+  length: LongPath,
+  grounds: [Elevation; 5],
+) {
+  profile = profile_of(List.filled_by(5, i => Point {
+    at: Kilometers.units(length * 250 * i),
+    ground: grounds[i],
+  }))
+
+  for point in profile.points {
+    curve = F64(point.at) * F64(profile.length - point.at) * 1000.0 / (2.0 * 6371.0)
+    expect obstacle(profile, point) != "The earth's curve"
+      or profile.points.all(other => F64(point.ground - other.ground) < curve)
+  }
 }
