@@ -56,10 +56,14 @@ fn landmark_near(profile: Profile, point: Point) -> Text? {
   nearest.name
 }
 
-// Whether this is bare ground that's no higher than either end, on a bulge of 10 m or more.
+// Whether this is bare ground that's no higher than either end, on a bulge of 10 m or more. It also
+// has to be within a tenth of that bulge of the lowest ground, or it's a hill in its own right.
 fn is_lifted_by_the_curve(profile: Profile, point: Point) -> Bool {
   is_low = point.trees == 0 and point.ground <= min(profile.first().ground, profile.last().ground)
-  is_low and physics.bulge(point.at.units, (profile.length - point.at).units, 1) >= 10_000
+  bulge = physics.bulge(point.at.units, (profile.length - point.at).units, 1)
+  is_level =
+    profile.points.all(other => clearance.millimeters(point.ground - other.ground) <= bulge / 10)
+  is_low and is_level and bulge >= 10_000
 }
 
 pub fn air_name(condition: Air) -> Text {
