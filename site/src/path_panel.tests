@@ -137,3 +137,20 @@ test "the ground is redrawn under a brush before it's let go" {
   tab.press("escape")
   expect spots_of(tab, ".canopy") != spots_of(tab, ".ground")
 }
+
+// In thin air the full zone would be 4 m short.
+test "a pass says so if it isn't for the beam's full width" {
+  airs: List<Air> = [Air { ..samples.thin, share: 10 }, Air { name: "Ducting", k: 3 }]
+  tab = open_link(34, 20, link: samples.link_over(samples.knoll, airs: airs))
+  expect verdict(tab) == "Link passes, 2.8 m to spare"
+  expect tab.texts(css(".verdict .shares"))
+    == ["Less than the beam's full width is checked: 10% of the zone in Sub-refractive air."]
+}
+
+test "the readout doesn't call a share of the zone its radius" {
+  airs: List<Air> = [Air { ..samples.standard, share: 60 }, samples.thin]
+  tab = open_link(43, 6, link: samples.link_over(samples.knoll, airs: airs))
+  expect tab.texts(css(".readout dt"))[5] == "− Zone radius"
+  tab.click(css(".air-choices .air-0"))
+  expect tab.texts(css(".readout dt"))[5] == "− 60% of zone"
+}
