@@ -154,3 +154,19 @@ test "the readout doesn't call a share of the zone its radius" {
   tab.click(css(".air-choices .air-0"))
   expect tab.texts(css(".readout dt"))[5] == "− 60% of zone"
 }
+
+test "the verdict gives each share that's been lowered, whichever air condition controls" {
+  airs: List<Air> = [
+    Air { ..samples.standard, share: each(100, 1) },
+    Air { ..samples.thin, share: each(100, 60) },
+    Air { name: "", k: 3, share: each(100, 99) },
+  ]
+
+  tab = open_link(each(20, 60), 20, link: samples.link_over(samples.knoll, airs: airs))
+  words = tab.texts(css(".verdict")).join("")
+  for air in airs {
+    expect words.contains(" {air.share}% of the zone") == (air.share < 100)
+  }
+
+  expect words.contains("%") == airs.any(air => air.share < 100)
+}
