@@ -32,7 +32,7 @@ R is 6,371 km, and k is the air condition's k factor. A point clears if its marg
 
 Where the brief was silent, the page decides as follows.
 
-- The share is 100%, the beam's full width, unless the planner lowers it for an air condition. The page mentions a lower share when that condition controls.
+- The share is 100%, the beam's full width, unless the planner lowers it for an air condition. The verdict gives every share that's been lowered.
 - The controlling obstacle is the point with the least margin in meters. The ground at each mast's foot counts as a point, so an antenna has to be level with any trees there, or above them. "The earth's curve" is only named for bare ground that's close to the lowest on the path.
 - A pair's cost is each antenna's height times its mast's price a meter. Of two pairs that cost the same, the one whose higher antenna is lower wins.
 - Positions run from 1 m to the mast's top. An antenna can be tried at a taken one. The page then warns of it, and the verdict is still just about clearance.

@@ -22,7 +22,7 @@ pub view Readout(point: Point, air: Air) {
       <dt>"− Earth bulge"</dt><dd>{wording.meters(physics.bulge(from_a, from_b, air.k))}</dd>
     </div>
     <div>
-      <dt>"− Zone radius"</dt>
+      <dt>if air.share == 100 { "− Zone radius" } else { "− {air.share}% of zone" }</dt>
       <dd>{wording.meters(clearance.room_needed(desk.link, point, air))}</dd>
     </div>
     <div class={if margin >= 0 { "passes" } else { "fails" }}>

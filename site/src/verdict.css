@@ -6,6 +6,7 @@
 .obstacle { width: 100%; color: var(--muted-foreground) }
 .obstacle span { display: inline-block }
 .obstacle strong { color: var(--foreground) }
+.shares { width: 100%; color: var(--taken); font-size: 0.9rem; font-weight: 600 }
 
 .seal {
   display: grid;

@@ -27,6 +27,7 @@ pub view Verdict() {
         " "
         <span>"at {wording.kilometers(@point.at)}, in {wording.air(@air)}."</span>
       </p>
+      if wording.lowered_shares(desk.link.airs) is some(caveat) { <p class="shares">{caveat}</p> }
     </div>
   </div>
 }

@@ -76,6 +76,14 @@ pub fn air(condition: Air) -> Text {
   "{air_name(condition)} air (k = {trimmed("{condition.k}")}{share})"
 }
 
+// A caveat for the verdict, if any air condition needs less than the whole zone.
+pub fn lowered_shares(airs: [Air]) -> Text? {
+  lowered = airs.filter(it => it.share < 100)
+  if lowered.is_empty() { return none }
+  shares = lowered.map(it => "{it.share}% of the zone in {air_name(it)} air")
+  "Less than the beam's full width is checked: {shares.join(", ")}."
+}
+
 pub fn span(taken: Span) -> Text {
   if taken.from == taken.to { "{taken.from} m" } else { "{taken.from}–{taken.to} m" }
 }
