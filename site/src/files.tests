@@ -116,3 +116,10 @@ test "the largest plan is saved in files that aren't too large to open" {
   plan = Plan(link_over(points, airs: [Air { name, k: 0.2 }]), Pair { a: 1, b: 1 })
   expect json.encode(plan).size < max_bytes and survey.write(plan).size < max_bytes
 }
+
+test "a survey can be dropped on the note that says to drop it" {
+  tab = open_link(60, 60)
+  tab.add_file("lake.csv", "text/csv", "distance_km,ground_m\n0,0\n50,0\n")
+  tab.drop_files(css("footer code", text: "distance_km"), ["lake.csv"])
+  expect verdict(tab) == "Link fails, 38.3 m short"
+}
