@@ -1,5 +1,5 @@
 import csv
-import test_tabs { BrowserTab, css, wait }
+import test_tabs { BoundingBox, BrowserTab, css, wait }
 import ./examples { Example }
 import ./link { Air, Link, Pair }
 import ./pages { antennas, open_link, saved_plan, verdict }
@@ -122,4 +122,18 @@ test "a survey can be dropped on the note that says to drop it" {
   tab.add_file("lake.csv", "text/csv", "distance_km,ground_m\n0,0\n50,0\n")
   tab.drop_files(css("footer code", text: "distance_km"), ["lake.csv"])
   expect verdict(tab) == "Link fails, 38.3 m short"
+}
+
+test "every part of the page takes a drop, out to the edges of a wide window" {
+  tab = open_link(60, 60)
+  tab.resize(2400, 1600)
+  for part in ["h1", ".toolbar", "#path-chart", "#trade-chart", "#radio", "footer"] {
+    tab.add_file("lake.csv", "text/csv", "distance_km,ground_m\n0,0\n50,0\n")
+    tab.drop_files(css(part), ["lake.csv"])
+    expect verdict(tab) == "Link fails, 38.3 m short"
+    tab.click("Undo")
+  }
+
+  zone = tab.bounding_box(css(".drop"))
+  expect zone == BoundingBox { x: 0.0, y: 0.0, width: 2400.0, height: 1600.0 }
 }
