@@ -25,8 +25,8 @@ html, body { background: var(--desk) }
 /* src/screen.stet follows these widths. */
 .page { max-width: 1480px; margin: 0 auto; padding: 0 12px 40px }
 main { display: grid; gap: 16px; grid-template-columns: minmax(0, 1fr) }
-.drop { display: block; padding: 0; border: 0; border-radius: 12px; text-align: start }
-.drop.dropping { outline: 3px dashed var(--primary); outline-offset: 4px }
+.drop { display: block; min-height: 100dvh; padding: 0; border: 0; text-align: start }
+.drop.dropping { outline: 3px dashed var(--primary); outline-offset: -6px }
 
 @media (min-width: 1000px) {
   .page { padding-inline: 24px }

@@ -13,24 +13,28 @@ import ./radio_panel { RadioPanel }
 import ./toolbar { Toolbar }
 
 view Page() {
-  <div class="page" on.keydown={keys.press(event)}>
-    <header class="masthead">
-      <h1><Icon name={icons.radio_tower}/>"Radio Link Clearance"</h1>
-      <Toolbar/>
-    </header>
+  <div on.keydown={keys.press(event)}>
+    // This fills the window, since the browser would open a file that missed it in place of the
+    // page.
     <uploads.DropZone class="drop" on.files={for file in value { files.open(file) }}>
-      <main>
-        <PathPanel/>
-        <Advice/>
-        <div class="settings across">
-          <MastPanel end={:a}/>
-          <RadioPanel/>
-          <MastPanel end={:b}/>
-        </div>
-      </main>
+      <div class="page">
+        <header class="masthead">
+          <h1><Icon name={icons.radio_tower}/>"Radio Link Clearance"</h1>
+          <Toolbar/>
+        </header>
+        <main>
+          <PathPanel/>
+          <Advice/>
+          <div class="settings across">
+            <MastPanel end={:a}/>
+            <RadioPanel/>
+            <MastPanel end={:b}/>
+          </div>
+        </main>
+        <Notes/>
+      </div>
+      <toasts.ToastList/>
+      <tooltips.Tooltips/>
     </uploads.DropZone>
-    <Notes/>
-    <toasts.ToastList/>
-    <tooltips.Tooltips/>
   </div>
 }
