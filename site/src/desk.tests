@@ -155,3 +155,9 @@ test "the last 200 changes can be undone" {
   for _ in 0..200 { tab.press("ctrl+z") }
   expect antennas(tab) == ["11 m", "20 m"] and tab.is_disabled("Undo")
 }
+
+test "the browser's key for Back doesn't lower the antenna" {
+  tab = open_link(40, 20)
+  tab.press_in("Antenna A", "alt+left")
+  expect antennas(tab) == ["40 m", "20 m"]
+}
