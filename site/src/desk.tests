@@ -161,3 +161,12 @@ test "the browser's key for Back doesn't lower the antenna" {
   tab.press_in("Antenna A", "alt+left")
   expect antennas(tab) == ["40 m", "20 m"]
 }
+
+test "a key that's held with Alt, Ctrl or Meta is left to the browser" {
+  tab = open_link(40, 20)
+  modifier = each("alt", "ctrl", "meta")
+  for key in ["up", "down", "left", "right", "pageup", "pagedown", "home", "end"] {
+    tab.press_in("Antenna B", "{modifier}+{key}")
+    expect antennas(tab) == ["40 m", "20 m"]
+  }
+}
