@@ -1,4 +1,4 @@
-// The keyboard's shortcuts.
+// The keyboard's shortcuts, and a slider's keys.
 import widgets/shortcuts { Command }
 import ./desk
 
@@ -21,4 +21,21 @@ pub fn press(event: KeyEvent) {
     :redo => desk.redo()
     :cancel => desk.cancel_drag()
   }
+}
+
+// Where a key takes a slider that's at `now`, or none if the key is left to the browser.
+pub fn slide(event: KeyEvent, now: Int, least: Int, most: Int) -> Int? {
+  if event.alt or event.ctrl or event.meta { return none }
+  wanted = match event.key {
+    "ArrowUp" | "ArrowRight" => now + 1
+    "ArrowDown" | "ArrowLeft" => now - 1
+    "PageUp" => now + 10
+    "PageDown" => now - 10
+    "Home" => least
+    "End" => most
+    else => return none
+  }
+
+  event.prevent_default()
+  wanted.clamp(least, most)
 }

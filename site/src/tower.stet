@@ -1,7 +1,7 @@
 // One mast in the side view, with its antenna.
 import ./desk
+import ./keys
 import ./link { End }
-import ./mast { max_height }
 import ./scale { Spot }
 import ./scene { Scene }
 import ./wording
@@ -15,8 +15,7 @@ pub view Tower(scene: Scene, end: End, on.grab: PointerEvent) {
   live inward = if end == :a { 1.0 } else { -1.0 }
 
   fn press(event: KeyEvent) {
-    wanted = height_for_key(event.key, desk.heights.at(end)) else return
-    event.prevent_default()
+    wanted = keys.slide(event, desk.heights.at(end), 1, @mast.height) else return
     desk.change((edit plan) => plan.move_antenna(end, wanted), is_same_step: event.repeat)
   }
 
@@ -66,16 +65,6 @@ pub view Tower(scene: Scene, end: End, on.grab: PointerEvent) {
       <text x={@inward * 18.0} y="-14">"{@height} m"</text>
     </g>
   </g>
-}
-
-table height_for_key(key: Str, height: Int) -> Int? {
-  "ArrowUp" or "ArrowRight"  | _ => height + 1
-  "ArrowDown" or "ArrowLeft" | _ => height - 1
-  "PageUp"                   | _ => height + 10
-  "PageDown"                 | _ => height - 10
-  "Home"                     | _ => 1
-  "End"                      | _ => max_height
-  _                          | _ => none
 }
 
 // Two legs that taper toward the top, with a zigzag between them.
