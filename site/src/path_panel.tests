@@ -170,3 +170,15 @@ test "the verdict gives each share that's been lowered, whichever air condition 
 
   expect words.contains("%") == airs.any(air => air.share < 100)
 }
+
+test "the keyboard can read out a point that isn't the tightest" {
+  tab = open_link(40, 20)
+  tab.press_in("Point to read out", "home")
+  for _ in 0..10 { tab.press("right") }
+  expect tab.texts(css(".readout dd"))
+    == ["1.96 km", "140.0 m", "80.0 m", "0.0 m", "4.1 m", "9.4 m", "46.4 m to spare"]
+  expect tab.count(css(".cursor")) == 1 and tab.is_disabled("Undo")
+
+  tab.press("tab")
+  expect tab.texts(css(".readout dd"))[0] == "5 km" and tab.count(css(".cursor")) == 0
+}
