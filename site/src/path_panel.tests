@@ -2,7 +2,7 @@ import test_tabs { BrowserTab, css }
 import ./link { Air }
 import ./mast
 import ./samples
-import ./pages { number_of, open_link, point_at_path, spot_at, spots_of, verdict }
+import ./pages { number_of, open_link, point_at_path, saved_plan, spot_at, spots_of, verdict }
 
 with test_tabs
 
@@ -181,4 +181,23 @@ test "the keyboard can read out a point that isn't the tightest" {
 
   tab.press("tab")
   expect tab.texts(css(".readout dd"))[0] == "5 km" and tab.count(css(".cursor")) == 0
+}
+
+test "the keyboard reads out what the pointer does, at every point" {
+  set_time_limit(120s)
+  tab = open_link(38, 20)
+  tab.click(css(".air-choices .air-0"))
+  points = saved_plan(tab).link.profile.points
+  by_pointer = points.map(point => {
+    point_at_path(tab, point.at.units, 150.0)
+    tab.texts(css(".readout dd"))
+  })
+
+  tab.press_in("Point to read out", "end")
+  for figures in reverse by_pointer {
+    expect tab.texts(css(".readout dd")) == figures
+    tab.press("left")
+  }
+
+  expect tab.texts(css(".readout dd")) == by_pointer[0]
 }
