@@ -12,7 +12,7 @@ It's written in Stet, and runs in the browser with no server. Stet's pages are e
 ## Using it
 
 - **Drag an antenna** up its mast, or focus it and use the arrow keys. Dragging in the trade plot moves both. Escape cancels a drag.
-- **Shape the land** with Hills, Ground and Trees, or type exact figures under Points. Point at the picture to see the sum behind any point's margin.
+- **Shape the land** with Hills, Ground and Trees, or type exact figures under Points. Point at the picture to see the sum behind any point's margin, or focus the distance under it and use the arrow keys.
 - **Enter** the frequency, the length, up to six air conditions, and each mast's height, price and taken positions.
 - **Open** a CSV survey with the columns `distance_km` and `ground_m`, and optionally `trees_m` and `name`. **Save** downloads the plan, or the points with their margins.
 

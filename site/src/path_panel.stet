@@ -26,7 +26,7 @@ pub view PathPanel() {
     <Verdict/>
     <ToolChoices tool={edit @tool}/>
     <PathChart shown={@shown} tool={@tool} pointed={edit @pointed}/>
-    <Readout point={desk.link.profile.points[@read_point]} air={desk.link.airs[@shown.air]}/>
+    <Readout index={@read_point} air={desk.link.airs[@shown.air]} on.point={@pointed = value}/>
     <div class="air-choices" role="group" aria-label="Air condition to draw">
       <button class="plain" aria-pressed={@chosen is none} on.click={@chosen_air = none}>
         <span>"Worst case"</span>

@@ -1,17 +1,44 @@
 // The figures behind the margin at one point.
 import ./clearance
 import ./desk
+import ./keys
 import ./link { Air }
-import ./physics
-import ./profile { Point }
+import ./physics { Meters }
 import ./wording
 
-pub view Readout(point: Point, air: Air) {
+// `index` is the point's position in the profile. `on.point` gives the place that the keys have moved
+// to, as pointing at the picture would, and none when the focus leaves.
+pub view Readout(index: Size, air: Air, on.point: Meters?) {
+  fn press(event: KeyEvent) {
+    points = desk.link.profile.points
+    wanted = keys.slide(event, index, 0, points.size - 1) else return
+    on.point(points[wanted].at.units)
+  }
+
+  point = desk.link.profile.points[index]
   (from_a, from_b) = clearance.distances(desk.link, point)
   margin = clearance.margin(desk.link, desk.heights, point, air)
 
   <dl class="readout">
-    <div><dt>"Point"</dt><dd>{wording.kilometers(point.at)}</dd></div>
+    <div>
+      <dt>"Point"</dt>
+      <dd>
+        <span
+          role="slider"
+          tabindex="0"
+          aria-label="Point to read out"
+          aria-valuemin="0"
+          aria-valuemax={desk.link.profile.points.size - 1}
+          aria-valuenow={index}
+          aria-valuetext="{wording.kilometers(point.at)}, {wording.margin(margin)}"
+          data-tip="The arrow keys move along the path"
+          on.keydown={press(event)}
+          on.blur={on.point(none)}
+        >
+          {wording.kilometers(point.at)}
+        </span>
+      </dd>
+    </div>
     <div>
       <dt>"Sight line"</dt>
       <dd>{wording.meters(clearance.beam_level(desk.link, desk.heights, point))}</dd>
