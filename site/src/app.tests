@@ -67,3 +67,14 @@ test "the largest link that can be entered is judged, and can be shaped" {
   tab.click("Two ridges, 24 km")
   expect verdict(tab) == "Link fails, 12.5 m short" and tab.texts(css(".pinch")) == ["12.5 m short"]
 }
+
+const unreadable = "The plan that's kept in this browser can't be read, so this is an example. Your next change will replace it."
+
+test "the planner is told when an example stands in for her plan" {
+  tab = open_blank_tab()
+  tab.store(:local, "plan", `{"link":7}`)
+  tab.visit("/")
+  expect tab.is_visible(unreadable)
+  tab.press_in("Antenna A", "up")
+  expect not tab.is_visible(unreadable)
+}
