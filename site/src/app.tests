@@ -1,4 +1,6 @@
+import json
 import test_tabs { css, open_blank_tab, open_tab }
+import ./examples { Example }
 import ./pages { antennas, open_link, recommended, verdict }
 import ./profile { Kilometers, Point, Tenths }
 import ./samples { link_over, thin }
@@ -78,3 +80,30 @@ test "the planner is told when an example stands in for her plan" {
   tab.press_in("Antenna A", "up")
   expect not tab.is_visible(unreadable)
 }
+
+test "whatever is in storage, the page shows that plan or says that it can't" {
+  sound = json.encode(Example.flats.plan())
+  for stored in [
+    sound,
+    "",
+    "null",
+    sound.first_bytes(sound.size / 2),
+    sound.replace(`"k":0.67`, `"k":0.01`),
+    sound.replace(`"heights":{"a":50`, `"heights":{"a":91`),
+  ] {
+    tab = open_blank_tab()
+    tab.store(:local, "plan", stored)
+    tab.visit("/")
+    is_hers = tab.texts(css(".mast-name")).has("A · North Bluff")
+    expect is_hers == (stored == sound) and tab.is_visible(unreadable) == not is_hers
+
+    // The same goes for what another tab writes.
+    tab.store(:local, "plan", sound)
+    expect not tab.is_visible(unreadable)
+    tab.store(:local, "plan", stored)
+    expect tab.is_visible(unreadable) == not is_hers
+    tab.close()
+  }
+}
+
+test "a first visit has no plan to warn of" { expect not open_tab("/").is_visible(unreadable) }
