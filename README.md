@@ -78,7 +78,7 @@ The proofs stop at plain functions. None says that a control calls the right one
 
 ## What's checked as it runs
 
-A plan from a file or from the browser's storage is checked each time that it's read, for its ranges, its profile's order and gaps, its number of air conditions and its antennas' heights. If it fails, it isn't used.
+A plan from a file or from the browser's storage is checked each time that it's read, for its ranges, its profile's order and gaps, its number of air conditions and its antennas' heights. If it fails, it isn't used, and the page says so.
 
 ## What's only tested
 

@@ -4,6 +4,7 @@ import uploads
 import widgets/toasts
 import widgets/tooltips
 import ./advice { Advice }
+import ./desk
 import ./files
 import ./keys
 import ./mast_panel { MastPanel }
@@ -23,6 +24,12 @@ view Page() {
           <Toolbar/>
         </header>
         <main>
+          if desk.is_unreadable {
+            <p class="panel across danger" role="alert">
+              "The plan that's kept in this browser can't be read, so this is an example. "
+              "Your next change will replace it."
+            </p>
+          }
           <PathPanel/>
           <Advice/>
           <div class="settings across">

@@ -24,6 +24,9 @@ pub live heights = @current.heights
 pub live verdict = clearance.controlling(@link, @heights)
 pub live cheapest = trade.cheapest(@link)
 
+// Whether the first example is standing in for a saved plan that can't be read.
+pub live is_unreadable = @saved.is_unreadable
+
 pub live has_drag = @drag is not none
 pub live can_undo = @history.can_undo()
 pub live can_redo = @history.can_redo()
