@@ -91,3 +91,18 @@ test "a point is put between its neighbors, or in place of another" {
   expect profile.points[..5]
     == [bare(0, 9), bare(0.1, 0), bare(0.15, 7), bare(0.2, 8), bare(0.3, 0)]
 }
+
+// A filled point's ground and trees are each rounded up, which is where the 0.1 m comes from.
+test "stretching puts no point more than 0.1 m above the old ones around it" (
+  sketch: Sketch,
+  length: PathLength,
+) {
+  before = profile_of(sketch.points())
+  (from, to) = (before.length.units, length.units)
+  for point in before.stretched(length).points {
+    expect before.points.any(other => {
+      is_near = (other.at.units * to - point.at.units * from).abs() <= from * (to / least_steps + 3)
+      is_near and point.top() <= other.top() + 0.1
+    })
+  }
+}
