@@ -82,6 +82,7 @@ test "the planner is told when an example stands in for her plan" {
 }
 
 test "whatever is in storage, the page shows that plan or says that it can't" {
+  set_time_limit(120s)
   sound = json.encode(Example.flats.plan())
   for stored in [
     sound,

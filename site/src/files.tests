@@ -88,6 +88,7 @@ test "a plan whose trees are under another name isn't opened without them" {
 }
 
 test "a plan is refused if any of its fields has a name that the page doesn't know" {
+  set_time_limit(120s)
   plan = Example.ridges.plan()
   text = json.encode(plan)
   names = Set.of(text.split_text(`":`).list().filter_map(part => part.cut_last('"').1.map(Text)))

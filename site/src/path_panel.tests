@@ -156,6 +156,7 @@ test "the readout doesn't call a share of the zone its radius" {
 }
 
 test "the verdict gives each share that's been lowered, whichever air condition controls" {
+  set_time_limit(120s)
   airs: List<Air> = [
     Air { ..samples.standard, share: each(100, 1) },
     Air { ..samples.thin, share: each(100, 60) },

@@ -6,8 +6,8 @@ import ./link { Air }
 import ./physics { Meters }
 import ./wording
 
-// `index` is the point's position in the profile. `on.point` gives the place that the keys have moved
-// to, as pointing at the picture would, and none when the focus leaves.
+// `index` is the point's position in the profile. `on.point` gives the place that the keys have
+// moved to, as pointing at the picture would, and none when the focus leaves.
 pub view Readout(index: Size, air: Air, on.point: Meters?) {
   fn press(event: KeyEvent) {
     points = desk.link.profile.points
@@ -49,7 +49,9 @@ pub view Readout(index: Size, air: Air, on.point: Meters?) {
       <dt>"− Earth bulge"</dt><dd>{wording.meters(physics.bulge(from_a, from_b, air.k))}</dd>
     </div>
     <div>
-      <dt>if air.share == 100 { "− Zone radius" } else { "− {air.share}% of zone" }</dt>
+      <dt>
+        if air.share == 100 { "− Zone radius" } else { "− {air.share}% of zone" }
+      </dt>
       <dd>{wording.meters(clearance.room_needed(desk.link, point, air))}</dd>
     </div>
     <div class={if margin >= 0 { "passes" } else { "fails" }}>
