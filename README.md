@@ -9,6 +9,17 @@ It's written in Stet, and runs in the browser with no server. Stet's pages are e
     stet prove          # proves the claims
     stet release        # writes the site to site/dist
 
+## Open questions
+
+The spec doesn't settle these. In the first three, a link can pass that the beam's full width wouldn't clear.
+
+1. **Should the ground between two points be checked?** It isn't, and it matters beside a mast, where the zone widens fastest. On a 50 km, 2.4 GHz path that falls evenly from 500 m at each mast to 0 in the middle, the page recommends 1 m at both ends. Add a point at 0.1 km on that same slope, and the pair is 1.2 m short. The page could fill in closer points near the masts, which would raise some recommendations.
+2. **Should a survey's figures be rounded against the link?** They go to the nearest 0.1 m, so a link that's up to 0.15 m short by the file's own figures can pass. Rounding against it would fail some that clear by twice that.
+3. **May the planner ask for less than the whole zone?** She may, since 60% is a common rule, and the verdict then says so. Without that field, a pass would always be for the full width.
+4. **Should an antenna at a taken position fail the link?** It passes, with a warning. Only the recommendation keeps to free positions.
+5. **Is one kept plan enough?** An example or a file replaces it in every tab, without asking. Only that tab's Undo can bring it back, and not after a reload or a change in another tab. A browser that's killed can also lose its last minute of changes. The page could ask first, or keep earlier plans.
+6. **Should the controlling obstacle be the one with the least margin in meters?** It is, so a link with room to spare often names the ground at a mast's foot. It could be the one that leaves the least share of the zone clear.
+
 ## Using it
 
 - **Drag an antenna** up its mast, or focus it and use the arrow keys. Dragging in the trade plot moves both. Escape cancels a drag.
@@ -82,9 +93,9 @@ A plan from a file or from the browser's storage is checked each time that it's 
 
 ## What's only tested
 
-- The brushes, and reading and writing files, including how a survey's figures are rounded.
+- The brushes, and reading and writing files, including how a survey's figures are rounded, which columns are warned of, and that a saved file opens again.
 - That the fields, the table and the buttons change what they name, including freeing a taken stretch.
-- All that the page draws and says, including the obstacle's name, the readout's sum and what's green, and that it follows a drag.
+- All that the page draws and says, including the obstacle's name, the readout's sum, its warnings and what's green, and that it follows a drag.
 - Dragging, undo and saving, including two fingers or two tabs at once.
 
 ## Limits
