@@ -105,3 +105,9 @@ test "what's written reads back, however many points it has" {
   plan = Plan(link_over(points), Pair { a: 10, b: 10 })
   expect read(write(plan)).profile == plan.link.profile
 }
+
+test "a heading is read the same with a line break after it" {
+  found = read("distance_km,ground_m,\"trees_m\n\"\n0,5,0\n1,5,30\n")
+  expect found.profile.last().trees == 30 and found.passed_over == []
+  expect reason("\"distance_km\n\",distance_km,ground_m\n,0,0\n80,1,0\n") != "it was read"
+}
