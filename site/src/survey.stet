@@ -39,11 +39,11 @@ pub fn read(text: Str) -> Survey {
 
 fn read_rows(text: Str) -> (List<Point>, List<Text>) {
   var reader = csv.named_reader(text, csv.guess_separator(text))
-  headings = reader.names.map(name => Text(name.trim()))
-  check_headings(headings)
+  reader.rename_columns(name => name.trim())
+  check_headings(reader.names)
 
   // Filled gaps and added points can take a profile past the limit, and what's saved has to open.
-  is_saved_here = result_columns.all(column => headings.has(column))
+  is_saved_here = result_columns.all(column => reader.names.has(column))
 
   known = csv.column_names<Row>() + result_columns
   var points = List<Point>(), passed_over = Set<Text>()
@@ -57,7 +57,7 @@ fn read_rows(text: Str) -> (List<Point>, List<Text>) {
     }
 
     points.push(point)
-    for i, heading in headings {
+    for i, heading in reader.names {
       if known.has(heading) or reader.row[i].is_blank() { continue }
       passed_over.add(if heading.is_empty() { "column {i + 1}" } else { heading })
     }
