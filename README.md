@@ -9,17 +9,6 @@ It's written in Stet, and runs in the browser with no server. Stet's pages are e
     stet prove          # proves the claims
     stet release        # writes the site to site/dist
 
-## Open questions
-
-The spec doesn't settle these. In the first three, a link can pass that the beam's full width wouldn't clear.
-
-1. **Should the ground between two points be checked?** It isn't, and it matters beside a mast, where the zone widens fastest. On a 50 km, 2.4 GHz path that falls evenly from 500 m at each mast to 0 in the middle, the page recommends 1 m at both ends. Add a point at 0.1 km on that same slope, and the pair is 1.2 m short. The page could fill in closer points near the masts, which would raise some recommendations.
-2. **Should a survey's figures be rounded against the link?** They go to the nearest 0.1 m, so a link that's up to 0.15 m short by the file's own figures can pass. Rounding against it would fail some that clear by twice that.
-3. **May the planner ask for less than the whole zone?** She may, since 60% is a common rule, and the verdict then says so. Without that field, a pass would always be for the full width.
-4. **Should an antenna at a taken position fail the link?** It passes, with a warning. Only the recommendation keeps to free positions.
-5. **Is one kept plan enough?** An example or a file replaces it in every tab, without asking. Only that tab's Undo can bring it back, and not after a reload or a change in another tab. A browser that's killed can also lose its last minute of changes. The page could ask first, or keep earlier plans.
-6. **Should the controlling obstacle be the one with the least margin in meters?** It is, so a link with room to spare often names the ground at a mast's foot. It could be the one that leaves the least share of the zone clear.
-
 ## Using it
 
 - **Drag an antenna** up its mast, or focus it and use the arrow keys. Dragging in the trade plot moves both. Escape cancels a drag.
@@ -44,7 +33,7 @@ R is 6,371 km, and k is the air condition's k factor. A point clears if its marg
 Where the brief was silent, the page decides as follows.
 
 - The share is 100%, the beam's full width, unless the planner lowers it for an air condition. The verdict gives every share that's been lowered.
-- The controlling obstacle is the point with the least margin in meters. The ground at each mast's foot counts as a point, so an antenna has to be level with any trees there, or above them. "The earth's curve" is only named for bare ground that's close to the lowest on the path.
+- The controlling obstacle is the point with the least margin in meters, since it's the first to fail as both antennas come down. The ground at each mast's foot counts as a point, so an antenna has to be level with any trees there, or above them. "The earth's curve" is only named for bare ground that's close to the lowest on the path.
 - A pair's cost is each antenna's height times its mast's price a meter. Of two pairs that cost the same, the one whose higher antenna is lower wins.
 - Positions run from 1 m to the mast's top. An antenna can be tried at a taken one. The page then warns of it, and the verdict is still just about clearance.
 - Points are never more than a hundredth of the path apart, so that a sparse survey can't hide the earth's bulge. Gaps are filled along straight lines, and nothing between two points is checked.
@@ -100,9 +89,11 @@ A plan from a file or from the browser's storage is checked each time that it's 
 
 ## Limits
 
+A survey's figures round to the nearest 0.1 m, so a link that's up to 0.15 m short by the file's own figures can pass.
+
 A link with 5,000 points, six air conditions and 500 m masts redrew about six times a second under a brush when it was measured.
 
-A survey may have 5,000 rows, unless the page saved it. A file may have 16 MB, which is room for a point at every meter with a name of 24 letters. The browser keeps about 5 MB, and the page says so if a plan won't fit.
+A survey may have 5,000 rows, unless the page saved it. A file may have 16 MB, which is room for a point at every meter with a name of 24 letters. The browser keeps about 5 MB, and the page says so if a plan won't fit. A browser that's killed can lose its last minute of changes.
 
 ## The code
 
