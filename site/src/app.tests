@@ -3,7 +3,7 @@ import test_tabs { css, open_blank_tab, open_tab }
 import ./examples { Example }
 import ./pages { antennas, open_link, recommended, verdict }
 import ./profile { Kilometers, Point, Tenths }
-import ./samples { link_over, thin }
+import ./samples { link_over, thin, valley }
 
 with test_tabs
 
@@ -108,3 +108,15 @@ test "whatever is in storage, the page shows that plan or says that it can't" {
 }
 
 test "a first visit has no plan to warn of" { expect not open_tab("/").is_visible(unreadable) }
+
+// At 0.1 km the beam is 3 m above the slope. The bulge is 0.29 m, and the zone's radius is 3.53 m.
+test "a link fails if its beam cuts the slope below a mast" {
+  tab = open_link(1, 1, link: valley())
+  expect verdict(tab) == "Link fails, 0.9 m short"
+  expect tab.has_text(css(".obstacle"), "Ground at 0.1 km")
+  expect recommended(tab) == "A 2 m, B 2 m $400"
+  tab.click("Swap ends")
+  expect verdict(tab) == "Link fails, 0.9 m short"
+  tab.click("Use these heights")
+  expect verdict(tab) == "Link passes, 0.1 m to spare"
+}

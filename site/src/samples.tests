@@ -50,3 +50,15 @@ pub const knoll: List<Point> = [
   Point { at: 5.1, ground: 50 },
   Point { at: 20, ground: 120 },
 ]
+
+// 50 km at 2.4 GHz, falling evenly from 500 m at each mast to the sea in the middle.
+pub fn valley() -> Link {
+  slopes = [
+    Point { at: 0, ground: 500 },
+    Point { at: 25, ground: 0 },
+    Point { at: 50, ground: 500 },
+  ]
+  var link = link_over(slopes, airs: [standard])
+  (link.frequency, link.b.price) = (2.4, 100)
+  link
+}
