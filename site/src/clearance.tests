@@ -1,4 +1,5 @@
 import ./physics { Frequency }
+import ./profile { Kilometers, PathLength }
 import ./samples { Sketch, knoll, link_over, standard, thin }
 
 // At the knoll the bulge is 8.79 m in thin air and the zone's radius is 13.69 m.
@@ -43,15 +44,14 @@ test "a point that just touches the zone clears" {
 }
 
 // The textbook's formulas in floats and meters, which share no code with the page's.
-fn textbook_margin(link: Link, pair: Pair, point: Point, air: Air) -> F64 {
-  length = F64(link.profile.length) * 1000.0
-  near = F64(point.at) * 1000.0
+fn textbook_margin(link: Link, pair: Pair, near: F64, top: F64, air: Air) -> F64 {
+  length = F64(link.profile.length.units)
   far = length - near
   start = F64(link.profile.points[0].ground) + F64(pair.a)
   end = F64(link.profile.last().ground) + F64(pair.b)
   bulge = near * far / (2.0 * F64(air.k) * 6_371_000.0)
   radius = (0.299792458 / F64(link.frequency) * near * far / length).sqrt()
-  obstacle = F64(point.ground) + F64(point.trees) + bulge
+  obstacle = top + bulge
   start + (end - start) * near / length - obstacle - radius * F64(air.share) / 100.0
 }
 
@@ -65,8 +65,49 @@ test "the margin is the textbook's, or up to 4 mm less" (
   link = Link { ..link_over(sketch.points(), airs: [first, second]), frequency }
   var least = 1.0e9
   for point in link.profile.points {
-    for air in link.airs { least = min(least, textbook_margin(link, pair, point, air)) }
+    (near, top) = (F64(point.at.units), F64(point.ground) + F64(point.trees))
+    for air in link.airs {
+      least = min(least, textbook_margin(link, pair, near, top, air))
+    }
   }
 
   expect -0.001 <= least * 1000.0 - F64(controlling(link, pair).margin) <= 4.0
+}
+
+// The least margin at any whole meter, with the treetops on straight lines between the points.
+fn walked_margin(link: Link, pair: Pair, air: Air) -> F64 {
+  points = link.profile.points
+  var least = 1.0e9
+  for i in 1..points.size {
+    (from, to) = (points[i - 1].at.units, points[i].at.units)
+    (first, second) = (F64(points[i - 1].top()), F64(points[i].top()))
+    for meters in from..=to {
+      top = first + (second - first) * F64(meters - from) / F64(to - from)
+      least = min(least, textbook_margin(link, pair, F64(meters), top, air))
+    }
+  }
+
+  least
+}
+
+// How many meters the ground falls in a kilometer. The zone only cuts a slope that's gentle.
+type Fall = Int where 0 <= it <= 300
+
+// The limit is the one that README.md gives.
+test "no meter of a slope is much tighter than the verdict says" (
+  length: PathLength,
+  fall: Fall,
+  frequency: Frequency,
+  air: Air,
+  pair: Pair,
+) {
+  floor = Point {
+    at: Kilometers.units(length.units / 2),
+    ground: Tenths.units(max(90_000 - fall * length.units / 200, 0)),
+  }
+
+  slopes = [Point { at: 0, ground: 9000 }, floor, Point { at: length, ground: 9000 }]
+  link = Link { ..link_over(slopes, airs: [air]), frequency }
+  unseen = F64(controlling(link, pair).margin) / 1000.0 - walked_margin(link, pair, air)
+  expect unseen <= 0.45 / F64(frequency).sqrt() + 0.05 / F64(air.k)
 }

@@ -136,6 +136,12 @@ pub proof fn no_stretch_goes_unchecked(profile: Profile) {
   claim every i in 1..points.size {
     0 < 100 * (points[i].at.units - points[i - 1].at.units) <= profile.length.units
   }
+
+  // Nor are two further apart than either is from either mast, unless they're within 10 m.
+  claim every i in 1..points.size {
+    (near, far) = (points[i - 1].at.units, points[i].at.units)
+    far - near <= 10 or (far - near <= near and far - near <= profile.length.units - far)
+  }
 }
 
 spec fn all_clear_by(link: Link, pair: Pair, spare: Int) -> Bool {
