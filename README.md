@@ -26,17 +26,23 @@ At a point that's d₁ from one mast and d₂ from the other:
 
 R is 6,371 km, and k is the air condition's k factor. A point clears if its margin is zero or more.
 
-1. **A link passes only if every profile point clears under every entered air condition.**
+1. **A link passes only if every place that's checked clears under every entered air condition.**
 2. **Recommended heights are whole meters at free mounting positions, and are the cheapest pair that passes.**
-3. **Swapping the two ends never changes the verdict.**
+3. **Swapping the two ends, or entering the survey from the other end, never changes the verdict.**
+
+Between two points, the ground and the trees are straight lines. Every point is checked, and neighboring places that are checked are never further apart than:
+
+- a hundredth of the path, so that a sparse survey can't hide the earth's bulge;
+- either one's distance from its nearer mast, where the zone widens fastest, unless they're within 10 m of each other.
+
+For the first, a survey's long gaps are filled with points. For the second, a gap that's too wide is also checked wherever it's 10, 20, 30, 50, 100, 200, 300, 500, 1,000 or 1,500 m from a mast. Those places aren't saved in a plan, so they follow any edit. The table, the CSV and the readout have them, and one becomes a point if it's typed over, or its CSV is opened.
 
 Where the brief was silent, the page decides as follows.
 
 - The share is 100%, the beam's full width, unless the planner lowers it for an air condition. The verdict gives every share that's been lowered.
-- The controlling obstacle is the point with the least margin in meters, since it's the first to fail as both antennas come down. The ground at each mast's foot counts as a point, so an antenna has to be level with any trees there, or above them. "The earth's curve" is only named for bare ground that's close to the lowest on the path.
+- The controlling obstacle is the place with the least margin in meters, since it's the first to fail as both antennas come down. The ground at each mast's foot counts as a point, so an antenna has to be level with any trees there, or above them. "The earth's curve" is only named for bare ground that's close to the lowest on the path.
 - A pair's cost is each antenna's height times its mast's price a meter. Of two pairs that cost the same, the one whose higher antenna is lower wins.
 - Positions run from 1 m to the mast's top. An antenna can be tried at a taken one. The page then warns of it, and the verdict is still just about clearance.
-- Points are never more than a hundredth of the path apart, so that a sparse survey can't hide the earth's bulge. Gaps are filled along straight lines, and nothing between two points is checked.
 - Distances are kept to the meter, and elevations and trees to 0.1 m. A survey's figures are rounded to the nearest. A margin is shown rounded against the link, so the figures beside it may add up 0.1 m differently.
 - A survey's other columns are passed over, and a warning that stays until it's dismissed names each one that has anything in it. If there's no `trees_m`, and another heading starts with "tree", the survey is refused. So is a plan with a field that the page doesn't know.
 - Set point leaves a point's trees and name as they are if those fields are blank. Type 0 to fell the trees, and erase a name in the table.
@@ -50,10 +56,12 @@ These hold for every link that the page can hold. "The exact formula" is the one
 
 **The verdict** (`clearance.stet`, `guarantees.stet`, `report.stet`)
 
-- It's a pass exactly when no point's margin is negative in any air condition, and the controlling obstacle has the least margin of all.
-- A margin is never more than the exact formula's, and is less than 4 mm below it. A link that passes truly clears, and one that truly clears with 3 mm to spare passes. One with less to spare may fail.
+- It's a pass exactly when no checked place's margin is negative in any air condition, and the controlling obstacle has the least margin of all.
+- A margin is never more than the exact formula's, and is less than 4 mm below it. A link that passes truly clears at those places, and one that truly clears with 3 mm to spare passes. One with less to spare may fail.
 - Raising an antenna never turns a pass into a failure.
-- The table and the CSV are made from a line for each point, with its least margin in any air condition, rounded down. Some line is negative exactly when the link fails.
+- The table and the CSV are made from a line for each checked place, with its least margin in any air condition, rounded down. Some line is negative exactly when the link fails.
+
+**The places that are checked** include every point, run from one mast to the other, and keep to both spacings above. Any that isn't a point has its ground and its trees each on the straight line, or less than 0.1 m above it (`profile.stet`, `guarantees.stet`).
 
 **The recommendation** (`trade.stet`, `guarantees.stet`)
 
@@ -82,12 +90,15 @@ A plan from a file or from the browser's storage is checked each time that it's 
 
 ## What's only tested
 
+- That a survey from the other end gives the same ground, and the limit below on what's missed between two places.
 - The brushes, and reading and writing files, including how a survey's figures are rounded, which columns are warned of, and that a saved file opens again.
 - That the fields, the table and the buttons change what they name, including freeing a taken stretch.
 - All that the page draws and says, including the obstacle's name, the readout's sum, its warnings and what's green, and that it follows a drag.
 - Dragging, undo and saving, including two fingers or two tabs at once.
 
 ## Limits
+
+Nothing between two neighboring places is checked, and the zone's edge curves a little below the straight line there. So a link that passes can be short between them by up to 0.45 / √f + 0.05 / k meters, with f in GHz. In standard air that's 0.33 m at 2.4 GHz, 0.15 m at 18 GHz and 1.5 m at 0.1 GHz. Nor can the page know of an obstacle that the survey missed.
 
 A survey's figures round to the nearest 0.1 m, so a link that's up to 0.15 m short by the file's own figures can pass.
 

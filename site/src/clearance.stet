@@ -48,14 +48,14 @@ pub fn margin(link: Link, pair: Pair, point: Point, air: Air) -> Int {
   beam_level(link, pair, point) - level_needed(link, point, air)
 }
 
-// The rule: every point clears in every air condition.
+// The rule: every place clears in every air condition.
 pub spec fn is_clear(link: Link, pair: Pair) -> Bool {
-  every point in link.profile.points {
+  every point in link.places() {
     every air in link.airs { margin(link, pair, point, air) >= 0 }
   }
 }
 
-// The margin at one point in one air condition, which are given by their positions in the link.
+// The margin at one of a link's places in one of its air conditions, each given by its position.
 pub data Reading { point: Size, air: Size, margin: Int }
 
 pub fn Reading.passes(self) -> Bool { @margin >= 0 }
@@ -63,13 +63,11 @@ pub fn Reading.passes(self) -> Bool { @margin >= 0 }
 // The point with the least margin in one air condition.
 pub fn tightest(link: Link, pair: Pair, air: Size) -> Reading {
   require air < link.airs.size
-  claim result.air == air and result.point < link.profile.points.size
-  claim result.margin == margin(link, pair, link.profile.points[result.point], link.airs[air])
-  claim every point in link.profile.points {
-    result.margin <= margin(link, pair, point, link.airs[air])
-  }
+  claim result.air == air and result.point < link.places().size
+  claim result.margin == margin(link, pair, link.places()[result.point], link.airs[air])
+  claim every point in link.places() { result.margin <= margin(link, pair, point, link.airs[air]) }
 
-  points = link.profile.points
+  points = link.places()
   var least = Reading { point: 0, air, margin: margin(link, pair, points[0], link.airs[air]) }
   for index, point in points {
     here = margin(link, pair, point, link.airs[air])
@@ -83,10 +81,9 @@ pub fn tightest(link: Link, pair: Pair, air: Size) -> Reading {
 pub fn controlling(link: Link, pair: Pair) -> Reading {
   claim never panics
   claim result.passes() == is_clear(link, pair)
-  claim result.air < link.airs.size and result.point < link.profile.points.size
-  claim result.margin
-    == margin(link, pair, link.profile.points[result.point], link.airs[result.air])
-  claim every point in link.profile.points {
+  claim result.air < link.airs.size and result.point < link.places().size
+  claim result.margin == margin(link, pair, link.places()[result.point], link.airs[result.air])
+  claim every point in link.places() {
     every air in link.airs { result.margin <= margin(link, pair, point, air) }
   }
 

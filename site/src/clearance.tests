@@ -6,7 +6,7 @@ import ./samples { Sketch, knoll, link_over, standard, thin }
 test "the knoll controls, in the air that bends the beam least" {
   link = link_over(knoll)
   reading = controlling(link, Pair { a: 40, b: 20 })
-  expect link.profile.points[reading.point].name == "Knoll"
+  expect link.places()[reading.point].name == "Knoll"
   expect link.airs[reading.air] == thin
   expect reading.margin == 140_000 - 117_000 - 8786 - 13_689
 }
@@ -28,7 +28,7 @@ test "a bare line of sight isn't enough" {
 test "the earth's curve blocks a long path over flat water" {
   link = link_over([Point { at: 0, ground: 0 }, Point { at: 50, ground: 0 }], airs: [standard])
   reading = controlling(link, Pair { a: 60, b: 60 })
-  expect link.profile.points[reading.point].at == 25
+  expect link.places()[reading.point].at == 25
   expect reading.margin == 60_000 - 36_880 - 24_992
 }
 
@@ -64,7 +64,7 @@ test "the margin is the textbook's, or up to 4 mm less" (
 ) {
   link = Link { ..link_over(sketch.points(), airs: [first, second]), frequency }
   var least = 1.0e9
-  for point in link.profile.points {
+  for point in link.places() {
     (near, top) = (F64(point.at.units), F64(point.ground) + F64(point.trees))
     for air in link.airs {
       least = min(least, textbook_margin(link, pair, near, top, air))

@@ -21,6 +21,7 @@ pub live current: Plan = @drag?.draft else @settled
 
 pub live link = @current.link
 pub live heights = @current.heights
+pub live checked = @link.profile.checked()
 pub live verdict = clearance.controlling(@link, @heights)
 pub live cheapest = trade.cheapest(@link)
 

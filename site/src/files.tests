@@ -1,8 +1,8 @@
 import csv
-import test_tabs { BoundingBox, BrowserTab, css, wait }
+import test_tabs { BoundingBox, BrowserTab, css, open_blank_tab, wait }
 import ./examples { Example }
 import ./link { Air, Link, Pair }
-import ./pages { antennas, open_link, saved_plan, verdict }
+import ./pages { antennas, open_link, recommended, saved_plan, verdict }
 import ./physics
 import ./profile { Kilometers, Point }
 import ./samples { link_over }
@@ -39,7 +39,7 @@ test "the profile is downloaded with its margins" {
   tab = open_link(38, 20)
   tab.click("Save")
   tab.click("The points and their margins, as CSV")
-  expect csv.rows(tab.downloads()[0].text(), ',')[27][..5]
+  expect csv.rows(tab.downloads()[0].text(), ',')[32][..5]
     == ["5.000", "105.0", "12.0", "Knoll", "-1.0"]
 }
 
@@ -137,4 +137,34 @@ test "every part of the page takes a drop, out to the edges of a wide window" {
 
   zone = tab.bounding_box(css(".drop"))
   expect zone == BoundingBox { x: 0.0, y: 0.0, width: 2400.0, height: 1600.0 }
+}
+
+// The texts are written out as the page saved them before it checked between points.
+test "a plan or a survey that was saved earlier opens, and is checked beside its masts" {
+  figures = List.filled_by(101, i => (Kilometers.units(500 * i), 10 * (i - 50).abs()))
+  points = figures.map(
+    ((at, ground)) => `{"at":` + "{at},\"ground\":{ground}" + `.0,"trees":0.0,"name":""}`
+  )
+  mast = `{"name":"","height":60,"price":100,"taken":[]}`
+  plan = `{"link":{"profile":{"length":50.000,"points":[`
+    + points.join(",")
+    + `]},"frequency":2.400,"airs":[{"name":"Standard","k":1.33,"share":100}],`
+    + `"a":`
+    + mast
+    + `,"b":`
+    + mast
+    + `},"heights":{"a":1,"b":1}}`
+  rows = figures.map(((at, ground)) => "{at},{ground}.0,0.0,,1.0,Standard\r\n")
+  sheet = "distance_km,ground_m,trees_m,name,margin_m,worst_air\r\n{rows.join("")}"
+  answers = ["Link fails, 0.9 m short", "A 2 m, B 2 m $400"]
+
+  tab = open_blank_tab()
+  tab.store(:local, "plan", plan)
+  tab.visit("/")
+  expect verdict(tab) == answers[0] and recommended(tab) == answers[1]
+  for text in [plan, sheet] {
+    drop(tab, "lake.csv", "distance_km,ground_m\n0,0\n50,0\n")
+    drop(tab, "earlier.txt", text)
+    expect verdict(tab) == answers[0] and recommended(tab) == answers[1]
+  }
 }

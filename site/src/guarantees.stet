@@ -4,7 +4,7 @@ import ./clearance { controlling, is_clear, margin }
 import ./link { Air, Link, Pair }
 import ./mast { Mast }
 import ./physics
-import ./profile { Point, Profile }
+import ./profile { Point, Profile, bridges }
 import ./trade { cheapest, is_option }
 
 // Swapping the two ends changes neither the verdict nor the margin.
@@ -13,32 +13,58 @@ pub proof fn swapping_keeps_the_verdict(link: Link, pair: Pair) {
   claim is_clear(other, pair.swapped()) == is_clear(link, pair)
   claim controlling(other, pair.swapped()).margin == controlling(link, pair).margin
 
-  // Each point has the same margin as its mirror image, and each mirror image as its point.
-  points = link.profile.points
-  mirrors = other.profile.points
-  last = points.size - 1
-  prove every i in 0..points.size {
-    every air in link.airs {
-      margin(other, pair.swapped(), mirrors[last - i], air) == margin(link, pair, points[i], air)
-    }
-  } by {
-    swapping_keeps_a_margin(link, pair, i, air)
+  // Each place has the same margin as its mirror image, and each mirror image as its place.
+  prove every place in link.places() { other.places().has(mirrored(place, link.profile)) } by {
+    a_mirror_is_checked(link.profile, other.profile, place)
   }
 
-  prove every i in 0..points.size {
-    every air in link.airs {
-      margin(other, pair.swapped(), mirrors[i], air) == margin(link, pair, points[last - i], air)
+  prove every place in other.places() { link.places().has(mirrored(place, link.profile)) } by {
+    a_mirror_is_checked(other.profile, link.profile, place)
+  }
+
+  (here, there) = (controlling(link, pair), controlling(other, pair.swapped()))
+  swapping_keeps_a_margin(link, pair, link.places()[here.point], link.airs[here.air])
+  swapping_keeps_a_margin(
+    link,
+    pair,
+    mirrored(other.places()[there.point], link.profile),
+    link.airs[there.air],
+  )
+}
+
+spec fn mirrored(point: Point, profile: Profile) -> Point {
+  require point.at <= profile.length
+
+  Point { ..point, at: profile.length - point.at }
+}
+
+// The same places are checked from either end.
+proof fn a_mirror_is_checked(land: Profile, other: Profile, place: Point) {
+  require other.length == land.length and other.points.size == land.points.size
+  require every i, point in land.points {
+    other.points[land.points.size - 1 - i] == mirrored(point, land)
+  }
+
+  require land.checked().points.has(place)
+  claim other.checked().points.has(mirrored(place, land))
+
+  size = land.points.size
+  prove every i in 1..size {
+    if bridges(place, land.points[i - 1], land.points[i], land.length) {
+      bridges(
+        mirrored(place, land),
+        other.points[size - i - 1],
+        other.points[size - i],
+        land.length,
+      )
     }
   }
 }
 
-proof fn swapping_keeps_a_margin(link: Link, pair: Pair, i: Size, air: Air) {
-  require i < link.profile.points.size
-
-  spec other = link.swapped()
-  spec point = link.profile.points[i]
-  spec mirror = other.profile.points[link.profile.points.size - 1 - i]
-  claim margin(other, pair.swapped(), mirror, air) == margin(link, pair, point, air)
+proof fn swapping_keeps_a_margin(link: Link, pair: Pair, point: Point, air: Air) {
+  require point.at <= link.profile.length
+  claim margin(link.swapped(), pair.swapped(), mirrored(point, link.profile), air)
+    == margin(link, pair, point, air)
 }
 
 // The recommendation costs the same from either end, and there's one from both or from neither.
@@ -59,7 +85,7 @@ pub proof fn a_pass_is_real(link: Link, pair: Pair) {
   require controlling(link, pair).passes()
   claim all_clear_by(link, pair, 0)
 
-  prove every point in link.profile.points {
+  prove every point in link.places() {
     every air in link.airs { clears_by(link, pair, point, air, 0) }
   } by {
     rounding_adds_nothing(link, pair, point, air, 0)
@@ -71,7 +97,7 @@ pub proof fn a_failure_is_real(link: Link, pair: Pair) {
   require all_clear_by(link, pair, 3)
   claim controlling(link, pair).passes()
 
-  prove every point in link.profile.points {
+  prove every point in link.places() {
     every air in link.airs { margin(link, pair, point, air) >= 0 }
   } by {
     rounding_takes_little(link, pair, point, air, 0)
@@ -124,14 +150,17 @@ pub proof fn raising_keeps_a_pass(link: Link, low: Pair, high: Pair) {
   require low.a <= high.a and low.b <= high.b and controlling(link, low).passes()
   claim controlling(link, high).passes()
 
-  prove every point in link.profile.points {
+  prove every point in link.places() {
     clearance.beam_level(link, low, point) <= clearance.beam_level(link, high, point)
   }
 }
 
-// The points run from one mast to the other, no more than a hundredth of the path apart.
-pub proof fn no_stretch_goes_unchecked(profile: Profile) {
-  spec points = profile.points
+// The places include every point, and run from one mast to the other, no more than a hundredth of
+// the path apart.
+pub proof fn no_stretch_goes_unchecked(link: Link) {
+  spec profile = link.profile
+  spec points = link.places()
+  claim every point in profile.points { points.has(point) }
   claim points[0].at == 0 and points[points.size - 1].at == profile.length
   claim every i in 1..points.size {
     0 < 100 * (points[i].at.units - points[i - 1].at.units) <= profile.length.units
@@ -145,7 +174,7 @@ pub proof fn no_stretch_goes_unchecked(profile: Profile) {
 }
 
 spec fn all_clear_by(link: Link, pair: Pair, spare: Int) -> Bool {
-  every point in link.profile.points {
+  every point in link.places() {
     every air in link.airs { clears_by(link, pair, point, air, spare) }
   }
 }

@@ -33,6 +33,9 @@ pub fn Link.mast(self, end: End) -> edit Mast {
   if end == :a { @a } else { @b }
 }
 
+// Where the link is judged: at each of the profile's points, and between those near a mast.
+pub fn Link.places(self) -> List<Point> { @profile.checked().points }
+
 // The ground that a mast stands on.
 pub fn Link.foot(self, end: End) -> Point {
   if end == :a { @profile.first() } else { @profile.last() }

@@ -25,7 +25,7 @@ pub view Notes() {
         "Open or drop a CSV file of up to {survey.max_rows.with_commas()} points, with the columns "
         <code>"distance_km"</code> " and " <code>"ground_m"</code> ", and if you like "
         <code>"trees_m"</code> " and " <code>"name"</code> ". Gaps are filled in, so that at least "
-        "{profile.least_steps + 1} points are checked."
+        "{profile.least_steps + 1} points are checked, and more closely near the masts."
       </p>
     </section>
   </footer>

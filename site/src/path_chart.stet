@@ -76,7 +76,7 @@ pub view PathChart(shown: Reading, tool: Tool, edit pointed: Meters?) {
 }
 
 view Cursor(scene: Scene, at: Meters) {
-  top = scene.top(desk.link.profile.points[desk.link.profile.nearest(at)])
+  top = scene.top(desk.checked.points[desk.checked.nearest(at)])
 
   <g class="cursor">
     <line x1={top.x} x2={top.x} y1="0" y2={scene.up.start}/>
@@ -165,7 +165,7 @@ view Beam(scene: Scene, shown: Reading) {
 
 // Marks the gap, or the overlap, at the tightest point.
 view Pinch(scene: Scene, shown: Reading) {
-  point = desk.link.profile.points[shown.point]
+  point = desk.checked.points[shown.point]
   section = scene.section(desk.link, desk.heights, desk.link.airs[shown.air], point.at.units)
   top = scene.top(point)
   label = Spot {

@@ -175,7 +175,7 @@ test "the verdict gives each share that's been lowered, whichever air condition 
 test "the keyboard can read out a point that isn't the tightest" {
   tab = open_link(40, 20)
   tab.press_in("Point to read out", "home")
-  for _ in 0..10 { tab.press("right") }
+  for _ in 0..15 { tab.press("right") }
   expect tab.texts(css(".readout dd"))
     == ["1.96 km", "140.0 m", "80.0 m", "0.0 m", "4.1 m", "9.4 m", "46.4 m to spare"]
   expect tab.count(css(".cursor")) == 1 and tab.is_disabled("Undo")
@@ -188,7 +188,7 @@ test "the keyboard reads out what the pointer does, at every point" {
   set_time_limit(120s)
   tab = open_link(38, 20)
   tab.click(css(".air-choices .air-0"))
-  points = saved_plan(tab).link.profile.points
+  points = saved_plan(tab).link.places()
   by_pointer = points.map(point => {
     point_at_path(tab, point.at.units, 150.0)
     tab.texts(css(".readout dd"))

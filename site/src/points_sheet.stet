@@ -28,9 +28,7 @@ pub view PointsSheet(on.close) {
       <header>
         <hgroup>
           <h2>"Profile points"</h2>
-          <p>
-            "{desk.link.profile.points.size.with_commas()} points. {wording.verdict(desk.verdict)}."
-          </p>
+          <p>"{desk.checked.points.size.with_commas()} points. {wording.verdict(desk.verdict)}."</p>
         </hgroup>
         <button class="primary" on.click={on.close()}>"Done"</button>
       </header>

@@ -1,5 +1,6 @@
 import test_tabs { BrowserTab, css }
 import ./pages { open_link, saved_plan, verdict }
+import ./samples { valley }
 
 with test_tabs
 
@@ -35,7 +36,7 @@ test "Undo works in the table, and Escape closes it" {
   tab = open_table()
   tab.click(css("td", text: "12.0"))
   for key in ["9", "enter", "ctrl+z"] { tab.press(key) }
-  expect tab.is_visible("103 points. Link fails, 1.0 m short.")
+  expect tab.is_visible("113 points. Link fails, 1.0 m short.")
   tab.press("escape")
   expect tab.count(css("dialog")) == 0
 }
@@ -121,4 +122,16 @@ test "a point's trees are felled by typing 0" {
   tab.type("Tree height, m", "0")
   tab.click("Set point")
   expect saved_plan(tab).link.profile.points.has(Point { at: 5, ground: 105, name: "Knoll" })
+}
+
+test "the table shows where a slope is short, and typing there makes a point" {
+  tab = open_link(1, 1, link: valley())
+  tab.click("Points")
+  tab.click("Margin")
+  expect first_row(tab) == "0.100 498.0 0.0 -0.9"
+
+  tab.click(css("td", text: "0.100"))
+  for key in ["right", "right", "9", "enter"] { tab.press(key) }
+  expect verdict(tab) == "Link fails, 9.9 m short"
+  expect saved_plan(tab).link.profile.points[1] == Point { at: 0.1, ground: 498, trees: 9 }
 }

@@ -2,8 +2,8 @@
 import json { Json }
 import ./physics { Meters }
 
-// No two neighboring points are further apart than the path's length divided by this. A link is
-// only judged at its points, so without them a long, flat stretch would hide the earth's bulge.
+// No two neighboring points are further apart than the path's length divided by this. Otherwise a
+// long, flat stretch would hide the earth's bulge.
 pub const least_steps = 100
 
 pub type Kilometers = Decimal(3)
@@ -128,6 +128,92 @@ fn blend(first: Elevation, second: Elevation, done: Meters, rest: Meters) -> Ten
   claim min(first, second) <= result <= max(first, second)
 
   Tenths.units((first.units * rest + second.units * done).ceil_div(done + rest))
+}
+
+// The same ground, with a point at each place where a link is judged. Near a mast that takes more
+// than the profile's own. They're never saved, so they keep to the straight lines after any edit.
+pub fn Profile.checked(self) -> Profile {
+  claim never panics
+  claim result.length == @length
+  claim every i in 1..result.points.size {
+    is_close(result.points[i - 1], result.points[i], @length)
+  }
+
+  // It has every point, and the only others are those that bridge a gap.
+  claim every place: Point {
+    result.points.has(place)
+      == (@points.has(place)
+        or any i in 1..@points.size { bridges(place, @points[i - 1], @points[i], @length) })
+  }
+
+  var places: List<Point> = [@first()]
+  for i in 1..@points.size {
+    invariant i <= places.size <= @points[i - 1].at.units + 1
+      and places[0] == @first()
+      and places[places.size - 1] == @points[i - 1]
+    invariant every j in 1..places.size {
+      is_step(places[j - 1], places[j], @length) and is_close(places[j - 1], places[j], @length)
+    }
+
+    invariant every place: Point {
+      places.has(place)
+        == (@points[..i].has(place)
+          or any j in 1..i { bridges(place, @points[j - 1], @points[j], @length) })
+    }
+
+    places.extend(places_between(@points[i - 1], @points[i], @length))
+    places.push(@points[i])
+  }
+
+  Profile { length: @length, points: places }
+}
+
+// The zone widens fastest beside a mast, so places have to be closer together there.
+fn is_close(from: Point, to: Point, length: PathLength) -> Bool {
+  to.at.units - from.at.units <= max(10, min(from.at.units, length.units - to.at.units))
+}
+
+// Round distances from a mast, in meters, each no more than twice the one before. The last is a
+// hundredth of the longest path, past which the points are close enough by themselves.
+const rungs = [10, 20, 30, 50, 100, 200, 300, 500, 1000, 1500]
+
+fn is_rung(at: Int, length: PathLength) -> Bool { rungs.has(at) or rungs.has(length.units - at) }
+
+// Whether a place is on the straight lines across a gap that's too wide, at a rung from either
+// mast.
+pub spec fn bridges(place: Point, from: Point, to: Point, length: PathLength) -> Bool {
+  not is_close(from, to, length) and is_rung(place.at.units, length) and is_filling(place, from, to)
+}
+
+fn places_between(from: Point, to: Point, length: PathLength) -> List<Point> {
+  require is_step(from, to, length) and to.at <= length
+  claim never panics
+  claim result.size < to.at.units - from.at.units
+  claim every place: Point { result.has(place) == bridges(place, from, to, length) }
+  claim is_close(from, result.first() else to, length)
+  claim is_close(result.last() else from, to, length)
+  claim every i in 1..result.size {
+    result[i - 1].at < result[i].at and is_close(result[i - 1], result[i], length)
+  }
+
+  var places = List<Point>()
+  if is_close(from, to, length) { return places }
+  for at in from.at.units + 1..to.at.units {
+    invariant every place: Point {
+      places.has(place) == (place.at.units < at and bridges(place, from, to, length))
+    }
+
+    invariant places.size < at - from.at.units
+    invariant has_no_rung((places.last() else from).at.units, at, length)
+
+    if is_rung(at, length) { places.push(point_along(from, to, at - from.at.units)) }
+  }
+
+  places
+}
+
+spec fn has_no_rung(from: Int, to: Int, length: PathLength) -> Bool {
+  every rung in rungs { not from < rung < to and not from < length.units - rung < to }
 }
 
 pub fn Profile.first(self) -> Point { @points[0] }

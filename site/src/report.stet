@@ -1,4 +1,4 @@
-// A line of figures for each point of the profile.
+// A line of figures for each place that's checked.
 import fields
 import ./clearance
 import ./plan { Plan }
@@ -22,7 +22,7 @@ pub fn Line.point(self) -> Point {
 }
 
 pub fn lines(plan: Plan) -> List<Line> {
-  spec points = plan.link.profile.points
+  spec points = plan.link.places()
   claim result.size == points.size
   claim every i, point in points { result[i] == line(plan, point) }
 
@@ -30,7 +30,7 @@ pub fn lines(plan: Plan) -> List<Line> {
   claim (every each_line in result { each_line.margin >= 0 })
     == clearance.is_clear(plan.link, plan.heights)
 
-  plan.link.profile.points.map(point => line(plan, point))
+  plan.link.places().map(point => line(plan, point))
 }
 
 fn line(plan: Plan, point: Point) -> Line {

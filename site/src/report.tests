@@ -15,5 +15,6 @@ test "the worst air condition can change along the path" {
   lake = [Point { at: 0, ground: 0 }, Point { at: 50, ground: 0 }]
   link = link_over(lake, airs: [standard, Air { ..thin, share: 30 }])
   all = lines(Plan(link, Pair { a: 60, b: 60 }))
-  expect [1, 50, 99].map(i => all[i].air) == ["Standard", "Sub-refractive", "Standard"]
+  expect all.filter(it => it.at.units is 500 | 25_000 | 49_500).map(it => it.air)
+    == ["Standard", "Sub-refractive", "Standard"]
 }

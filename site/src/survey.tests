@@ -1,5 +1,5 @@
 import ./link { Pair }
-import ./samples { Sketch, knoll, link_over, profile_of }
+import ./samples { Sketch, knoll, link_over, profile_of, valley }
 
 fn reason(text: Str) -> Text {
   _ = read(text) catch problem { return problem.reason }
@@ -54,12 +54,15 @@ test "what's written reads back" (sketch: Sketch) {
   var points = sketch.points()
   points[0].name = `=Bell, "the" hill`
   plan = Plan(link_over(points), Pair { a: 10, b: 10 })
-  expect read(write(plan)) == Survey { profile: plan.link.profile, passed_over: [] }
+  expect read(write(plan)) == Survey { profile: plan.link.profile.checked(), passed_over: [] }
+
+  // The places beside the masts come back as points, and nothing about the link changes.
+  expect write(Plan(link_over(read(write(plan)).profile.points), plan.heights)) == write(plan)
 }
 
 test "the margins are written beside the points" {
   text = write(Plan(link_over(knoll), Pair { a: 38, b: 20 }))
-  expect csv.rows(text, ',')[27] == ["5.000", "105.0", "12.0", "Knoll", "-1.0", "Sub-refractive"]
+  expect csv.rows(text, ',')[32] == ["5.000", "105.0", "12.0", "Knoll", "-1.0", "Sub-refractive"]
 }
 
 type Place = Int where 0 <= it <= 2
@@ -110,4 +113,11 @@ test "a heading is read the same with a line break after it" {
   found = read("distance_km,ground_m,\"trees_m\n\"\n0,5,0\n1,5,30\n")
   expect found.profile.last().trees == 30 and found.passed_over == []
   expect reason("\"distance_km\n\",distance_km,ground_m\n,0,0\n80,1,0\n") != "it was read"
+}
+
+test "a link that's only short between its points is written as short there" {
+  rows = csv.rows(write(Plan(valley(), Pair { a: 1, b: 1 })), ',')
+  for at in ["0.100", "49.900"] {
+    expect rows.has([at, "498.0", "0.0", "", "-0.9", "Standard"])
+  }
 }

@@ -70,7 +70,7 @@ fn hurdles_of(link: Link) -> List<Hurdle> {
       is_jumped(hurdle, antenna_level(link, :a, pair.a), antenna_level(link, :b, pair.b))
     }
   } by {
-    prove every i, point in link.profile.points {
+    prove every i, point in link.places() {
       is_jumped(result[i], antenna_level(link, :a, pair.a), antenna_level(link, :b, pair.b))
         == every air in link.airs { clearance.margin(link, pair, point, air) >= 0 }
     } by {
@@ -78,7 +78,7 @@ fn hurdles_of(link: Link) -> List<Hurdle> {
     }
   }
 
-  link.profile.points.map(point => hurdle_at(link, point))
+  link.places().map(point => hurdle_at(link, point))
 }
 
 proof fn jumping_is_clearing(link: Link, pair: Pair, point: Point) {

@@ -6,7 +6,7 @@ import ./wording
 
 pub view Verdict() {
   live passes = desk.verdict.passes()
-  live point = desk.link.profile.points[desk.verdict.point]
+  live point = desk.checked.points[desk.verdict.point]
   live air = desk.link.airs[desk.verdict.air]
 
   <div class="verdict" class.passes={@passes} role="status">
