@@ -120,3 +120,11 @@ test "a link fails if its beam cuts the slope below a mast" {
   tab.click("Use these heights")
   expect verdict(tab) == "Link passes, 0.1 m to spare"
 }
+
+test "a click lands though the entry before it leaves no pair that passes" {
+  tab = open_tab("/")
+  tab.resize(800, 800)
+  tab.type(css("#mast-a [name=height]"), "7")
+  tab.click(css("#mast-a form button"))
+  expect tab.is_visible("Enter the heights that are taken.")
+}
