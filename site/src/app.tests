@@ -1,7 +1,7 @@
 import json
 import test_tabs { css, open_blank_tab, open_tab }
 import ./examples { Example }
-import ./pages { antennas, open_link, recommended, verdict }
+import ./pages { antennas, enter, open_link, recommended, verdict }
 import ./profile { Kilometers, Point, Tenths }
 import ./samples { link_over, thin, valley }
 
@@ -127,4 +127,18 @@ test "a click lands though the entry before it leaves no pair that passes" {
   tab.type(css("#mast-a [name=height]"), "7")
   tab.click(css("#mast-a form button"))
   expect tab.is_visible("Enter the heights that are taken.")
+}
+
+test "the fields keep still as their entries change the charts and the recommendation" {
+  set_time_limit(120s)
+  tab = open_tab("/")
+  tab.resize(each(340, 800, 1024, 1280), 800)
+  (field, button) = (css("#mast-a [name=height]"), css("#mast-a form button"))
+  tab.click(button)
+  tab.focus(field)
+  before = tab.bounding_box(button)
+  for height in ["7", "500", "70"] {
+    enter(tab, field, height)
+    expect tab.bounding_box(button) == before
+  }
 }
