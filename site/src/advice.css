@@ -9,7 +9,8 @@ hgroup p, .own-cost { color: var(--muted-foreground); font-size: 0.9rem }
 .legend .dashed::before { width: 16px; height: 0; border-top: 1.5px dashed var(--ink) }
 .legend .hatched::before { background: repeating-linear-gradient(135deg, var(--taken) 0 1.5px, transparent 0 4px) }
 
-.recommendation { display: grid; gap: 6px; margin-top: auto; padding: 12px 14px; border-radius: 10px; background: var(--desk) }
+/* It's as tall with no pair as with one, or the fields below would move under a click. */
+.recommendation { display: grid; align-content: start; gap: 6px; min-height: 116px; margin-top: auto; padding: 12px 14px; border-radius: 10px; background: var(--desk) }
 .recommendation h3 { font-size: 0.9rem }
 .best { display: flex; flex-wrap: wrap; justify-content: space-between; gap: 0 12px; font-size: 1.25rem; font-variant-numeric: tabular-nums }
 .own-cost { font-variant-numeric: tabular-nums; text-align: center }
