@@ -1,6 +1,9 @@
 import test_tabs { BrowserTab, css, open_tab }
 import ./link { Pair }
-import ./pages { antennas, open_link, point_at_path, saved_plan, spot_at, verdict }
+import ./pages {
+  antennas, bring_back, earlier_plans, open_link, pick_example, point_at_path, saved_plan, spot_at,
+  verdict,
+}
 import ./samples
 
 with test_tabs
@@ -169,4 +172,21 @@ test "a key that's held with Alt, Ctrl or Meta is left to the browser" {
     tab.press_in("Antenna B", "{modifier}+{key}")
     expect antennas(tab) == ["40 m", "20 m"]
   }
+}
+
+test "a plan that an example replaces in another tab can be brought back after a reload" {
+  tab = open_tab("/")
+  tab.press_in("Antenna A", "end")
+  other = open_tab("/")
+  pick_example(other, :flats)
+  pick_example(other, :forest)
+  other.close()
+  tab.reload()
+
+  entry = "Ashby to Brook End, 24 km A 70 m, B 28 m"
+  expect earlier_plans(tab) == [entry]
+  bring_back(tab, entry)
+  expect verdict(tab) == "Link passes, 5.2 m to spare"
+  tab.click("Undo")
+  expect saved_plan(tab) == Example.forest.plan() and earlier_plans(tab) == [entry]
 }

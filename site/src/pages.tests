@@ -1,6 +1,7 @@
 // Helpers for the page tests.
 import json
 import test_tabs { BrowserTab, css, open_blank_tab }
+import ./examples { Example }
 import ./link { Link, Pair }
 import ./plan { Plan }
 import ./samples { knoll, link_over }
@@ -52,3 +53,20 @@ pub fn enter(tab: BrowserTab, field: Str, text: Str) {
 }
 
 pub fn recommended(tab: BrowserTab) -> Text { tab.texts(css(".recommendation .best")).join("") }
+
+pub fn pick_example(tab: BrowserTab, example: Example) {
+  tab.click("Examples")
+  tab.click(example.title)
+}
+
+pub fn earlier_plans(tab: BrowserTab) -> List<Text> {
+  tab.click("Earlier plans")
+  entries = tab.texts(css("[role=menuitem]"))
+  tab.press("escape")
+  entries
+}
+
+pub fn bring_back(tab: BrowserTab, entry: Str) {
+  tab.click("Earlier plans")
+  tab.click(entry)
+}
