@@ -1,8 +1,9 @@
+import json
 import test_tabs { BrowserTab, css, open_tab }
 import ./link { Pair }
 import ./pages {
-  antennas, bring_back, earlier_plans, open_link, pick_example, point_at_path, saved_plan, spot_at,
-  verdict,
+  antennas, bring_back, drop, earlier_plans, open_link, pick_example, point_at_path, saved_plan,
+  spot_at, verdict,
 }
 import ./samples
 
@@ -189,4 +190,29 @@ test "a plan that an example replaces in another tab can be brought back after a
   expect verdict(tab) == "Link passes, 5.2 m to spare"
   tab.click("Undo")
   expect saved_plan(tab) == Example.forest.plan() and earlier_plans(tab) == [entry]
+}
+
+type Replacement = example | plan_file | survey | earlier_plan
+
+test "however a plan is replaced, and in whichever tab, it comes back whole" {
+  set_time_limit(180s)
+  tab = open_link(30, 20)
+  pick_example(tab, :forest)
+  other = open_tab("/")
+  tab.click("Swap ends")
+  mine = saved_plan(tab)
+
+  actor = each(tab, other)
+  match each(Replacement.example, :plan_file, :survey, :earlier_plan) {
+    :example => pick_example(actor, :forest)
+    :plan_file => drop(actor, "flats.json", json.encode(Example.flats.plan()))
+    :survey => drop(actor, "lake.csv", "distance_km,ground_m\n0,0\n50,0\n")
+    :earlier_plan => bring_back(actor, "West to East, 20 km A 30 m, B 20 m")
+  }
+
+  expect saved_plan(tab) != mine and earlier_plans(tab) == earlier_plans(other)
+  other.close()
+  tab.reload()
+  bring_back(tab, earlier_plans(tab)[0])
+  expect saved_plan(tab) == mine
 }

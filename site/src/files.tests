@@ -2,17 +2,12 @@ import csv
 import test_tabs { BoundingBox, BrowserTab, css, open_blank_tab, wait }
 import ./examples { Example }
 import ./link { Air, Link, Pair }
-import ./pages { antennas, open_link, recommended, saved_plan, verdict }
+import ./pages { antennas, drop, open_link, recommended, saved_plan, verdict }
 import ./physics
 import ./profile { Kilometers, Point }
 import ./samples { link_over }
 
 with test_tabs
-
-fn drop(tab: BrowserTab, name: Str, contents: [u8]) {
-  tab.add_file(name, "text/plain", contents)
-  tab.drop_files(css(".verdict"), [name])
-}
 
 test "a survey replaces the ground, and the flat between its points is checked" {
   tab = open_link(60, 60)

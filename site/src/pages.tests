@@ -70,3 +70,8 @@ pub fn bring_back(tab: BrowserTab, entry: Str) {
   tab.click("Earlier plans")
   tab.click(entry)
 }
+
+pub fn drop(tab: BrowserTab, name: Str, contents: [u8]) {
+  tab.add_file(name, "text/plain", contents)
+  tab.drop_files(css(".verdict"), [name])
+}
