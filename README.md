@@ -18,6 +18,8 @@ It's written in Stet, and runs in the browser with no server. Stet's pages are e
 
 The plan is kept in the browser. The last 200 changes can be undone, until the page is reloaded or another tab changes the plan.
 
+**Earlier plans** lists the last five plans that an example, a file or another earlier plan has replaced, newest first and none twice, in every tab. An untouched example isn't kept. One that's chosen stays on the list, and Undo and Redo add nothing to it.
+
 ## The rules
 
 At a point that's d₁ from one mast and d₂ from the other:
@@ -29,6 +31,7 @@ R is 6,371 km, and k is the air condition's k factor. A point clears if its marg
 1. **A link passes only if every place that's checked clears under every entered air condition.**
 2. **Recommended heights are whole meters at free mounting positions, and are the cheapest pair that passes.**
 3. **Swapping the two ends, or entering the survey from the other end, never changes the verdict.**
+4. **A plan that an example or a file has just replaced can be brought back, or the page says that it can't.**
 
 Between two points, the ground and the trees are straight lines. Every point is checked, and neighboring places that are checked are never further apart than:
 
@@ -82,6 +85,8 @@ These hold for every link that the page can hold. "The exact formula" is the one
 - Marking a stretch as taken takes those positions, and no others.
 - An antenna is never above its mast. Moving one changes nothing else, and a change to the link only moves an antenna that its mast has become too short for.
 
+**Earlier plans** never has more than five, or one twice. Adding one puts it first, with the newest four others after it in their order (`earlier.stet`).
+
 The proofs stop at plain functions. None says that a control calls the right one, or that the page shows its answer.
 
 ## What's checked as it runs
@@ -94,6 +99,7 @@ A plan from a file or from the browser's storage is checked each time that it's 
 - The brushes, and reading and writing files, including how a survey's figures are rounded, which columns are warned of, and that a saved file opens again.
 - That the fields, the table and the buttons change what they name, including freeing a taken stretch.
 - All that the page draws and says, including the obstacle's name, the readout's sum, its warnings and what's green, and that it follows a drag.
+- That a replaced plan is added to Earlier plans, is stored, and comes back whole.
 - Dragging, undo and saving, including two fingers or two tabs at once.
 
 ## Limits

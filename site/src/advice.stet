@@ -28,7 +28,7 @@ pub view Advice() {
       }
     </div>
     <p class="own-cost">
-      "Yours: {pair_text(desk.heights)}, for {wording.dollars(desk.link.cost(desk.heights))}"
+      "Yours: {wording.pair(desk.heights)}, for {wording.dollars(desk.link.cost(desk.heights))}"
     </p>
   </section>
 }
@@ -36,7 +36,7 @@ pub view Advice() {
 view Recommendation(best: Pair) {
   <h3>"Cheapest pair that passes"</h3>
   <p class="best">
-    <strong>{pair_text(best)}</strong>
+    <strong>{wording.pair(best)}</strong>
     " "
     <span>{wording.dollars(desk.link.cost(best))}</span>
   </p>
@@ -52,8 +52,6 @@ view Recommendation(best: Pair) {
     }
   </button>
 }
-
-fn pair_text(pair: Pair) -> Text { "A {pair.a} m, B {pair.b} m" }
 
 fn why_not(link: Link) -> Text {
   at_the_top = clearance.controlling(link, Pair { a: link.a.height, b: link.b.height })

@@ -4,13 +4,13 @@ import uploads
 import widgets/toasts
 import widgets/tooltips
 import ./advice { Advice }
-import ./desk
 import ./files
 import ./keys
 import ./mast_panel { MastPanel }
 import ./notes { Notes }
 import ./path_panel { PathPanel }
 import ./radio_panel { RadioPanel }
+import ./shelf
 import ./toolbar { Toolbar }
 
 view Page() {
@@ -24,7 +24,7 @@ view Page() {
           <Toolbar/>
         </header>
         <main>
-          if desk.is_unreadable {
+          if shelf.is_unreadable {
             <p class="panel across danger" role="alert">
               "The plan that's kept in this browser can't be read, so this is an example. "
               "Your next change will replace it."

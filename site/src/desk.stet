@@ -1,13 +1,11 @@
 // The plan that's being worked on, and what follows from it. Every change goes through here.
-import storage
 import extra/undo
 import ./clearance
-import ./examples { Example }
 import ./link { Link }
 import ./plan { Plan }
+import ./shelf
 import ./trade
 
-live saved = storage.slot("plan", Example.ridges.plan(), on.outside_change: forget_history())
 var history = undo.History<Plan>.new(max_steps: 200)
 
 // A drag changes a draft, which becomes one step of the history when the pointer is let go.
@@ -16,7 +14,7 @@ data Drag { pointer: Int, draft: Plan }
 var drag: Drag? = none
 
 // The plan without the drag that's under way.
-pub live settled = @saved.value
+pub live settled = shelf.current
 pub live current: Plan = @drag?.draft else @settled
 
 pub live link = @current.link
@@ -24,9 +22,6 @@ pub live heights = @current.heights
 pub live checked = @link.profile.checked()
 pub live verdict = clearance.controlling(@link, @heights)
 pub live cheapest = trade.cheapest(@link)
-
-// Whether the first example is standing in for a saved plan that can't be read.
-pub live is_unreadable = @saved.is_unreadable
 
 pub live has_drag = @drag is not none
 pub live can_undo = @history.can_undo()
@@ -44,10 +39,20 @@ pub fn change_link(make_change: fn(edit Link)) {
   change((edit edited) => edited.change_link(make_change))
 }
 
+// A change to the whole plan or all of its ground, after which the old one can be brought back.
+pub fn replace_plan(make_change: fn(edit Plan)) {
+  finish_drag()
+  var changed = copy @settled
+  make_change(edit changed)
+  if changed == @settled { return }
+  @history.record(@settled)
+  shelf.replace_with(changed)
+}
+
 fn keep(changed: Plan, is_same_step: Bool) {
   if changed == @settled { return }
   if not is_same_step or @history.can_redo() { @history.record(@settled) }
-  @saved.set(changed)
+  shelf.save(changed)
 }
 
 // A second finger takes over from the first.
@@ -72,17 +77,17 @@ pub fn cancel_drag() { @drag = none }
 pub fn undo() {
   if @drag.take() is not none { return }
   var earlier = copy @settled
-  if @history.undo(edit earlier) { @saved.set(earlier) }
+  if @history.undo(edit earlier) { shelf.save(earlier) }
 }
 
 pub fn redo() {
   cancel_drag()
   var later = copy @settled
-  if @history.redo(edit later) { @saved.set(later) }
+  if @history.redo(edit later) { shelf.save(later) }
 }
 
 // Another tab has changed the plan, and an Undo here would erase its work.
-fn forget_history() {
+pub fn hear_other_tab() {
   cancel_drag()
   @history.clear()
 }

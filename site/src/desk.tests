@@ -1,5 +1,6 @@
 import json
 import test_tabs { BrowserTab, css, open_tab }
+import ./examples { Example }
 import ./link { Pair }
 import ./pages {
   antennas, bring_back, drop, earlier_plans, open_link, pick_example, point_at_path, saved_plan,

@@ -20,6 +20,8 @@ pub fn Example.plan(self) -> Plan {
   }
 }
 
+pub fn is_untouched(plan: Plan) -> Bool { Example.all.any(example => example.plan() == plan) }
+
 const usual_airs: List<Air> = [
   Air { name: "Standard", k: 1.33 },
   Air { name: "Sub-refractive", k: 0.67 },

@@ -35,11 +35,11 @@ fn take_in(text: Str) -> List<Text> {
       fail Unreadable { reason: "it isn't a plan from this page" }
     }
 
-    desk.change((edit plan) => plan = opened)
+    desk.replace_plan((edit plan) => plan = opened)
     []
   } else {
     found = survey.read(text)
-    desk.change_link((edit link) => link.profile = found.profile)
+    desk.replace_plan((edit plan) => plan.change_link((edit link) => link.profile = found.profile))
     found.passed_over
   }
 }

@@ -1,4 +1,7 @@
 .toolbar { display: flex; flex-wrap: wrap; gap: 2px; margin-inline-start: auto }
+.earlier { max-width: 280px; overflow-wrap: anywhere; white-space: normal }
+.earlier small { display: block; color: var(--muted-foreground) }
+p.earlier { margin: 6px 10px }
 
 /* On a phone the buttons keep their words only for screen readers. */
 @media (max-width: 560px) {

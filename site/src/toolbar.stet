@@ -5,6 +5,8 @@ import widgets/menus
 import ./desk
 import ./examples { Example }
 import ./files
+import ./shelf
+import ./wording
 
 pub view Toolbar() {
   <div class="toolbar">
@@ -32,11 +34,12 @@ pub view Toolbar() {
     <menus.Menu class="ghost">
       view label() { <Icon name={icons.mountain}/><span>"Examples"</span> }
       for example in Example.all {
-        <menus.MenuItem on.click={desk.change((edit plan) => plan = example.plan())}>
+        <menus.MenuItem on.click={desk.replace_plan((edit plan) => plan = example.plan())}>
           {example.title}
         </menus.MenuItem>
       }
     </menus.Menu>
+    <EarlierPlans/>
     <uploads.FileButton
       class="ghost"
       accept=".csv,.tsv,.txt,.json"
@@ -53,4 +56,24 @@ pub view Toolbar() {
       </menus.MenuItem>
     </menus.Menu>
   </div>
+}
+
+view EarlierPlans() {
+  <menus.Menu class="ghost">
+    view label() { <Icon name={icons.history}/><span>"Earlier plans"</span> }
+    for i, kept in shelf.earlier_plans key i {
+      <menus.MenuItem on.click={desk.replace_plan((edit plan) => plan = kept)}>
+        <div class="earlier">
+          {wording.sites(kept.link)} " " <small>{wording.pair(kept.heights)}</small>
+        </div>
+      </menus.MenuItem>
+    }
+    if shelf.are_earlier_unreadable {
+      <p class="earlier danger">"The earlier plans in this browser can't be read."</p>
+    } else if shelf.earlier_plans.is_empty() {
+      <p class="earlier muted">
+        "None yet. A plan is kept here when an example or a file replaces it."
+      </p>
+    }
+  </menus.Menu>
 }

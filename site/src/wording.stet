@@ -1,6 +1,6 @@
 // How the page puts figures and places into words.
 import ./clearance { Reading }
-import ./link { Air, End, Link }
+import ./link { Air, End, Link, Pair }
 import ./mast { Span }
 import ./physics
 import ./profile { Kilometers, Point, Profile, Tenths }
@@ -34,6 +34,12 @@ pub fn mast_name(link: Link, end: End) -> Text {
   name = link.mast(end).name
   if name.is_blank() { "Mast {end.letter}" } else { name }
 }
+
+pub fn sites(link: Link) -> Text {
+  "{mast_name(link, :a)} to {mast_name(link, :b)}, {kilometers(link.profile.length)}"
+}
+
+pub fn pair(heights: Pair) -> Text { "A {heights.a} m, B {heights.b} m" }
 
 // A landmark lends its name to points within the path's length divided by this.
 const landmark_reach = 20
