@@ -18,7 +18,7 @@ It's written in Stet, and runs in the browser with no server. Stet's pages are e
 
 The plan is kept in the browser. The last 200 changes can be undone, until the page is reloaded or another tab changes the plan.
 
-**Earlier plans** lists the last five plans that an example, a file or another earlier plan has replaced, newest first and none twice, in every tab. An untouched example isn't kept. One that's chosen stays on the list, and Undo and Redo add nothing to it.
+**Earlier plans** lists the last five plans that an example, a file or another earlier plan has replaced, newest first and none twice, in every tab. An untouched example isn't kept. One that's chosen stays on the list, and Undo and Redo add nothing to it. If the browser runs out of room, they give way to the current plan, oldest first, and a warning names them until it's dismissed. None gives way to a plan that wouldn't fit anyway.
 
 ## The rules
 
@@ -99,7 +99,7 @@ A plan from a file or from the browser's storage is checked each time that it's 
 - The brushes, and reading and writing files, including how a survey's figures are rounded, which columns are warned of, and that a saved file opens again.
 - That the fields, the table and the buttons change what they name, including freeing a taken stretch.
 - All that the page draws and says, including the obstacle's name, the readout's sum, its warnings and what's green, and that it follows a drag.
-- That a replaced plan is added to Earlier plans, is stored, and comes back whole.
+- That a replaced plan is added to Earlier plans, is stored, and comes back whole, and what gives way when there's no room.
 - Dragging, undo and saving, including two fingers or two tabs at once.
 
 ## Limits

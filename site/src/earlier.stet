@@ -25,3 +25,13 @@ pub fn Earlier.add(edit self, plan: Plan) {
   plans.insert(0, plan)
   @plans = plans
 }
+
+// Drops the oldest until the rest are stored. A plan that doesn't fit even by itself is left out
+// first, so that the others don't give way to it for nothing.
+pub fn Earlier.store_what_fits(self, try_to_store: fn(Earlier) -> Bool) {
+  if try_to_store(self) { return }
+  plans = @plans.filter(plan => try_to_store(Earlier { plans: [plan] }))
+  for count in reverse 0..=plans.size {
+    if try_to_store(Earlier { plans: plans[..count] }) { return }
+  }
+}
