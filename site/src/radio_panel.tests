@@ -78,3 +78,15 @@ test "the air conditions on offer have the usual k factors, and need the whole z
     "Super-refractive air (k = 3)",
   ]
 }
+
+test "a refused entry is told what its field takes" {
+  tab = open_link(40, 20)
+  for (field, text, words) in [
+    ("k factor of air 1", "0.667", "Enter from 0.2 to 100, with up to two decimals."),
+    ("Frequency, GHz", "0", "Enter from 0.1 to 100 GHz, with up to three decimals."),
+  ] {
+    enter(tab, field, text)
+    tab.press("tab")
+    expect tab.has_text(css("body"), "{field}: {words}") and tab.is_disabled("Undo")
+  }
+}
