@@ -1,0 +1,119 @@
+import test_tabs { BrowserTab, css }
+import ./pages { enter, open_link, saved_plan }
+
+with test_tabs
+
+// What a field should say, the ends of its range, and entries that only just miss.
+data Rule { field: Text, words: Text, taken: List<Text>, refused: List<Text> }
+
+fn rule(field: Str, words: Str, taken: Str, refused: Str) -> Rule {
+  Rule {
+    field,
+    words,
+    taken: taken.words().list().map(Text),
+    refused: "{refused} x".words().list().map(Text),
+  }
+}
+
+fn height_rule(end: Str, name: Str) -> Rule {
+  rule(css("#mast-{end} [name={name}]"), "Enter whole meters from 1 to 500.", "1 500", "0 501 30.5")
+}
+
+fn price_rule(end: Str) -> Rule {
+  rule(
+    css("#mast-{end} [name=price]"),
+    "Enter whole dollars from 0 to 1000000.",
+    "0 1000000",
+    "-1 1000001 9.5",
+  )
+}
+
+const ground_words = "Enter from -500 to 9000 m, with up to one decimal."
+const trees_words = "Enter from 0 to 500 m, with up to one decimal."
+
+fn lone_fields() -> List<Rule> {
+  [
+    rule(
+      "Frequency, GHz",
+      "Enter from 0.1 to 100 GHz, with up to three decimals.",
+      "0.1 100 2.437",
+      "0.099 100.001 2.4375",
+    ),
+    rule(
+      "Path length, km",
+      "Enter from 0.2 to 150 km, with up to three decimals.",
+      "0.2 150 7.125",
+      "0.199 150.001 7.1255",
+    ),
+    rule(
+      "k factor of air 2",
+      "Enter from 0.2 to 100, with up to two decimals.",
+      "0.2 100 0.66",
+      "0.19 100.01 0.667",
+    ),
+    rule(
+      "Zone to clear in air 2",
+      "Enter a whole percentage from 1 to 100.",
+      "1 100",
+      "0 101 60.5",
+    ),
+    height_rule("a", "height"),
+    height_rule("b", "antenna"),
+    price_rule("b"),
+  ]
+}
+
+fn says(tab: BrowserTab, words: Str) -> Bool { tab.has_text(css("body"), words) }
+
+test "each field takes what it says, and says so of all that it refuses" {
+  set_time_limit(180s)
+  tab = open_link(40, 20)
+  for it in lone_fields() {
+    for text in it.refused + it.taken {
+      before = saved_plan(tab)
+      enter(tab, it.field, text)
+      tab.press("tab")
+      is_refused = it.refused.has(text)
+      expect says(tab, it.words) == is_refused and (saved_plan(tab) == before) == is_refused
+      if is_refused { tab.click("Dismiss") }
+    }
+  }
+}
+
+// A form's refusal is in the browser's own bubble, which a test can't read. It has the title's
+// words.
+test "every field that isn't for a name or a file has words for what it takes" {
+  tab = open_link(40, 20)
+  for it in lone_fields() + [height_rule("a", "from"), height_rule("b", "to")] {
+    expect tab.attribute(it.field, "title") == it.words
+  }
+
+  expect tab.count(css("input:not([maxlength], [type=file], [title])")) == 0
+  tab.click("Points")
+  expect tab.count(css("dialog input:not([maxlength], [title])")) == 0
+  expect tab.attribute("Km from A", "title")
+    == "Enter from 0 to the path's length in km, with up to three decimals."
+  expect tab.attribute("Elevation, m", "title") == ground_words
+  expect tab.attribute("Tree height, m", "title") == trees_words
+}
+
+test "the table says what a cell takes when it refuses an entry" {
+  tab = open_link(40, 20)
+  tab.click("Points")
+  tab.click(css("td", text: "98.0"))
+  for key in ["9", ".", "2", "5", "enter"] { tab.press(key) }
+  expect says(tab, "Ground: {ground_words}") and says(tab, "Trees: {trees_words}")
+  expect tab.is_disabled("Undo")
+}
+
+test "a decimal comma is still taken in German, and one that's unclear is still explained" {
+  tab = open_link(40, 20)
+  enter(tab, "Frequency, GHz", "1,000")
+  tab.press("tab")
+  expect says(tab, "That could be two numbers. Write 1000 or 1.000.")
+
+  tab.set_language("de")
+  tab.reload()
+  enter(tab, "Frequency, GHz", "2,4")
+  expect saved_plan(tab).link.frequency == 2.4
+}
