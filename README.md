@@ -13,7 +13,7 @@ It's written in Stet, and runs in the browser with no server. Stet's pages are e
 
 - **Drag an antenna** up its mast, or focus it and use the arrow keys. Dragging in the trade plot moves both. Escape cancels a drag.
 - **Shape the land** with Hills, Ground and Trees, or type exact figures under Points. Point at the picture to see the sum behind any point's margin, or focus the distance under it and use the arrow keys.
-- **Enter** the frequency, the length, up to six air conditions, and each mast's height, price and taken positions.
+- **Enter** the frequency, the length, up to six air conditions, and each mast's height, price and taken positions. A field that refuses a figure gives its range and its decimals, and one that's left blank gets its figure back.
 - **Open** a CSV survey with the columns `distance_km` and `ground_m`, and optionally `trees_m` and `name`. **Save** downloads the plan, or the points with their margins.
 
 The plan is kept in the browser. The last 200 changes can be undone, until the page is reloaded or another tab changes the plan.
@@ -97,7 +97,7 @@ A plan from a file or from the browser's storage is checked each time that it's 
 
 - That a survey from the other end gives the same ground, and the limit below on what's missed between two places.
 - The brushes, and reading and writing files, including how a survey's figures are rounded, which columns are warned of, and that a saved file opens again.
-- That the fields, the table and the buttons change what they name, including freeing a taken stretch.
+- That the fields, the table and the buttons change what they name, including freeing a taken stretch, and that each field says what it takes. Mark taken and Set point say so in the browser's own bubble, which no test can read.
 - All that the page draws and says, including the obstacle's name, the readout's sum, its warnings and what's green, and that it follows a drag.
 - That a replaced plan is added to Earlier plans, is stored, and comes back whole, and what gives way when there's no room.
 - Dragging, undo and saving, including two fingers or two tabs at once.

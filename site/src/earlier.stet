@@ -32,6 +32,6 @@ pub fn Earlier.store_what_fits(self, try_to_store: fn(Earlier) -> Bool) {
   if try_to_store(self) { return }
   plans = @plans.filter(plan => try_to_store(Earlier { plans: [plan] }))
   for count in reverse 0..=plans.size {
-    if try_to_store(Earlier { plans: plans[..count] }) { return }
+    if try_to_store(Earlier { plans: copy plans[..count] }) { return }
   }
 }

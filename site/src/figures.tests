@@ -1,4 +1,4 @@
-import test_tabs { BrowserTab, css }
+import test_tabs { BrowserTab, css, open_blank_tab }
 import ./pages { enter, open_link, saved_plan }
 
 with test_tabs
@@ -75,7 +75,7 @@ test "each field takes what it says, and says so of all that it refuses" {
       tab.press("tab")
       is_refused = it.refused.has(text)
       expect says(tab, it.words) == is_refused and (saved_plan(tab) == before) == is_refused
-      if is_refused { tab.click("Dismiss") }
+      if is_refused { tab.click(css("#notices button")) }
     }
   }
 }
@@ -112,8 +112,9 @@ test "a decimal comma is still taken in German, and one that's unclear is still 
   tab.press("tab")
   expect says(tab, "That could be two numbers. Write 1000 or 1.000.")
 
-  tab.set_language("de")
-  tab.reload()
-  enter(tab, "Frequency, GHz", "2,4")
-  expect saved_plan(tab).link.frequency == 2.4
+  german = open_blank_tab(browser: "german")
+  german.set_language("de")
+  german.visit("/")
+  enter(german, "Frequency, GHz", "2,4")
+  expect saved_plan(german).link.frequency == 2.4
 }

@@ -1,7 +1,9 @@
 // The fields for one mast.
+import browser
 import icons { Icon }
 import widgets/toasts
 import ./desk
+import ./figures
 import ./link { End }
 import ./mast { Height, Mast, Span }
 import ./wording
@@ -40,6 +42,7 @@ pub view MastPanel(end: End) {
           name="price"
           inputmode="numeric"
           value={@mast.price}
+          on.mount={figures.explain(element, :price)}
           on.change={change_mast(end, (edit it) => it.price = value)}
         />
       </label>
@@ -49,6 +52,7 @@ pub view MastPanel(end: End) {
           name="antenna"
           inputmode="numeric"
           value={desk.heights.at(end)}
+          on.mount={figures.explain(element, :height)}
           on.change={place_antenna(end, value)}
         />
       </label>
@@ -58,6 +62,7 @@ pub view MastPanel(end: End) {
           name="height"
           inputmode="numeric"
           value={@mast.height}
+          on.mount={figures.explain(element, :height)}
           on.change={change_mast(end, (edit it) => it.height = value)}
         />
       </label>
@@ -106,8 +111,24 @@ view TakenForm(end: End) {
   }
 
   <form class="inline-form" on.submit={submit()} on.input={@problem = ""}>
-    <label>"From, m" <input name="from" inputmode="numeric" value={edit @from}/></label>
-    <label>"To, m" <input name="to" inputmode="numeric" value={edit @to}/></label>
+    <label>
+      "From, m"
+      <input
+        name="from"
+        inputmode="numeric"
+        value={edit @from}
+        on.mount={figures.explain(element, :height)}
+      />
+    </label>
+    <label>
+      "To, m"
+      <input
+        name="to"
+        inputmode="numeric"
+        value={edit @to}
+        on.mount={figures.explain(element, :height)}
+      />
+    </label>
     <button>"Mark taken"</button>
     if not @problem.is_empty() { <p class="danger" role="alert">{@problem}</p> }
   </form>

@@ -1,9 +1,11 @@
 // The profile as a table, for entering exact figures.
+import browser
 import extra/data_table
 import extra/data_table/grid
 import widgets/dialog
 import widgets/toasts
 import ./desk
+import ./figures { Figure }
 import ./keys
 import ./profile { Distance, Elevation, Point, TreeHeight }
 import ./report { Line }
@@ -59,6 +61,11 @@ view PointTable() {
       </span>
     }
   </grid.Grid>
+
+  // The grid refuses an entry or a paste in words of its own, on the line above this.
+  <p class.blocked={@cursor.editing?.problem is not none}>
+    "Ground: {Figure.ground.takes} " <br/> "Trees: {Figure.trees.takes}"
+  </p>
 }
 
 view PointForm() {
@@ -85,9 +92,17 @@ view PointForm() {
   }
 
   <form class="inline-form" on.submit={submit()} on.input={@problem = ""}>
-    <label>"Km from A" <input inputmode="decimal" value={edit @at}/></label>
-    <label>"Elevation, m" <input value={edit @ground}/></label>
-    <label>"Tree height, m" <input inputmode="decimal" value={edit @trees}/></label>
+    <label>
+      "Km from A"
+      <input inputmode="decimal" value={edit @at} on.mount={figures.explain(element, :distance)}/>
+    </label>
+    <label>
+      "Elevation, m" <input value={edit @ground} on.mount={figures.explain(element, :ground)}/>
+    </label>
+    <label>
+      "Tree height, m"
+      <input inputmode="decimal" value={edit @trees} on.mount={figures.explain(element, :trees)}/>
+    </label>
     <label>"Name" <input maxlength="24" value={edit @name}/></label>
     <button>"Set point"</button>
     if not @problem.is_empty() { <p class="danger" role="alert">{@problem}</p> }

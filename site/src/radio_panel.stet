@@ -1,7 +1,9 @@
 // The fields for the frequency, the path's length and the air conditions.
+import browser
 import icons { Icon }
 import widgets/menus
 import ./desk
+import ./figures
 import ./link { Air, max_airs }
 import ./wording
 
@@ -22,6 +24,7 @@ pub view RadioPanel() {
         <input
           inputmode="decimal"
           value={desk.link.frequency}
+          on.mount={figures.explain(element, :frequency)}
           on.change={desk.change_link((edit link) => link.frequency = value)}
         />
       </label>
@@ -30,6 +33,7 @@ pub view RadioPanel() {
         <input
           inputmode="decimal"
           value={desk.link.profile.length}
+          on.mount={figures.explain(element, :length)}
           on.change={desk.change_link((edit link) => link.profile = link.profile.stretched(value))}
         />
       </label>
@@ -71,12 +75,14 @@ view AirFields(index: Size, air: Air) {
       aria-label="k factor of air {index + 1}"
       inputmode="decimal"
       value={air.k}
+      on.mount={figures.explain(element, :k_factor)}
       on.change={change((edit it) => it.k = value)}
     />
     <input
       aria-label="Zone to clear in air {index + 1}"
       inputmode="numeric"
       value={air.share}
+      on.mount={figures.explain(element, :share)}
       on.change={change((edit it) => it.share = value)}
     />
     <button

@@ -1,0 +1,31 @@
+// What each field for a figure takes, in the planner's words.
+import browser
+
+pub table Figure | takes: Str {
+  frequency      | "Enter from 0.1 to 100 GHz, with up to three decimals."
+  length         | "Enter from 0.2 to 150 km, with up to three decimals."
+  k_factor       | "Enter from 0.2 to 100, with up to two decimals."
+  share          | "Enter a whole percentage from 1 to 100."
+  height         | "Enter whole meters from 1 to 500."
+  price          | "Enter whole dollars from 0 to 1000000."
+  distance       | "Enter from 0 to the path's length in km, with up to three decimals."
+  ground         | "Enter from -500 to 9000 m, with up to one decimal."
+  trees          | "Enter from 0 to 500 m, with up to one decimal."
+}
+
+// Has a field say what it takes when it's pointed at, and when it refuses an entry. The type of its
+// value still decides what's refused.
+pub fn explain(element: HTMLElement, figure: Figure) {
+  input = element.as<HTMLInputElement>() else panic("a figure is typed in an input")
+  input.title = figure.takes
+  input.on_change(_ => reword(input, figure))
+  input.on_blur(_ => reword(input, figure))
+  input.on_invalid(_ => reword(input, figure))
+}
+
+// Stet marks a refused entry as invalid, and shows its message. One that says something is kept.
+fn reword(input: HTMLInputElement, figure: Figure) {
+  message = input.validation_message
+  if message.is_empty() or message.contains(figure.takes) { return }
+  input.set_custom_validity("{message.replace("This isn't valid.", "")} {figure.takes}".trim())
+}
