@@ -1,5 +1,5 @@
 import csv
-import test_tabs { BoundingBox, BrowserTab, css, open_blank_tab, wait }
+import test_tabs { BoundingBox, BrowserTab, css, open_blank_tab, open_tab, wait }
 import ./examples { Example }
 import ./link { Air, Link, Pair }
 import ./pages { antennas, drop, open_link, recommended, saved_plan, verdict }
@@ -162,4 +162,26 @@ test "a plan or a survey that was saved earlier opens, and is checked beside its
     drop(tab, "earlier.txt", text)
     expect verdict(tab) == answers[0] and recommended(tab) == answers[1]
   }
+}
+
+fn with_semicolons(third_line: Str) -> Text {
+  "distance_km;ground_m;trees_m\n0;100;0\n{third_line}\n10;100;0\n;;\n"
+}
+
+test "a survey with semicolons has decimal commas, and is refused if its marks are unclear" {
+  tab = open_tab("/")
+  drop(tab, "wood.csv", with_semicolons("5,5;100,5;29,5"))
+  expect verdict(tab) == "Link fails, 15.2 m short"
+  expect tab.has_text(css(".obstacle"), "Trees at 5.5 km")
+
+  before = saved_plan(tab)
+  drop(tab, "high.csv", with_semicolons("5;1.500;0"))
+  expect tab.is_visible(
+    "Couldn't open high.csv: line 3: ground_m has a point that might mark thousands. Write 1500 or 1,500."
+  )
+  drop(tab, "mixed.csv", with_semicolons("5,5;100.5;29,5"))
+  expect tab.is_visible(
+    "Couldn't open mixed.csv: line 3: ground_m mixes points and commas among the figures. Use one of them for decimals, and nothing for thousands."
+  )
+  expect saved_plan(tab) == before
 }
