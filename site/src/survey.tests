@@ -121,3 +121,78 @@ test "a link that's only short between its points is written as short there" {
     expect rows.has([at, "498.0", "0.0", "", "-0.9", "Standard"])
   }
 }
+
+table Dialect | separator: Str | mark: Str {
+  english     | ","            | "."
+  tabbed      | "\t"           | "."
+  german      | ";"            | ","
+  swiss       | ";"            | "."
+}
+
+// A row of empty cells, which needn't be as long as the others.
+type Few = Int where 0 <= it <= 30
+data EmptyRow { position: Few, cells: Few, is_spaced: Bool }
+
+test "a survey reads the same however a spreadsheet writes it" (
+  sketch: Sketch,
+  dialect: Dialect,
+  empties: List<EmptyRow>,
+) {
+  var rows: List<Text> = ["distance_km|ground_m|trees_m|name|lat"]
+  points = sketch.points().map(point => Point { ..point, name: "St. Ann, 1.500" })
+  for point in points {
+    // The fourth decimal keeps a point from looking like a mark for thousands.
+    figures = "{point.at}0|{point.ground}|{point.trees}".replace(".", dialect.mark)
+    rows.push("{figures}|\"{point.name}\"|51.500")
+  }
+
+  for empty in empties {
+    row = (if empty.is_spaced { " | " } else { "|" }).repeat(empty.cells)
+    rows.insert(min(empty.position, rows.size), row)
+  }
+
+  expect read(rows.join("\r\n").replace("|", dialect.separator))
+    == Survey { profile: profile_of(points), passed_over: ["lat"] }
+}
+
+const figure_columns = ["distance_km", "ground_m", "trees_m"]
+
+// Two rows after the first, with some of their six figures replaced.
+fn reason_with(changes: [(Int, Str)]) -> Text {
+  var cells: List<Text> = ["1", "1", "1", "9", "9", "9"]
+  for (index, cell) in changes { cells[index] = cell }
+  reason("{figure_columns.join(";")}\n0;0;0\n;;\n{cells[..3].join(";")}\n{cells[3..].join(";")}\n")
+}
+
+test "a figure that could be misread is refused by its line and its column, wherever it is" {
+  later = each(0..6)
+  place = "line {4 + later / 3}: {figure_columns[later % 3]}"
+  for figure in ["1.500", "-1.500", "+12.000", " 123.456"] {
+    expect reason_with([(later, figure)])
+      .starts_with("{place} has a point that might mark thousands")
+  }
+
+  expect reason_with([(later, "1.500,5")]).starts_with("{place} mixes points and commas")
+  expect reason_with([(later, "1,500,5")]) == "{place} has to be a number"
+  for first in 0..later {
+    for (one, other) in [("2,5", "3.5"), ("2.5", "3,5")] {
+      expect reason_with([(first, one), (later, other)])
+        .starts_with("{place} mixes points and commas")
+    }
+  }
+}
+
+test "a point that can't mark thousands is still a decimal point between semicolons" {
+  figure = each("0.500", ".500", "00.500", "0.5000", "+0.5", "5.000e-1", " 0.50 ")
+  expect read("distance_km;ground_m\n0;'-5\n1;1234.567\n5.;{figure}\n").profile.last().ground == 0.5
+}
+
+test "a comma is only a decimal mark between semicolons" {
+  expect reason("distance_km,ground_m\n0,5\n1,\"1,500\"\n") == "line 3: ground_m has to be a number"
+  expect reason("distance_km\tground_m\n0\t5\n1\t1,500\n") == "line 3: ground_m has to be a number"
+}
+
+test "a row that has something in it still needs a cell for each heading" {
+  expect reason("distance_km,ground_m,trees_m\n0,5,0\n{each("1,5", "1,5,5,30")}\n")
+    == "a row has a different number of cells than the header, on line 3"
+}
