@@ -9,13 +9,9 @@ pub const max_rows = 5000
 pub data Unreadable { reason: Text }
 
 // The figures are floats, since a mapping tool writes more decimals than the page keeps.
-data Row is csv.Csv { distance_km: F64, ground_m: F64, trees_m: F64?, name: Text? }
+data Row { distance_km: F64, ground_m: F64, trees_m: F64, name: Text }
 
-const options = csv.RecordOptions {
-  allow_missing: ["trees_m", "name"],
-  trim_cells: true,
-  unescape_formulas: true,
-}
+const point_columns: List<Text> = ["distance_km", "ground_m", "trees_m", "name"]
 
 // `passed_over` names the columns that have something in them, and weren't read. Any of them might
 // hold an obstacle, so the planner has to be told.
@@ -38,26 +34,39 @@ pub fn read(text: Str) -> Survey {
 }
 
 fn read_rows(text: Str) -> (List<Point>, List<Text>) {
-  var reader = csv.named_reader(text, csv.guess_separator(text))
-  reader.rename_columns(name => name.trim())
-  check_headings(reader.names)
+  separator = guess_separator(text)
+  var reader = csv.reader(text, separator), marks = Marks { takes_commas: separator == ';' }
+  headings = if next_filled_row(edit reader) {
+    reader.row.map(cell => Text(cell.trim()))
+  } else {
+    []
+  }
+
+  check_headings(headings, reader.line)
 
   // Filled gaps and added points can take a profile past the limit, and what's saved has to open.
-  is_saved_here = result_columns.all(column => reader.names.has(column))
+  is_saved_here = result_columns.all(column => headings.has(column))
 
-  known = csv.column_names<Row>() + result_columns
+  known = point_columns + result_columns
   var points = List<Point>(), passed_over = Set<Text>()
-  while reader.next() {
+  while next_filled_row(edit reader) {
+    if reader.row.size != headings.size {
+      fail csv.ParseError { line: reader.line, kind: :wrong_cell_count }
+    }
+
     if points.size == max_rows and not is_saved_here {
       fail Unreadable { reason: "it has more than {max_rows.with_commas()} points" }
     }
 
-    point = to_point(reader.decode<Row>(options), points.last()) catch Unreadable(problem) {
+    point = to_point(
+      to_row(headings, reader.row, edit marks),
+      points.last(),
+    ) catch Unreadable(problem) {
       fail Unreadable { reason: "line {reader.line}: {problem.reason}" }
     }
 
     points.push(point)
-    for i, heading in reader.names {
+    for i, heading in headings {
       if known.has(heading) or reader.row[i].is_blank() { continue }
       passed_over.add(if heading.is_empty() { "column {i + 1}" } else { heading })
     }
@@ -66,7 +75,30 @@ fn read_rows(text: Str) -> (List<Point>, List<Text>) {
   (points, passed_over.keys())
 }
 
-fn check_headings(headings: [Text]) {
+// The guess goes by the first few lines, so it's made without those that are empty rows.
+fn guess_separator(text: Str) -> csv.Separator {
+  var sample = List<Str>()
+  for line in text.split('\n') {
+    if line.bytes.skip(0, empty_row) < line.size { sample.push(line) }
+    if sample.size == 100 { break }
+  }
+
+  csv.guess_separator(sample.join("\n"))
+}
+
+const empty_row = ascii_set(",;|\t\r ")
+
+fn next_filled_row(edit reader: csv.Reader) -> Bool {
+  while reader.next() {
+    if reader.row.any(cell => not cell.is_blank()) { return true }
+  }
+
+  false
+}
+
+fn check_headings(headings: [Text], line: Size) {
+  named = headings.filter(heading => not heading.is_empty())
+  if Set.of(named).size < named.size { fail csv.ParseError { line, kind: :duplicate_column } }
   if not headings.has("distance_km") or not headings.has("ground_m") {
     fail Unreadable { reason: "its first line has to name the columns distance_km and ground_m" }
   }
@@ -78,19 +110,65 @@ fn check_headings(headings: [Text]) {
   }
 }
 
+fn to_row(headings: [Text], cells: [Text], edit marks: Marks) -> Row {
+  [distance, ground, trees, name] = point_columns.map(column => {
+    if headings.find(column) is some(i) { csv.unescape_formula(cells[i].trim()) } else { "" }
+  }) else panic("a point has four columns")
+
+  Row {
+    distance_km: marks.read("distance_km", distance),
+    ground_m: marks.read("ground_m", ground),
+    trees_m: if trees.is_empty() { 0.0 } else { marks.read("trees_m", trees) },
+    name,
+  }
+}
+
+// The decimal marks in a survey's figures so far. Only one with semicolons may have commas.
+data Marks { takes_commas: Bool, has_point: Bool = false, has_comma: Bool = false }
+
+fn Marks.read(edit self, column: Str, figure: Str) -> F64 {
+  if @takes_commas { @check(column, figure) }
+  number = if @takes_commas { figure.replace(",", ".").to_float() } else { figure.to_float() }
+  number else fail Unreadable { reason: "{column} has to be a number" }
+}
+
+fn Marks.check(edit self, column: Str, figure: Str) {
+  if might_mark_thousands(figure) {
+    choices = "{figure.replace(".", "")} or {figure.replace(".", ",")}"
+    fail Unreadable { reason: "{column} has a point that might mark thousands. Write {choices}" }
+  }
+
+  if figure.has('.') { @has_point = true }
+  if figure.has(',') { @has_comma = true }
+  if @has_point and @has_comma {
+    fail Unreadable {
+      reason: "{column} mixes points and commas among the figures. Use one of them for decimals, and nothing for thousands",
+    }
+  }
+}
+
+// That's so of 1.500, but not of 0.500 or 1234.500.
+fn might_mark_thousands(figure: Str) -> Bool {
+  unsigned = figure.strip_prefix("-") else figure.strip_prefix("+") else figure
+  (whole, some(rest)) = unsigned.cut('.') else return false
+  1 <= whole.size <= 3
+    and whole[0] != '0'
+    and rest.size == 3
+    and "{whole}{rest}".bytes.all(byte => byte.is_digit())
+}
+
 fn to_point(row: Row, previous: Point?) -> Point {
   at = distance_of(row.distance_km)
     else fail Unreadable { reason: "a distance is from 0 to 150 km" }
   ground = elevation_of(row.ground_m)
     else fail Unreadable { reason: "the ground is from -500 to 9000 m" }
-  trees = trees_of(row.trees_m else 0.0)
-    else fail Unreadable { reason: "trees are from 0 to 500 m" }
+  trees = trees_of(row.trees_m) else fail Unreadable { reason: "trees are from 0 to 500 m" }
   if previous is none and at != 0 { fail Unreadable { reason: "the first distance has to be 0" } }
   if previous is some(before) and at <= before.at {
     fail Unreadable { reason: "each distance has to be at least a meter past the one before" }
   }
 
-  Point { at, ground, trees, name: row.name else "" }
+  Point { at, ground, trees, name: row.name }
 }
 
 fn distance_of(km: F64) -> Distance? { Distance.of(try Kilometers.from_float(km, :half_up)) }
@@ -100,7 +178,7 @@ fn trees_of(meters: F64) -> TreeHeight? { TreeHeight.of(try Tenths.from_float(me
 // The profile in the form that `read` takes, with each point's margin beside it.
 pub fn write(plan: Plan) -> Text {
   var sheet = csv.Writer.for_people(',')
-  sheet.write_row(["distance_km", "ground_m", "trees_m", "name", "margin_m", "worst_air"])
+  sheet.write_row(point_columns + result_columns)
   for line in report.lines(plan) {
     sheet.write_row([
       "{line.at}",
