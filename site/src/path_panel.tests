@@ -1,4 +1,4 @@
-import test_tabs { BrowserTab, css }
+import test_tabs { BrowserTab, css, open_tab }
 import ./link { Air }
 import ./mast
 import ./samples
@@ -201,4 +201,17 @@ test "the keyboard reads out what the pointer does, at every point" {
   }
 
   expect tab.texts(css(".readout dd")) == by_pointer[0]
+}
+
+fn chosen_name(tab: BrowserTab) -> Text {
+  tab.texts(css(".air-choices [aria-pressed=true] span")).join("")
+}
+
+test "the picture keeps to its air condition when another is removed" {
+  tab = open_tab("/")
+  tab.click(css(".air-choices .air-1"))
+  tab.click("Remove air 1")
+  expect chosen_name(tab) == "Sub-refractive" and tab.texts(css(".pinch")) == ["12.5 m short"]
+  tab.click("Remove air 1")
+  expect chosen_name(tab) == "Worst case"
 }
