@@ -215,3 +215,36 @@ test "the picture keeps to its air condition when another is removed" {
   tab.click("Remove air 1")
   expect chosen_name(tab) == "Worst case"
 }
+
+test "the choice follows its air condition through any removal, Undo and Redo, in either tab" {
+  set_time_limit(240s)
+  tab = open_tab("/")
+  actor = each(tab, open_tab("/"))
+  for chosen in 0..3 {
+    for removed in 0..3 {
+      tab.click(css(".air-choices .air-{chosen}"))
+      expected = if removed == chosen { "Worst case" } else { chosen_name(tab) }
+      for button in ["Remove air {removed + 1}", "Undo", "Redo", "Undo"] {
+        actor.click(button)
+        expect chosen_name(tab) == expected
+      }
+    }
+  }
+}
+
+test "the choice is told from its twins, and outlasts a change to its figures" {
+  tab = open_link(
+    38,
+    20,
+    link: samples.link_over(samples.knoll, airs: List.filled(4, samples.thin)),
+  )
+  tab.click(css(".air-choices .air-1"))
+  tab.click("Remove air 2")
+  expect chosen_name(tab) == "Worst case"
+
+  tab.click(css(".air-choices .air-1"))
+  tab.click("Remove air 1")
+  pages.enter(tab, "Name of air 1", "Dawn")
+  pages.enter(tab, "k factor of air 1", "0.9")
+  expect chosen_name(tab) == "Dawn"
+}
