@@ -44,6 +44,7 @@ Where the brief was silent, the page decides as follows.
 
 - The share is 100%, the beam's full width, unless the planner lowers it for an air condition. The verdict gives every share that's been lowered.
 - The controlling obstacle is the place with the least margin in meters, since it's the first to fail as both antennas come down. The ground at each mast's foot counts as a point, so an antenna has to be level with any trees there, or above them. "The earth's curve" is only named for bare ground that's close to the lowest on the path.
+- The picture keeps to the chosen air condition as others come and go, and goes back to Worst case if that one is removed.
 - A pair's cost is each antenna's height times its mast's price a meter. Of two pairs that cost the same, the one whose higher antenna is lower wins.
 - Positions run from 1 m to the mast's top. An antenna can be tried at a taken one. The page then warns of it, and the verdict is still just about clearance.
 - Distances are kept to the meter, and elevations and trees to 0.1 m. A survey's figures are rounded to the nearest. A margin is shown rounded against the link, so the figures beside it may add up 0.1 m differently.

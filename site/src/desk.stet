@@ -1,7 +1,7 @@
 // The plan that's being worked on, and what follows from it. Every change goes through here.
 import extra/undo
 import ./clearance
-import ./link { Link }
+import ./link { Air, Link, follow_air }
 import ./plan { Plan }
 import ./shelf
 import ./trade
@@ -12,6 +12,12 @@ var history = undo.History<Plan>.new(max_steps: 200)
 data Drag { pointer: Int, draft: Plan }
 
 var drag: Drag? = none
+
+// The air condition that the picture draws, by its position in the list as that last was.
+data Choice { index: Size, airs: List<Air> } where index < airs.size
+
+var choice: Choice? = none
+pub live chosen_air: Size? = @choice?.index
 
 // The plan without the drag that's under way.
 pub live settled = shelf.current
@@ -47,12 +53,36 @@ pub fn replace_plan(make_change: fn(edit Plan)) {
   if changed == @settled { return }
   @history.record(@settled)
   shelf.replace_with(changed)
+  follow_choice()
 }
 
 fn keep(changed: Plan, is_same_step: Bool) {
   if changed == @settled { return }
   if not is_same_step or @history.can_redo() { @history.record(@settled) }
+  save(changed)
+}
+
+fn save(changed: Plan) {
   shelf.save(changed)
+  follow_choice()
+}
+
+// With none, the picture follows the air condition that controls.
+pub fn choose_air(index: Size?) {
+  @choice = if index is some(chosen) { Choice { index: chosen, airs: @settled.link.airs } } else { none }
+}
+
+fn follow_choice() {
+  chosen = @choice else return
+  choose_air(follow_air(chosen.index, chosen.airs, @settled.link.airs))
+}
+
+// The lists alone wouldn't tell which of two identical air conditions has gone.
+pub fn remove_air(index: Size) {
+  before = @chosen_air
+  change_link((edit edited) => edited.remove_air(index))
+  chosen = before else return
+  choose_air(if chosen == index { none } else if chosen > index { chosen - 1 } else { chosen })
 }
 
 // A second finger takes over from the first.
@@ -77,17 +107,18 @@ pub fn cancel_drag() { @drag = none }
 pub fn undo() {
   if @drag.take() is not none { return }
   var earlier = copy @settled
-  if @history.undo(edit earlier) { shelf.save(earlier) }
+  if @history.undo(edit earlier) { save(earlier) }
 }
 
 pub fn redo() {
   cancel_drag()
   var later = copy @settled
-  if @history.redo(edit later) { shelf.save(later) }
+  if @history.redo(edit later) { save(later) }
 }
 
 // Another tab has changed the plan, and an Undo here would erase its work.
 pub fn hear_other_tab() {
   cancel_drag()
   @history.clear()
+  follow_choice()
 }

@@ -79,3 +79,17 @@ pub fn Link.change_air(edit self, index: Size, make_change: fn(edit Air)) {
 
   if index < @airs.size { make_change(edit @airs[index]) }
 }
+
+// Where the air condition at `index` is once the list has changed, or none if it has gone. It's only
+// moved by others being added or removed, so it keeps its place in a list of the same size.
+pub fn follow_air(index: Size, before: [Air], after: [Air]) -> Size? {
+  require index < before.size
+  claim if result is some(found) {
+    found < after.size and (after.size == before.size or after[found] == before[index])
+  }
+
+  if after.size == before.size { return index }
+  if index < after.size and after[..index + 1] == before[..index + 1] { return index }
+  moved = index + after.size - before.size
+  if moved >= 0 and after[moved..] == before[index..] { moved } else { none }
+}

@@ -11,14 +11,12 @@ import ./verdict { Verdict }
 import ./wording
 
 pub view PathPanel() {
-  // While none is chosen, the picture follows the air condition that controls.
-  var chosen_air: Size? = none
   var tool = Tool.inspect
   var pointed: Meters? = none
 
   live readings =
     List.filled_by(desk.link.airs.size, air => clearance.tightest(desk.link, desk.heights, air))
-  live chosen: Reading? = @readings.first_where(reading => reading.air == @chosen_air)
+  live chosen: Reading? = @readings.first_where(reading => reading.air == desk.chosen_air)
   live shown = @chosen else desk.verdict
   live read_point = @pointed.map(at => desk.checked.nearest(at)) else @shown.point
 
@@ -28,7 +26,7 @@ pub view PathPanel() {
     <PathChart shown={@shown} tool={@tool} pointed={edit @pointed}/>
     <Readout index={@read_point} air={desk.link.airs[@shown.air]} on.point={@pointed = value}/>
     <div class="air-choices" role="group" aria-label="Air condition to draw">
-      <button class="plain" aria-pressed={@chosen is none} on.click={@chosen_air = none}>
+      <button class="plain" aria-pressed={@chosen is none} on.click={desk.choose_air(none)}>
         <span>"Worst case"</span>
         <small>{wording.air_name(desk.link.airs[desk.verdict.air])}</small>
       </button>
@@ -36,7 +34,7 @@ pub view PathPanel() {
         <button
           class="plain air-{reading.air}"
           aria-pressed={@chosen == reading}
-          on.click={@chosen_air = reading.air}
+          on.click={desk.choose_air(reading.air)}
         >
           <span class="keyed">{wording.air_name(desk.link.airs[reading.air])}</span>
           <small class={if reading.passes() { "passes" } else { "fails" }}>

@@ -89,7 +89,7 @@ view AirFields(index: Size, air: Air) {
       class="ghost icon small"
       aria-label="Remove air {index + 1}"
       disabled={desk.link.airs.size == 1}
-      on.click={desk.change_link((edit link) => link.remove_air(index))}
+      on.click={desk.remove_air(index)}
     >
       <Icon name={icons.x}/>
     </button>
