@@ -83,7 +83,7 @@ These hold for every link that the page can hold. "The exact formula" is the one
 - Any points that run in order from 0 to at least 0.2 km make a profile, which has every one of them. The only others are between two of those, with the ground and the trees each on the straight line or less than 0.1 m above it.
 - Setting a point keeps all those at other distances, and adds no other. It has the figures that were entered, and a blank keeps the trees or the name that were there.
 - Stretching keeps both ends. Each point leaves one within a meter of its new place, with treetops at least as high. It's only tested that no point comes out more than 0.1 m above the old ones around it.
-- Adding or removing an air condition does just that, unless it would leave none or more than six. Changing one leaves the others alone.
+- Adding or removing an air condition does just that, unless it would leave none or more than six. Changing one gives it the new figures, and leaves the others alone.
 - Marking a stretch as taken takes those positions, and no others.
 - An antenna is never above its mast. Moving one changes nothing else, and a change to the link only moves an antenna that its mast has become too short for.
 

@@ -73,15 +73,17 @@ pub fn Link.remove_air(edit self, index: Size) {
   if @airs.size > 1 and index < @airs.size { _ = @airs.remove(index) }
 }
 
-pub fn Link.change_air(edit self, index: Size, make_change: fn(edit Air)) {
+pub fn Link.change_air(edit self, index: Size, take air: Air) {
   claim self == Link { ..old self, airs: @airs } and @airs.size == old @airs.size
-  claim every other, air in old @airs { other == index or @airs[other] == air }
+  claim every i, before in old @airs {
+    @airs[i] == if i == index { air } else { before }
+  }
 
-  if index < @airs.size { make_change(edit @airs[index]) }
+  if index < @airs.size { @airs[index] = air }
 }
 
-// Where the air condition at `index` is once the list has changed, or none if it has gone. It's only
-// moved by others being added or removed, so it keeps its place in a list of the same size.
+// Where the air condition at `index` is once the list has changed, or none if it has gone. It's
+// only moved by others being added or removed, so it keeps its place in a list of the same size.
 pub fn follow_air(index: Size, before: [Air], after: [Air]) -> Size? {
   require index < before.size
   claim if result is some(found) {

@@ -24,6 +24,6 @@ test "the only air condition stays, and a seventh pushes none out" {
 
 test "a change goes to the air condition that's asked for" {
   var link = link_over(knoll, airs: [standard, thin, fog])
-  for index in [1, 3] { link.change_air(index, (edit air) => air.share -= 40) }
+  for index in [1, 3] { link.change_air(index, Air { ..thin, share: 60 }) }
   expect link.airs == [standard, Air { ..thin, share: 60 }, fog]
 }

@@ -61,7 +61,9 @@ pub view RadioPanel() {
 
 view AirFields(index: Size, air: Air) {
   fn change(make_change: fn(edit Air)) {
-    desk.change_link((edit link) => link.change_air(index, make_change))
+    var changed = copy air
+    make_change(edit changed)
+    desk.change_link((edit link) => link.change_air(index, changed))
   }
 
   <div class="air air-{index}">

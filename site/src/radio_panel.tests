@@ -1,4 +1,4 @@
-import test_tabs { css }
+import test_tabs { css, open_tab }
 import ./pages { enter, open_link, saved_plan, verdict }
 import ./samples
 
@@ -89,4 +89,17 @@ test "a refused entry is told what its field takes" {
     tab.press("tab")
     expect tab.has_text(css("body"), "{field}: {words}") and tab.is_disabled("Undo")
   }
+}
+
+test "the sixth air condition takes what's entered" {
+  tab = open_tab("/")
+  tab.press_in("Antenna A", "end")
+  for _ in 0..3 {
+    tab.click("Add an air condition")
+    tab.click("Unbent air (k = 1)")
+  }
+
+  expect verdict(tab) == "Link passes, 5.2 m to spare"
+  enter(tab, "k factor of air 6", "0.4")
+  expect verdict(tab) == "Link fails, 4.1 m short" and tab.has_text(css(".obstacle"), "at 17.2 km")
 }
