@@ -120,9 +120,9 @@ It's all in site/src, with each file's tests and styles beside it.
 
 | | |
 |-|-|
-| The rules | `physics`, `profile`, `mast`, `link`, `plan`, `clearance`, `trade` and `guarantees` |
+| The rules | `physics`, `profile`, `mast`, `link`, `plan`, `earlier`, `clearance`, `trade` and `guarantees` |
 | Other plain functions | `brush`, `grip`, `survey`, `report`, `scale`, `scene`, `wording` and `examples` |
-| The state | `desk` has the plan, its history and the drag that's under way. `files`, `keys` and `screen` hear from the browser |
+| The state | `desk` has the plan, its history, the chosen air condition and the drag that's under way. `shelf` has what's stored. `figures`, `files`, `keys` and `screen` hear from the browser |
 | The views | `app`, and the rest |
 
 It uses Stet's look, data table, undo, uploads, icons, dialog, menus, toasts, tooltips and shortcuts. It leaves out these parts:

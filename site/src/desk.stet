@@ -69,7 +69,11 @@ fn save(changed: Plan) {
 
 // With none, the picture follows the air condition that controls.
 pub fn choose_air(index: Size?) {
-  @choice = if index is some(chosen) { Choice { index: chosen, airs: @settled.link.airs } } else { none }
+  @choice = if index is some(chosen) {
+    Choice { index: chosen, airs: @settled.link.airs }
+  } else {
+    none
+  }
 }
 
 fn follow_choice() {
