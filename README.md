@@ -14,7 +14,8 @@ It's written in Stet, and runs in the browser with no server. Stet's pages are e
 - **Drag an antenna** up its mast, or focus it and use the arrow keys. Dragging in the trade plot moves both. Escape cancels a drag.
 - **Shape the land** with Hills, Ground and Trees, or type exact figures under Points. Point at the picture to see the sum behind any point's margin, or focus the distance under it and use the arrow keys.
 - **Enter** the frequency, the length, up to six air conditions, and each mast's height, price and taken positions. A field that refuses a figure gives its range and its decimals, and one that's left blank gets its figure back.
-- **Open** a CSV survey with the columns `distance_km` and `ground_m`, and optionally `trees_m` and `name`. **Save** downloads the plan, or the points with their margins.
+- **Allow** for a survey error and for tree growth, under Allowances. The verdict then says what it allows for, and in which year the present heights first fail. The picture hatches the allowance on top of today's ground and trees. The recommendation also gives the cheapest pair without allowances, and the trade plot shades the pairs that pass only without them.
+- **Open** a CSV survey with the columns `distance_km` and `ground_m`, and optionally `trees_m` and `name`. **Save** downloads the plan, or the points with their margins and allowances.
 
 The plan is kept in the browser. The last 200 changes can be undone, until the page is reloaded or another tab changes the plan.
 
@@ -24,21 +25,33 @@ The plan is kept in the browser. The last 200 changes can be undone, until the p
 
 At a point that's d₁ from one mast and d₂ from the other:
 
-    margin = sight line − ground − trees − d₁d₂ / 2kR − share × √(λd₁d₂ / (d₁ + d₂))
+    margin = sight line − ground − trees − allowance − d₁d₂ / 2kR − share × √(λd₁d₂ / (d₁ + d₂))
 
 R is 6,371 km, and k is the air condition's k factor. A point clears if its margin is zero or more.
 
-1. **A link passes only if every place that's checked clears under every entered air condition.**
-2. **Recommended heights are whole meters at free mounting positions, and are the cheapest pair that passes.**
-3. **Swapping the two ends, or entering the survey from the other end, never changes the verdict.**
+A place's allowance is its survey error plus its trees' growth by the end of the service life. It comes off the margin whole, whatever the share of the zone.
+
+| Figure | Takes | Starts at | |
+|-|-|-|-|
+| Survey error | 0 to 50 m, one decimal | 0 | How much higher the ground may really be, measured from the masts' feet. It's added at every place but those two |
+| Tree growth | 0 to 5 m a year, two decimals | 0 | Unrounded, at every place that has trees, however low, and at a mast's foot too. Bare ground stays bare |
+| Mature height | 1 to 500 m, one decimal | 30 | Trees stop there, and taller ones stay as they are |
+| Service life | 0 to 100 whole years | 20 | Today is year 0 |
+
+The four figures are part of the plan, and one that was saved without them has the starting figures. Swapping the ends, a new length and opening a survey leave them alone. The first year of failure counts the survey error, and looks past the service life, as far as year 100.
+
+1. **A link passes only if every place that's checked clears under every entered air condition, in every year of the service life, with the ground higher by anything up to the survey error.**
+2. **Recommended heights are whole meters at free mounting positions, and are the cheapest pair that passes with the allowances. Raising any of the four figures never makes it cheaper.**
+3. **Swapping the two ends, or entering the survey from the other end, never changes the verdict or the first year of failure.**
 4. **A plan that an example or a file has just replaced can be brought back, or the page says that it can't.**
+5. **Ground and trees are always shown, edited and saved as surveyed, so nothing is padded twice.**
 
 Between two points, the ground and the trees are straight lines. Every point is checked, and neighboring places that are checked are never further apart than:
 
 - a hundredth of the path, so that a sparse survey can't hide the earth's bulge;
 - either one's distance from its nearer mast, where the zone widens fastest, unless they're within 10 m of each other.
 
-For the first, a survey's long gaps are filled with points. For the second, a gap that's too wide is also checked wherever it's 10, 20, 30, 50, 100, 200, 300, 500, 1,000 or 1,500 m from a mast. Those places aren't saved in a plan, so they follow any edit. The table, the CSV and the readout have them, and one becomes a point if it's typed over, or its CSV is opened.
+For the first, a survey's long gaps are filled with points. For the second, a gap that's too wide is also checked wherever it's 10, 20, 30, 50, 100, 200, 300, 500, 1,000 or 1,500 m from a mast. Those places aren't saved in a plan, so they follow any edit. The table, the CSV and the readout have them, and one becomes a point if it's typed over, a figure is pasted on it, or its CSV is opened.
 
 Where the brief was silent, the page decides as follows.
 
