@@ -25,12 +25,21 @@ pub fn room_needed(link: Link, point: Point, air: Air) -> Int {
   (physics.zone_radius(from_a, from_b, link.frequency) * air.share).ceil_div(100)
 }
 
+// The millimeters to allow above a point's surveyed ground and trees. The survey's error is
+// measured from the masts' feet, so they have none.
+pub fn allowance(link: Link, point: Point) -> Int {
+  is_foot = point.at == 0 or point.at == link.profile.length
+  error = if is_foot { 0 } else { millimeters(link.allowances.error) }
+  error + link.allowances.gain(point.trees)
+}
+
 // The lowest level at which the middle of the beam may cross a point.
 pub fn level_needed(link: Link, point: Point, air: Air) -> Int {
   require point.at <= link.profile.length
 
   (from_a, from_b) = distances(link, point)
-  millimeters(point.top()) + physics.bulge(from_a, from_b, air.k) + room_needed(link, point, air)
+  top = millimeters(point.top()) + allowance(link, point)
+  top + physics.bulge(from_a, from_b, air.k) + room_needed(link, point, air)
 }
 
 pub fn beam_level(link: Link, pair: Pair, point: Point) -> Int {

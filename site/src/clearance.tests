@@ -1,6 +1,7 @@
+import ./allowances { Allowances }
 import ./physics { Frequency }
 import ./profile { Kilometers, PathLength }
-import ./samples { Sketch, knoll, link_over, standard, thin }
+import ./samples { Sketch, knoll, link_over, standard, thin, wood }
 
 // At the knoll the bulge is 8.79 m in thin air and the zone's radius is 13.69 m.
 test "the knoll controls, in the air that bends the beam least" {
@@ -55,23 +56,62 @@ fn textbook_margin(link: Link, pair: Pair, near: F64, top: F64, air: Air) -> F64
   start + (end - start) * near / length - obstacle - radius * F64(air.share) / 100.0
 }
 
+// The top of a place at the end of the service life, with its trees grown a year at a time.
+fn textbook_top(link: Link, point: Point) -> F64 {
+  Allowances { error, growth, mature, life } = link.allowances
+  var trees = F64(point.trees)
+  for _ in 0..life {
+    if 0.0 < trees < F64(mature) { trees = min(trees + F64(growth), F64(mature)) }
+  }
+
+  is_between_masts = 0 < point.at < link.profile.length
+  F64(point.ground) + trees + if is_between_masts { F64(error) } else { 0.0 }
+}
+
 test "the margin is the textbook's, or up to 4 mm less" (
   sketch: Sketch,
   frequency: Frequency,
   first: Air,
   second: Air,
   pair: Pair,
+  drawn: Allowances,
 ) {
-  link = Link { ..link_over(sketch.points(), airs: [first, second]), frequency }
-  var least = 1.0e9
-  for point in link.places() {
-    (near, top) = (F64(point.at.units), F64(point.ground) + F64(point.trees))
-    for air in link.airs {
-      least = min(least, textbook_margin(link, pair, near, top, air))
+  for allowances in [Allowances {}, drawn] {
+    link = Link { ..link_over(sketch.points(), airs: [first, second]), frequency, allowances }
+    var least = 1.0e9
+    for point in link.places() {
+      (near, top) = (F64(point.at.units), textbook_top(link, point))
+      for air in link.airs {
+        least = min(least, textbook_margin(link, pair, near, top, air))
+      }
     }
-  }
 
-  expect -0.001 <= least * 1000.0 - F64(controlling(link, pair).margin) <= 4.0
+    expect -0.001 <= least * 1000.0 - F64(controlling(link, pair).margin) <= 4.0
+  }
+}
+
+test "trees grow, unrounded, until they're mature, and bare ground stays bare" {
+  link = wood(allowances: Allowances { growth: 0.13, life: 18 })
+  gains = [0, 1, 200, 290, 300, 450].map(tenths => {
+    allowance(link, Point { at: 5, ground: 100, trees: Tenths.units(tenths) })
+  })
+
+  expect gains == [0, 2340, 2340, 1000, 0, 0]
+}
+
+test "a mast's foot has no survey error, though its trees grow" {
+  link = wood(allowances: Allowances { error: 2, growth: 0.5 })
+  found = [0, 1, 9999, 10_000].map(meters => {
+    allowance(link, Point { at: Kilometers.units(meters), ground: 100, trees: 5 })
+  })
+
+  expect found == [10_000, 12_000, 12_000, 10_000]
+}
+
+test "an allowance comes off whole, whatever the share of the zone" (air: Air, pair: Pair) {
+  link = wood(allowances: Allowances { error: 1, growth: 0.5 })
+  trees = Point { at: 5, ground: 100, trees: 20 }
+  expect margin(wood(), pair, trees, air) - margin(link, pair, trees, air) == 11_000
 }
 
 // The least margin at any whole meter, with the treetops on straight lines between the points.

@@ -1,5 +1,6 @@
 // All that's entered about a link, apart from where its antennas are.
 import json { Json }
+import ./allowances { Allowances }
 import ./mast { Height, Mast }
 import ./physics { Frequency, KFactor }
 import ./profile { Point, Profile }
@@ -12,7 +13,14 @@ pub type Percent = Int where 1 <= it <= 100, "Enter a whole percentage from 1 to
 pub data Air is Json { name: Text, k: KFactor, share: Percent = 100 }
 
 // With no air condition at all, any link would pass.
-pub data Link is Json { profile: Profile, frequency: Frequency, airs: List<Air>, a: Mast, b: Mast }
+pub data Link is Json {
+  profile: Profile,
+  frequency: Frequency,
+  airs: List<Air>,
+  a: Mast,
+  b: Mast,
+  allowances: Allowances = Allowances {},
+}
   where 1 <= airs.size <= max_airs
 
 pub table End | letter: Str {
@@ -44,6 +52,7 @@ pub fn Link.foot(self, end: End) -> Point {
 pub fn Link.swapped(self) -> Link {
   claim result.a == @b and result.b == @a and result.profile == @profile.reversed()
   claim result.frequency == @frequency and result.airs == @airs
+  claim result.allowances == @allowances
 
   Link { ..copy self, profile: @profile.reversed(), a: copy @b, b: copy @a }
 }

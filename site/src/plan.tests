@@ -31,6 +31,10 @@ test "a file can't bring in a plan that breaks a rule" {
     (`"from":7`, `"from":10`),
     (`"price":300`, `"price":-300`),
     (`"share":100`, `"share":0`),
+    (`"error":0.0`, `"error":-0.1`),
+    (`"growth":0.00`, `"growth":0.333`),
+    (`"mature":30.0`, `"mature":0.9`),
+    (`"life":20`, `"life":101`),
     (`"length":20.000`, `"length":21.000`),
     (`"at":5.000`, `"at":5.100`),
   ] {

@@ -1,4 +1,5 @@
 // Profiles and links for the other tests to use.
+import ./allowances { Allowances }
 import ./link { Air, Link }
 import ./mast { Mast }
 import ./profile { Elevation, Kilometers, PathLength, Point, Profile, TreeHeight }
@@ -60,5 +61,21 @@ pub fn valley() -> Link {
   ]
   var link = link_over(slopes, airs: [standard])
   (link.frequency, link.b.price) = (2.4, 100)
+  link
+}
+
+// 10 km of level ground at 100 m, with trees of 20 m half way. From 35 m at both ends, the beam has
+// 2.353 m to spare over them.
+pub fn wood(allowances: Allowances = Allowances {}) -> Link {
+  points = [
+    Point { at: 0, ground: 100 },
+    Point { at: 4.9, ground: 100 },
+    Point { at: 5, ground: 100, trees: 20 },
+    Point { at: 5.1, ground: 100 },
+    Point { at: 10, ground: 100 },
+  ]
+
+  var link = link_over(points, airs: [standard])
+  (link.b.price, link.allowances) = (100, allowances)
   link
 }

@@ -1,5 +1,6 @@
+import ./allowances { Allowances }
 import ./mast { Mast, Price, Span }
-import ./samples { knoll, link_over }
+import ./samples { knoll, link_over, wood }
 
 // The beam has to cross the knoll at 139.475 m. That's a quarter of the way along, so 3a + b has to
 // be 138 or more. The slope below mast B needs 123.5 m at 19.6 km, which keeps b at 3 or 4.
@@ -32,6 +33,12 @@ test "there's no pair if the masts are too short, or full" {
   link = link_over(knoll)
   expect cheapest(Link { ..link, a: Mast { ..link.a, height: 25 } }) is none
   expect cheapest(Link { ..link, b: Mast { ..link.b, taken: [Span { from: 1, to: 60 }] } }) is none
+}
+
+test "the cheapest pair clears the grown trees and the survey's error" {
+  expect cheapest(wood()) == Pair { a: 33, b: 33 }
+  expect cheapest(wood(allowances: Allowances { growth: 0.5 })) == Pair { a: 43, b: 43 }
+  expect cheapest(wood(allowances: Allowances { error: 1, growth: 0.5 })) == Pair { a: 44, b: 44 }
 }
 
 type Low = Int where 1 <= it <= 16

@@ -1,0 +1,26 @@
+// What a plan allows for beyond its survey: ground that's really higher, and trees that grow.
+import json { Json }
+import ./profile { Tenths, TreeHeight }
+
+pub const max_years = 100
+
+pub type Hundredths = Decimal(2)
+
+pub type SurveyError = Tenths where 0 <= it <= 50
+pub type Growth = Hundredths where 0 <= it <= 5
+pub type MatureHeight = Tenths where 1 <= it <= 500
+pub type Years = Int where 0 <= it <= max_years
+
+// `growth` is in meters a year, and `life` is how long the link has to last.
+pub data Allowances is Json {
+  error: SurveyError = 0,
+  growth: Growth = 0,
+  mature: MatureHeight = 30,
+  life: Years = 20,
+}
+
+// The millimeters that trees of this height gain by the end of the service life.
+pub fn Allowances.gain(self, trees: TreeHeight) -> Int {
+  if trees == 0 or trees >= @mature { return 0 }
+  min(@growth.units * 10 * @life, (@mature.units - trees.units) * 100)
+}
