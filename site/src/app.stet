@@ -4,6 +4,7 @@ import uploads
 import widgets/toasts
 import widgets/tooltips
 import ./advice { Advice }
+import ./allowances_panel { AllowancesPanel }
 import ./files
 import ./keys
 import ./mast_panel { MastPanel }
@@ -32,6 +33,7 @@ view Page() {
           }
           <PathPanel/>
           <Advice/>
+          <AllowancesPanel/>
           <div class="settings across">
             <MastPanel end={:a}/>
             <RadioPanel/>

@@ -11,6 +11,10 @@ pub table Figure | takes: Str {
   distance       | "Enter from 0 to the path's length in km, with up to three decimals."
   ground         | "Enter from -500 to 9000 m, with up to one decimal."
   trees          | "Enter from 0 to 500 m, with up to one decimal."
+  error          | "Enter from 0 to 50 m, with up to one decimal."
+  growth         | "Enter from 0 to 5 m a year, with up to two decimals."
+  mature         | "Enter from 1 to 500 m, with up to one decimal."
+  life           | "Enter whole years from 0 to 100."
 }
 
 // Has a field say what it takes when it's pointed at, and when it refuses an entry. The type of its

@@ -60,6 +60,25 @@ fn lone_fields() -> List<Rule> {
     height_rule("a", "height"),
     height_rule("b", "antenna"),
     price_rule("b"),
+    rule(
+      "Survey error, m",
+      "Enter from 0 to 50 m, with up to one decimal.",
+      "50 0 1.5",
+      "-0.1 50.1 1.25",
+    ),
+    rule(
+      "Tree growth, m a year",
+      "Enter from 0 to 5 m a year, with up to two decimals.",
+      "5 0 0.33",
+      "-0.01 5.01 0.333",
+    ),
+    rule(
+      "Mature height, m",
+      "Enter from 1 to 500 m, with up to one decimal.",
+      "1 500 22.5",
+      "0.9 500.1 22.55",
+    ),
+    rule("Service life, years", "Enter whole years from 0 to 100.", "0 100", "-1 101 20.5"),
   ]
 }
 

@@ -4,7 +4,7 @@ import test_tabs { BrowserTab, css, open_blank_tab }
 import ./examples { Example }
 import ./link { Link, Pair }
 import ./plan { Plan }
-import ./samples { knoll, link_over }
+import ./samples { knoll, link_over, wood }
 import ./scale { Spot }
 import ./scene { Scene }
 
@@ -15,6 +15,8 @@ pub fn open_link(a: Int, b: Int, link: Link = link_over(knoll)) -> BrowserTab {
   tab.visit("/")
   tab
 }
+
+pub fn open_wood() -> BrowserTab { open_link(35, 35, link: wood()) }
 
 pub fn saved_plan(tab: BrowserTab) -> Plan {
   json.try_decode<Plan>(tab.stored(:local, "plan") else "") else panic("a plan has been saved")
@@ -50,6 +52,14 @@ pub fn spots_of(tab: BrowserTab, selector: Str) -> List<Spot> {
 pub fn enter(tab: BrowserTab, field: Str, text: Str) {
   tab.type(field, text)
   tab.press("enter")
+}
+
+// Enters those of the four allowances that are given.
+pub fn allow(tab: BrowserTab, error: Str = "", growth: Str = "", mature: Str = "", life: Str = "") {
+  if error != "" { enter(tab, "Survey error, m", error) }
+  if growth != "" { enter(tab, "Tree growth, m a year", growth) }
+  if mature != "" { enter(tab, "Mature height, m", mature) }
+  if life != "" { enter(tab, "Service life, years", life) }
 }
 
 pub fn recommended(tab: BrowserTab) -> Text { tab.texts(css(".recommendation .best")).join("") }
