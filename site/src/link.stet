@@ -1,6 +1,6 @@
 // All that's entered about a link, apart from where its antennas are.
 import json { Json }
-import ./allowances { Allowances }
+import ./allowances { Allowances, Years }
 import ./mast { Height, Mast }
 import ./physics { Frequency, KFactor }
 import ./profile { Point, Profile }
@@ -55,6 +55,11 @@ pub fn Link.swapped(self) -> Link {
   claim result.allowances == @allowances
 
   Link { ..copy self, profile: @profile.reversed(), a: copy @b, b: copy @a }
+}
+
+// The link as it's judged in one year, which is as if its service life ended then.
+pub fn Link.in_year(self, year: Years) -> Link {
+  Link { ..copy self, allowances: Allowances { ..@allowances, life: year } }
 }
 
 pub fn Link.can_mount(self, pair: Pair) -> Bool { @a.is_free(pair.a) and @b.is_free(pair.b) }
