@@ -1,9 +1,10 @@
 import json
-import test_tabs { css, open_blank_tab, open_tab }
+import test_tabs { BrowserTab, css, open_blank_tab, open_tab }
 import ./examples { Example }
-import ./pages { antennas, enter, open_link, recommended, verdict }
+import ./pages { allow, antennas, enter, open_link, recommended, verdict }
 import ./profile { Kilometers, Point, Tenths }
 import ./samples { link_over, thin, valley }
+import ./scale { whole }
 
 with test_tabs
 
@@ -141,4 +142,25 @@ test "the fields keep still as their entries change the charts and the recommend
     enter(tab, field, height)
     expect tab.bounding_box(button) == before
   }
+}
+
+test "the page keeps still as allowances are entered, and as the first failure changes" {
+  set_time_limit(240s)
+  tab = open_tab("/")
+  tab.resize(each(340, 410, 570, 800, 1024, 1200, 1280), 800)
+  before = layout(tab)
+  allow(tab, growth: "0.25", mature: "125.5", life: "100")
+  expect layout(tab) == before
+  allow(tab, error: "10.5")
+  expect layout(tab) == before
+  for end in ["A", "B"] {
+    tab.press_in("Antenna {end}", "end")
+    expect layout(tab) == before and not tab.overflows_horizontally(css("html"))
+  }
+}
+
+// How far below the heading the picture and the fields are, however the page is scrolled.
+fn layout(tab: BrowserTab) -> List<Int> {
+  top = tab.bounding_box(css("h1")).y
+  ["#path-chart", "#allowances", "#mast-a"].map(part => whole(tab.bounding_box(css(part)).y - top))
 }

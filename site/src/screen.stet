@@ -15,7 +15,7 @@ const widest_page = 1480
 const two_column_page = 1000
 const beside_chart = 424
 const phone_margins = 24
-const above_chart = 200
+const above_chart = 244
 
 fn chart_width(window_width: Int) -> Int {
   if window_width >= two_column_page { return min(window_width, widest_page) - beside_chart }

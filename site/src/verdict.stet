@@ -1,6 +1,8 @@
 // The answer at the top of the page: whether the link passes, and what controls it.
 import icons { Icon }
+import ./allowances { max_years }
 import ./desk
+import ./lifetime
 import ./link { End }
 import ./wording
 
@@ -27,7 +29,25 @@ pub view Verdict() {
         " "
         <span>"at {wording.kilometers(@point.at)}, in {wording.air(@air)}."</span>
       </p>
+      <div class="outlook">
+        <p class="allowed">{wording.allowed(desk.link.allowances)}</p>
+        if desk.link.allowances.growth > 0 { <Lifetime/> }
+      </div>
       if wording.lowered_shares(desk.link.airs) is some(caveat) { <p class="shares">{caveat}</p> }
     </div>
   </div>
+}
+
+view Lifetime() {
+  live failure = lifetime.first_failure(desk.link, desk.heights)
+
+  <p class="lifetime">
+    if @failure is some(first) {
+      point = desk.checked.points[first.obstacle.point]
+      <strong>"{wording.first_failure(first.year)}: "</strong>
+      "{wording.obstacle(desk.link.profile, point)} at {wording.kilometers(point.at)}."
+    } else {
+      <strong>"These heights last {max_years} years or more."</strong>
+    }
+  </p>
 }

@@ -1,4 +1,5 @@
 // How the page puts figures and places into words.
+import ./allowances { Allowances, Years }
 import ./clearance { Reading }
 import ./link { Air, End, Link, Pair }
 import ./mast { Span }
@@ -88,6 +89,23 @@ pub fn lowered_shares(airs: [Air]) -> Text? {
   if lowered.is_empty() { return none }
   shares = lowered.map(it => "{it.share}% of the zone in {air_name(it)} air")
   "Less than the beam's full width is checked: {shares.join(", ")}."
+}
+
+// What the verdict allows for.
+pub fn allowed(it: Allowances) -> Text {
+  error = "{trimmed("{it.error}")} m of survey error"
+  rate = "{trimmed("{it.growth}")} m a year, up to {trimmed("{it.mature}")} m"
+  growth = "{it.life.with_noun("year", "years")} of tree growth at {rate}"
+  match (it.error > 0, it.growth > 0) {
+    (true, true) => "Allows for {error}, and {growth}."
+    (true, false) => "Allows for {error}, and no tree growth."
+    (false, true) => "Allows for {growth}, and no survey error."
+    (false, false) => "Takes the survey as it stands, with no error or tree growth."
+  }
+}
+
+pub fn first_failure(year: Years) -> Text {
+  if year == 0 { "Fails today, in year 0" } else { "First fails in year {year}" }
 }
 
 pub fn span(taken: Span) -> Text {
