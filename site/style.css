@@ -10,6 +10,8 @@
   --pass: light-dark(#0b7d55, #43d39e);
   --fail: light-dark(#cc2f26, #ff7b70);
   --taken: light-dark(#b86e00, #f3b445);
+  --allowance: light-dark(#4a55b8, #a9b2ff);
+  --allowance-shade: color-mix(in srgb, var(--allowance) 28%, var(--panel));
 }
 
 html, body { background: var(--desk) }

@@ -3,6 +3,7 @@ import icons { Icon }
 import ./clearance
 import ./desk
 import ./link { Link, Pair }
+import ./trade
 import ./trade_chart { TradeChart }
 import ./wording
 
@@ -18,6 +19,9 @@ pub view Advice() {
       <li class="star">"Cheapest"</li>
       <li class="dashed">"Same cost"</li>
       <li class="hatched">"Taken"</li>
+      if desk.link.allowances.are_in_use() {
+        <li class="shaded">"Passes only without allowances"</li>
+      }
     </ul>
     <div class="recommendation">
       if desk.cheapest is some(best) {
@@ -26,6 +30,7 @@ pub view Advice() {
         <h3>"No pair passes"</h3>
         <p class="why-not">{why_not(desk.link)}</p>
       }
+      if desk.link.allowances.are_in_use() { <WithoutAllowances/> }
     </div>
     <p class="own-cost">
       "Yours: {wording.pair(desk.heights)}, for {wording.dollars(desk.link.cost(desk.heights))}"
@@ -51,6 +56,19 @@ view Recommendation(best: Pair) {
       "Use these heights"
     }
   </button>
+}
+
+view WithoutAllowances() {
+  live cheapest = trade.cheapest(desk.link.without_allowances())
+
+  <p class="without">
+    "Without allowances: "
+    if @cheapest is some(best) {
+      <strong>"{wording.pair(best)}, for {wording.dollars(desk.link.cost(best))}"</strong>
+    } else {
+      <strong>"no pair passes either"</strong>
+    }
+  </p>
 }
 
 fn why_not(link: Link) -> Text {

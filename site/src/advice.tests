@@ -1,6 +1,6 @@
 import test_tabs { BrowserTab, css }
 import ./mast { Span }
-import ./pages { antennas, open_link, point_at_path, recommended, verdict }
+import ./pages { allow, antennas, open_link, open_wood, point_at_path, recommended, verdict }
 import ./samples { knoll, link_over }
 
 with test_tabs
@@ -41,6 +41,29 @@ test "the page says why no pair passes" {
   tab = open_link(5, 5, link: full)
   expect tab.texts(css(".why-not")) == ["Each pair that would clear needs a position that's taken."]
   expect tab.count(css("#trade-chart .best")) == 0
+}
+
+fn without(tab: BrowserTab) -> List<Text> { tab.texts(css(".recommendation .without")) }
+
+const plain_pair = "Without allowances: A 33 m, B 33 m, for $6,600"
+
+test "the cheapest pair without allowances is given once there's an error or growth" {
+  tab = open_wood()
+  allow(tab, mature: "40", life: "10")
+  expect without(tab) == [] and recommended(tab) == "A 33 m, B 33 m $6,600"
+  if each(true, false) { allow(tab, error: "5") } else { allow(tab, growth: "0.5") }
+  expect without(tab) == [plain_pair] and recommended(tab) == "A 38 m, B 38 m $7,600"
+  tab.click("Use these heights")
+  expect antennas(tab) == ["38 m", "38 m"]
+}
+
+test "it's still given if no pair passes with them, and the page says if there's none either way" {
+  tab = open_wood()
+  allow(tab, error: "1", growth: "0.5", mature: "50", life: "60")
+  expect verdict(tab) == "Link fails, 28.7 m short" and tab.is_visible("No pair passes")
+  expect tab.has_text(css(".why-not"), "the beam is 3.7 m short.") and without(tab) == [plain_pair]
+  pages.enter(tab, "Frequency, GHz", "0.1")
+  expect without(tab) == ["Without allowances: no pair passes either"]
 }
 
 // All that the page says of the link, apart from the side view, whose scale waits for a drag to

@@ -19,6 +19,9 @@ pub data Allowances is Json {
   life: Years = 20,
 }
 
+// The other two figures only limit the growth.
+pub fn Allowances.are_in_use(self) -> Bool { @error > 0 or @growth > 0 }
+
 // The millimeters that trees of this height gain by the end of the service life.
 pub fn Allowances.gain(self, trees: TreeHeight) -> Int {
   if trees == 0 or trees >= @mature { return 0 }

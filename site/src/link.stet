@@ -62,6 +62,9 @@ pub fn Link.in_year(self, year: Years) -> Link {
   Link { ..copy self, allowances: Allowances { ..@allowances, life: year } }
 }
 
+// The link on its survey as it stands.
+pub fn Link.without_allowances(self) -> Link { Link { ..copy self, allowances: Allowances {} } }
+
 pub fn Link.can_mount(self, pair: Pair) -> Bool { @a.is_free(pair.a) and @b.is_free(pair.b) }
 
 pub fn Link.cost(self, pair: Pair) -> Int { pair.a * @a.price + pair.b * @b.price }

@@ -4,6 +4,7 @@
 .area { clip-path: url(#plot-area) }
 .failing { fill: color-mix(in srgb, var(--fail) 9%, var(--panel)) }
 .passing { fill: color-mix(in srgb, var(--pass) 26%, var(--panel)); stroke: var(--pass); stroke-width: 1.5 }
+.passing-without { fill: var(--allowance-shade); stroke: var(--allowance) }
 .band { fill: url(#hatching) }
 .hatch-back { fill: var(--panel); opacity: 0.6 }
 .hatch { fill: var(--taken); opacity: 0.7 }

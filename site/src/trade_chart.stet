@@ -78,6 +78,7 @@ pub view TradeChart() {
     </clipPath>
     <g class="area">
       <rect class="failing" width={width} height={height}/>
+      if desk.link.allowances.are_in_use() { <PassingWithout plot={@plot}/> }
       <polygon class="passing" points={outline(@plot.passing(@least_heights))}/>
       <TakenBands plot={@plot}/>
       if desk.cheapest is some(best) {
@@ -95,6 +96,13 @@ pub view TradeChart() {
       />
     }
   </svg>
+}
+
+// The green is drawn over this, which leaves the pairs that pass only without the allowances.
+view PassingWithout(plot: Plot) {
+  live least_heights = trade.least_heights(desk.link.without_allowances())
+
+  <polygon class="passing-without" points={outline(plot.passing(@least_heights))}/>
 }
 
 view Box(from: Spot, to: Spot, ...rect) {

@@ -1,6 +1,6 @@
 import test_tabs { BrowserTab, css }
 import ./mast { Span }
-import ./pages { antennas, open_link, spots_of, verdict }
+import ./pages { allow, antennas, open_link, open_wood, spots_of, verdict }
 import ./samples { knoll, link_over }
 
 with test_tabs
@@ -77,4 +77,35 @@ test "mast A is along the bottom and mast B is up the side, with B's taken band 
   across = tab.attribute(css(".figure[text-anchor=middle]", text: "40"), "x")?.to_float() else 0.0
   up = tab.attribute(css(".figure[text-anchor=end]", text: "40"), "y")?.to_float() else 0.0
   expect (across - x_of(40.0)).abs() < 0.01 and (up - 4.0 - y_of(40.0)).abs() < 0.01
+}
+
+// Whether the middle of a pair's cell is inside a shape, by counting the edges straight above it.
+fn covers(shape: [Spot], a: Int, b: Int) -> Bool {
+  spot = Plot(samples.wood()).pair(Pair { a, b })
+  var crossings = 0
+  for i, from in shape {
+    to = shape[(i + 1) % shape.size]
+    if (from.x < spot.x) != (to.x < spot.x) and from.y < spot.y { crossings += 1 }
+  }
+
+  crossings % 2 == 1
+}
+
+// Over the trees, a + b has to be 66 today, and 86 once they've grown by 10 m.
+test "the pairs that pass only without the allowances are shaded, and aren't green" {
+  tab = open_wood()
+  key = "Passes only without allowances"
+  expect tab.count(css(".passing-without")) == 0 and not tab.is_visible(key)
+  allow(tab, growth: "0.5")
+  expect tab.is_visible(key)
+
+  (green, shaded) = (spots_of(tab, ".passing"), spots_of(tab, ".passing-without"))
+  for a in 15..=60 {
+    for b in 15..=60 {
+      expect covers(green, a, b) == (a + b >= 86) and covers(shaded, a, b) == (a + b >= 66)
+    }
+  }
+
+  // The green comes second, so it's on top.
+  expect tab.count(css(".passing-without + .passing")) == 1
 }
