@@ -38,6 +38,22 @@ test "the profile is downloaded with its margins" {
     == ["5.000", "105.0", "12.0", "Knoll", "-1.0"]
 }
 
+test "a downloaded profile has its allowances, and opens again with the same answer" {
+  tab = pages.open_wood()
+  pages.allow(tab, error: "1", growth: "0.5")
+  tab.click("Save")
+  tab.click("The points and their margins, as CSV")
+  file = tab.downloads()[0]
+  rows = csv.rows(file.text(), ',')
+  expect rows[0][4..] == ["margin_m", "worst_air", "allowance_m"]
+  expect rows.has(["5.000", "100.0", "20.0", "", "-8.7", "Standard", "11.0"])
+  expect rows.filter(row => row[0] is "0.000" | "4.900" | "10.000").map(row => row[6])
+    == ["0.0", "1.0", "0.0"]
+
+  drop(tab, "mine.csv", file.body)
+  expect tab.is_visible("Opened mine.csv.") and verdict(tab) == "Link fails, 8.7 m short"
+}
+
 test "a file that can't be used changes nothing, and the page says why" {
   tab = open_link(38, 20)
   drop(tab, "late.csv", "distance_km,ground_m\n1,0\n")
@@ -109,7 +125,9 @@ test "the largest plan is saved in files that aren't too large to open" {
     name,
   })
 
-  plan = Plan(link_over(points, airs: [Air { name, k: 0.2 }]), Pair { a: 1, b: 1 })
+  var link = link_over(points, airs: [Air { name, k: 0.2 }])
+  link.allowances.error = 50
+  plan = Plan(link, Pair { a: 1, b: 1 })
   expect json.encode(plan).size < max_bytes and survey.write(plan).size < max_bytes
 }
 

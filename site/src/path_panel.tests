@@ -76,22 +76,35 @@ test "the readout gives the sum for the air condition that's chosen" {
   airs: List<Air> = [Air { ..samples.standard, share: 60 }, samples.thin]
   tab = open_link(43, 6, link: samples.link_over(samples.knoll, airs: airs))
   in_thin_air: List<Text> = [
-    "5 km", "138.8 m", "105.0 m", "12.0 m", "8.8 m", "13.7 m", "0.8 m short",
+    "5 km", "138.8 m", "105.0 m", "12.0 m", "0.0 m", "8.8 m", "13.7 m", "0.8 m short",
   ]
   expect tab.texts(css(".readout dd")) == in_thin_air and tab.count(css(".readout .fails")) == 1
 
   // In standard air it's the slope below mast B that's tightest.
   tab.click(css(".air-choices .air-0"))
   expect tab.texts(css(".readout dd"))
-    == ["19.801 km", "126.2 m", "119.1 m", "0.0 m", "0.2 m", "1.9 m", "4.9 m to spare"]
+    == ["19.801 km", "126.2 m", "119.1 m", "0.0 m", "0.0 m", "0.2 m", "1.9 m", "4.9 m to spare"]
 
   point_at_path(tab, 5000, 150.0)
   expect tab.texts(css(".readout dd"))
-    == ["5 km", "138.8 m", "105.0 m", "12.0 m", "4.4 m", "8.2 m", "9.1 m to spare"]
+    == ["5 km", "138.8 m", "105.0 m", "12.0 m", "0.0 m", "4.4 m", "8.2 m", "9.1 m to spare"]
   expect tab.count(css(".readout .passes")) == 1
 
   tab.click(css(".air-choices button", text: "Worst case Sub-refractive"))
   expect tab.texts(css(".readout dd")) == in_thin_air
+}
+
+test "the readout's sum has the allowance, beside the ground and trees as surveyed" {
+  tab = pages.open_wood()
+  pages.allow(tab, error: "1", growth: "0.5")
+  expect tab.texts(css(".readout dt"))[2..5] == ["− Ground", "− Trees", "− Allowance"]
+  expect tab.texts(css(".readout dd"))
+    == ["5 km", "135.0 m", "100.0 m", "20.0 m", "11.0 m", "1.5 m", "11.2 m", "8.7 m short"]
+
+  tab.press_in("Point to read out", "left")
+  expect tab.texts(css(".readout dd"))[..5] == ["4.9 km", "135.0 m", "100.0 m", "0.0 m", "1.0 m"]
+  tab.press("end")
+  expect tab.texts(css(".readout dd"))[..5] == ["10 km", "135.0 m", "100.0 m", "0.0 m", "0.0 m"]
 }
 
 // The marks that are green on a pass. The last three are for the air condition that's drawn.
@@ -150,9 +163,9 @@ test "a pass says so if it isn't for the beam's full width" {
 test "the readout doesn't call a share of the zone its radius" {
   airs: List<Air> = [Air { ..samples.standard, share: 60 }, samples.thin]
   tab = open_link(43, 6, link: samples.link_over(samples.knoll, airs: airs))
-  expect tab.texts(css(".readout dt"))[5] == "− Zone radius"
+  expect tab.texts(css(".readout dt"))[6] == "− Zone radius"
   tab.click(css(".air-choices .air-0"))
-  expect tab.texts(css(".readout dt"))[5] == "− 60% of zone"
+  expect tab.texts(css(".readout dt"))[6] == "− 60% of zone"
 }
 
 test "the verdict gives each share that's been lowered, whichever air condition controls" {
@@ -177,7 +190,7 @@ test "the keyboard can read out a point that isn't the tightest" {
   tab.press_in("Point to read out", "home")
   for _ in 0..15 { tab.press("right") }
   expect tab.texts(css(".readout dd"))
-    == ["1.96 km", "140.0 m", "80.0 m", "0.0 m", "4.1 m", "9.4 m", "46.4 m to spare"]
+    == ["1.96 km", "140.0 m", "80.0 m", "0.0 m", "0.0 m", "4.1 m", "9.4 m", "46.4 m to spare"]
   expect tab.count(css(".cursor")) == 1 and tab.is_disabled("Undo")
 
   tab.press("tab")

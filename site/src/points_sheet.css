@@ -1,4 +1,4 @@
-.points { width: min(580px, 100vw); max-width: none }
+.points { width: min(696px, 100vw); max-width: none }
 .points::backdrop { background: rgb(0 0 0 / 0.12); backdrop-filter: none }
 
 /* The table is kept wholly in view, since a press on it would otherwise scroll it under the pointer. */

@@ -17,6 +17,7 @@ const columns = [
   data_table.column("trees", "Trees", width: 84, numeric: true),
   data_table.column("margin", "Margin", width: 94, numeric: true),
   data_table.column("name", "Landmark", width: 160),
+  data_table.column("allowance", "Allowance", width: 116, numeric: true),
 ]
 
 fn put_points(points: [Point]) {

@@ -1,5 +1,5 @@
 import test_tabs { BrowserTab, css }
-import ./pages { open_link, saved_plan, verdict }
+import ./pages { allow, open_link, open_wood, saved_plan, verdict }
 import ./samples { valley }
 
 with test_tabs
@@ -18,7 +18,7 @@ fn first_row(tab: BrowserTab) -> Text {
 
 test "the table gives each point's least margin" {
   tab = open_table()
-  expect first_row(tab) == "5.000 105.0 12.0 -1.0 Knoll"
+  expect first_row(tab) == "5.000 105.0 12.0 -1.0 Knoll 0.0"
   expect tab.texts(css(".blocked")) == ["-1.0"]
 }
 
@@ -71,7 +71,7 @@ test "a point that only just clears isn't marked as blocked" {
   tab = open_link(40, 18)
   tab.click("Points")
   tab.click("Margin")
-  expect first_row(tab) == "5.000 105.0 12.0 0.0 Knoll" and tab.count(css(".blocked")) == 0
+  expect first_row(tab) == "5.000 105.0 12.0 0.0 Knoll 0.0" and tab.count(css(".blocked")) == 0
 }
 
 test "a new point's trees count" {
@@ -128,10 +128,23 @@ test "the table shows where a slope is short, and typing there makes a point" {
   tab = open_link(1, 1, link: valley())
   tab.click("Points")
   tab.click("Margin")
-  expect first_row(tab) == "0.100 498.0 0.0 -0.9"
+  expect first_row(tab) == "0.100 498.0 0.0 -0.9 0.0"
 
   tab.click(css("td", text: "0.100"))
   for key in ["right", "right", "9", "enter"] { tab.press(key) }
   expect verdict(tab) == "Link fails, 9.9 m short"
   expect saved_plan(tab).link.profile.points[1] == Point { at: 0.1, ground: 498, trees: 9 }
+}
+
+test "the table gives each place's allowance, and an edit saves the figures as surveyed" {
+  tab = open_wood()
+  allow(tab, error: "1", growth: "0.5")
+  tab.click("Points")
+  tab.click("Margin")
+  expect first_row(tab) == "5.000 100.0 20.0 -8.7 11.0"
+
+  tab.click(css("td", text: "20.0"))
+  for key in ["9", "enter"] { tab.press(key) }
+  expect first_row(tab) == "5.000 100.0 9.0 2.3 11.0"
+  expect saved_plan(tab).link.profile.points.has(Point { at: 5, ground: 100, trees: 9 })
 }

@@ -46,6 +46,9 @@ pub view Readout(index: Size, air: Air, on.point: Meters?) {
     <div><dt>"− Ground"</dt><dd>"{point.ground} m"</dd></div>
     <div><dt>"− Trees"</dt><dd>"{point.trees} m"</dd></div>
     <div>
+      <dt>"− Allowance"</dt><dd>{wording.meters(clearance.allowance(desk.link, point))}</dd>
+    </div>
+    <div>
       <dt>"− Earth bulge"</dt><dd>{wording.meters(physics.bulge(from_a, from_b, air.k))}</dd>
     </div>
     <div>

@@ -6,6 +6,7 @@ import ./profile { Distance, Elevation, Point, Tenths, TreeHeight }
 import ./wording
 
 // `margin` is the least in any air condition, rounded down, and `air` names that condition.
+// `allowance` has come off the margin, and is no part of `ground` or `trees`.
 pub data Line {
   at: Distance,
   name: Text,
@@ -13,6 +14,7 @@ pub data Line {
   trees: TreeHeight,
   margin: Tenths,
   air: Text,
+  allowance: Tenths,
 }
 
 pub Line is fields.Fields
@@ -37,6 +39,7 @@ fn line(plan: Plan, point: Point) -> Line {
   require point.at <= plan.link.profile.length
   claim result.at == point.at and result.name == point.name
   claim result.ground == point.ground and result.trees == point.trees
+  claim (100 * result.allowance.units - clearance.allowance(plan.link, point)).abs() <= 50
 
   // It shows no more room than any air condition leaves, and names one that leaves just that much.
   claim every air in plan.link.airs {
@@ -57,5 +60,6 @@ fn line(plan: Plan, point: Point) -> Line {
     trees: point.trees,
     margin: Tenths.units(clearance.margin(plan.link, plan.heights, point, worst).floor_div(100)),
     air: wording.air_name(worst),
+    allowance: wording.nearest_tenth(clearance.allowance(plan.link, point)),
   }
 }

@@ -6,8 +6,17 @@ import ./samples { knoll, link_over, standard, thin }
 test "a point is shown in its worst air condition, which needn't have the lowest k" {
   lenient = Air { ..thin, share: 30 }
   link = link_over(knoll, airs: each([standard, lenient], [lenient, standard]))
-  expect lines(Plan(link, Pair { a: 30, b: 20 })).filter(it => it.margin < 0)
-    == [Line { at: 5, name: "Knoll", ground: 105, trees: 12, margin: -2.7, air: "Standard" }]
+  expect lines(Plan(link, Pair { a: 30, b: 20 })).filter(it => it.margin < 0) == [
+    Line {
+      at: 5,
+      name: "Knoll",
+      ground: 105,
+      trees: 12,
+      margin: -2.7,
+      air: "Standard",
+      allowance: 0,
+    },
+  ]
 }
 
 // Near a mast the zone is wider than the bulge is high, and half way along 50 km it's the reverse.

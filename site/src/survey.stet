@@ -20,6 +20,10 @@ pub data Survey { profile: Profile, passed_over: List<Text> }
 // These are written beside the points, and are worked out afresh when the file is opened again.
 const result_columns: List<Text> = ["margin_m", "worst_air"]
 
+// So is this one, though older files don't have it. In a survey that the page didn't save, it's the
+// planner's own, and she's warned that it isn't read.
+const allowance_column = "allowance_m"
+
 pub fn read(text: Str) -> Survey {
   (points, passed_over) = read_rows(text) catch problem {
     match problem {
@@ -47,7 +51,8 @@ fn read_rows(text: Str) -> (List<Point>, List<Text>) {
   // Filled gaps and added points can take a profile past the limit, and what's saved has to open.
   is_saved_here = result_columns.all(column => headings.has(column))
 
-  known = point_columns + result_columns
+  var known = point_columns + result_columns
+  if is_saved_here { known.push(allowance_column) }
   var points = List<Point>(), passed_over = Set<Text>()
   while next_filled_row(edit reader) {
     if reader.row.size != headings.size {
@@ -175,10 +180,10 @@ fn distance_of(km: F64) -> Distance? { Distance.of(try Kilometers.from_float(km,
 fn elevation_of(meters: F64) -> Elevation? { Elevation.of(try Tenths.from_float(meters, :half_up)) }
 fn trees_of(meters: F64) -> TreeHeight? { TreeHeight.of(try Tenths.from_float(meters, :half_up)) }
 
-// The profile in the form that `read` takes, with each point's margin beside it.
+// The profile in the form that `read` takes, with each point's margin and allowance beside it.
 pub fn write(plan: Plan) -> Text {
   var sheet = csv.Writer.for_people(',')
-  sheet.write_row(point_columns + result_columns)
+  sheet.write_row(point_columns + result_columns + [allowance_column])
   for line in report.lines(plan) {
     sheet.write_row([
       "{line.at}",
@@ -187,6 +192,7 @@ pub fn write(plan: Plan) -> Text {
       line.name,
       "{line.margin}",
       line.air,
+      "{line.allowance}",
     ])
   }
 

@@ -1,4 +1,5 @@
-import ./link { Pair }
+import ./allowances { Allowances }
+import ./link { Link, Pair }
 import ./samples { Sketch, knoll, link_over, profile_of, valley }
 
 fn reason(text: Str) -> Text {
@@ -62,7 +63,26 @@ test "what's written reads back" (sketch: Sketch) {
 
 test "the margins are written beside the points" {
   text = write(Plan(link_over(knoll), Pair { a: 38, b: 20 }))
-  expect csv.rows(text, ',')[32] == ["5.000", "105.0", "12.0", "Knoll", "-1.0", "Sub-refractive"]
+  expect csv.rows(text, ',')[32]
+    == ["5.000", "105.0", "12.0", "Knoll", "-1.0", "Sub-refractive", "0.0"]
+}
+
+test "a saved survey is never padded twice" (sketch: Sketch, allowances: Allowances) {
+  var plan = Plan(Link { ..link_over(sketch.points()), allowances }, Pair { a: 10, b: 10 })
+  saved = write(plan)
+  expect read(saved) == Survey { profile: plan.link.profile.checked(), passed_over: [] }
+  plan.change_link((edit link) => link.profile = read(saved).profile)
+  expect write(plan) == saved
+}
+
+test "a planner's own column of allowances is still warned of" {
+  expect read("distance_km,ground_m,allowance_m\n0,5,0\n1,5,3\n").passed_over == ["allowance_m"]
+}
+
+test "a long survey that was saved before there were allowances still opens" {
+  rows = List.filled_by(max_rows + 1, i => "{Kilometers.units(i * 7)},7.0,0.0,,1.0,Standard\r\n")
+  found = read("distance_km,ground_m,trees_m,name,margin_m,worst_air\r\n{rows.join("")}")
+  expect found.profile.points.size == max_rows + 1 and found.passed_over == []
 }
 
 type Place = Int where 0 <= it <= 2
@@ -118,7 +138,7 @@ test "a heading is read the same with a line break after it" {
 test "a link that's only short between its points is written as short there" {
   rows = csv.rows(write(Plan(valley(), Pair { a: 1, b: 1 })), ',')
   for at in ["0.100", "49.900"] {
-    expect rows.has([at, "498.0", "0.0", "", "-0.9", "Standard"])
+    expect rows.has([at, "498.0", "0.0", "", "-0.9", "Standard", "0.0"])
   }
 }
 

@@ -16,7 +16,9 @@ pub fn trimmed(decimal: Str) -> Text {
 
 pub fn kilometers(distance: Kilometers) -> Text { "{trimmed("{distance}")} km" }
 
-pub fn meters(millimeters: Int) -> Text { "{Tenths.units((millimeters + 50).floor_div(100))} m" }
+pub fn nearest_tenth(millimeters: Int) -> Tenths { Tenths.units((millimeters + 50).floor_div(100)) }
+
+pub fn meters(millimeters: Int) -> Text { "{nearest_tenth(millimeters)} m" }
 
 pub fn dollars(amount: Int) -> Text { "${amount.with_commas()}" }
 
