@@ -8,7 +8,8 @@ pub view Notes() {
       <h2>"Why a line of sight isn't enough"</h2>
       <p>
         "A beam needs an oval of free space around it, called the first Fresnel zone. The oval is "
-        "wider on a long path and at a low frequency. Whatever reaches into it is drawn in red."
+        "wider on a long path and at a low frequency. Whatever reaches into it is drawn in red. "
+        "The allowance is hatched, on top of today's ground and trees."
       </p>
     </section>
     <section>

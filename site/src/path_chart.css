@@ -1,4 +1,4 @@
-#path-chart { display: block; width: 100%; --halo: light-dark(#e6f2fa, #12263a) }
+#path-chart { display: block; width: 100%; --halo: light-dark(#e6f2fa, #12263a); --red: light-dark(#ee2b20, #ff5045) }
 #path-chart:not(.with-inspect) { cursor: crosshair; touch-action: none }
 #path-chart.with-hills { cursor: ns-resize }
 
@@ -14,6 +14,13 @@
 .canopy { fill: light-dark(#5d9e63, #2f7350); opacity: 0.4 }
 .forest { fill: light-dark(#2f6f45, #3c9063) }
 
+.allowance { fill: url(#allowed); stroke: var(--allowance); stroke-linejoin: round }
+.allowance.in-zone { fill: url(#allowed-in-zone); stroke: var(--red); stroke-width: 1.5; clip-path: url(#above-limit) }
+#allowed { color: var(--allowance) }
+#allowed-in-zone { color: var(--red) }
+.hatch-back { fill: color-mix(in srgb, currentColor 22%, var(--panel)) }
+.hatch { fill: currentColor }
+
 .contour { fill: none; stroke: var(--ink); opacity: 0.12 }
 .footing { fill: var(--panel) }
 .tick { stroke: var(--muted-foreground) }
@@ -26,7 +33,7 @@
 .beam { --glow: light-dark(#ffb02e, #ffc14d) }
 .beam.passes { --glow: light-dark(#19c58a, #43d39e) }
 .zone { fill: var(--glow); fill-opacity: 0.27; stroke: var(--glow); transition: fill 0.2s, stroke 0.2s }
-.intrusion { fill: light-dark(#ee2b20, #ff5045); opacity: 0.85; clip-path: url(#obstacles) }
+.intrusion { fill: var(--red); opacity: 0.85; clip-path: url(#obstacles) }
 .limit { fill: none; stroke: var(--air); stroke-width: 2 }
 .other-limit { fill: none; stroke: var(--air); stroke-dasharray: 3 4; stroke-width: 1.2 }
 .ray { fill: none; stroke: var(--ink); stroke-width: 1.2; opacity: 0.7 }

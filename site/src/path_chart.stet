@@ -106,6 +106,25 @@ view Land(scene: Scene) {
   <polygon class="ground" points={outline(scene.solid(@points.map(point => scene.ground(point))))}/>
 }
 
+// It's hatched, in the red too, so that it can be told from what's there today.
+view Allowance(scene: Scene, shown: Reading) {
+  live bands = scene.allowance(desk.link)
+
+  <Hatching id="allowed"/>
+  <path class="allowance" d={@bands}/>
+  if not shown.passes() {
+    <Hatching id="allowed-in-zone"/>
+    <path class="allowance in-zone" d={@bands}/>
+  }
+}
+
+view Hatching(...pattern) {
+  <pattern width="5" height="5" patternUnits="userSpaceOnUse" patternTransform="rotate(45)" ...>
+    <rect class="hatch-back" width="5" height="5"/>
+    <rect class="hatch" width="2" height="5"/>
+  </pattern>
+}
+
 view Axes(scene: Scene) {
   <g class="axes" aria-hidden="true">
     for elevation in scene.up.ticks(44.0) {
@@ -151,8 +170,11 @@ view Beam(scene: Scene, shown: Reading) {
       points={outline(@sections.map(it => it.upper) + @sections.reversed().map(it => it.lower))}
     />
     if not shown.passes() {
+      <clipPath id="above-limit"><polygon points={outline(@above_limit)}/></clipPath>
       <polygon class="intrusion" points={outline(@above_limit)}/>
     }
+    // This is over the zone, whose glow would turn its red to orange.
+    if desk.link.allowances.are_in_use() { <Allowance scene={scene} shown={shown}/> }
     for air, other in @beams key air {
       if air != shown.air {
         <polyline class="other-limit air-{air}" points={outline(other.map(it => it.limit))}/>
@@ -167,7 +189,7 @@ view Beam(scene: Scene, shown: Reading) {
 view Pinch(scene: Scene, shown: Reading) {
   point = desk.checked.points[shown.point]
   section = scene.section(desk.link, desk.heights, desk.link.airs[shown.air], point.at.units)
-  top = scene.top(point)
+  top = scene.judged_top(desk.link, point)
   label = Spot {
     x: top.x.clamp(
       scene.across.start + 104.0,

@@ -2,6 +2,7 @@ import test_tabs { BrowserTab, css, open_tab }
 import ./link { Air }
 import ./mast
 import ./samples
+import ./scale
 import ./pages { number_of, open_link, point_at_path, saved_plan, spot_at, spots_of, verdict }
 
 with test_tabs
@@ -34,6 +35,27 @@ test "the ground, the trees and the obstacle's mark are drawn at the knoll" {
   expect (tab.attribute(css(".forest"), "d") else "").contains("L{top.text()}L")
   expect (number_of(tab, ".pinch circle", "cx"), number_of(tab, ".pinch circle", "cy"))
     == (top.x, top.y)
+}
+
+test "the allowance stands on today's trees, and is red where it reaches into the zone" {
+  tab = pages.open_wood()
+  expect tab.count(css(".allowance")) == 0
+  pages.allow(tab, growth: "0.1")
+  expect tab.count(css(".allowance")) == 1 and tab.count(css(".allowance.in-zone")) == 0
+
+  pages.allow(tab, growth: "0.5")
+  corners = [
+    (4900, 100.0), (5000, 130.0), (5100, 100.0), (5100, 100.0), (5000, 120.0), (4900, 100.0),
+  ]
+  band = corners.map(((meters, elevation)) => spot_at(tab, meters, elevation))
+  for shape in [".allowance:not(.in-zone)", ".allowance.in-zone"] {
+    expect tab.attribute(css(shape), "d") == "M{scale.outline(band)}Z"
+  }
+
+  // The red is cut off at the zone's edge, today's trees keep their height, and the mark is on top.
+  expect spots_of(tab, "#above-limit polygon").starts_with(spots_of(tab, ".limit"))
+  expect spots_of(tab, ".canopy").any(spot => spot.text() == band[4].text())
+  expect number_of(tab, ".pinch circle", "cy") == band[1].y
 }
 
 test "the picture goes back to the worst case if the chosen air is removed" {

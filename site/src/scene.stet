@@ -8,7 +8,7 @@ import ./clearance
 import ./link { Air, End, Link, Pair }
 import ./physics { Meters }
 import ./profile { Point }
-import ./scale { Scale, Spot, whole }
+import ./scale { Scale, Spot, outline, whole }
 
 // `across` maps meters from end A, and `up` maps meters above the straight line between the ends'
 // sea levels.
@@ -33,13 +33,17 @@ fn vertical_range(link: Link) -> (F64, F64) {
   tops = End.all.map(end => F64(link.foot(end).ground) + F64(link.mast(end).height))
   widest = F64(physics.zone_radius(length / 2, length / 2, link.frequency)) / 1000.0
   var low = 1.0e9, high = max(max(tops[0], tops[1]), (tops[0] + tops[1]) / 2.0 + widest)
-  for point in link.profile.points {
+  for point in link.places() {
     low = min(low, F64(point.ground))
-    high = max(high, F64(point.top()) + curve(length, point.at.units))
+    high = max(high, judged_elevation(link, point) + curve(length, point.at.units))
   }
 
   span = max(high - low, 20.0)
   (low - span * 0.12, low + span * 1.16)
+}
+
+fn judged_elevation(link: Link, point: Point) -> F64 {
+  F64(point.top()) + F64(clearance.allowance(link, point)) / 1000.0
 }
 
 fn curve(length: Meters, at: Meters) -> F64 { F64(physics.bulge(at, length - at, 1)) / 1000.0 }
@@ -51,6 +55,11 @@ pub fn Scene.spot(self, at: Meters, elevation: F64) -> Spot {
 
 pub fn Scene.ground(self, point: Point) -> Spot { @spot(point.at.units, F64(point.ground)) }
 pub fn Scene.top(self, point: Point) -> Spot { @spot(point.at.units, F64(point.top())) }
+
+// The top of a point's allowance, which is what the beam has to clear.
+pub fn Scene.judged_top(self, link: Link, point: Point) -> Spot {
+  @spot(point.at.units, judged_elevation(link, point))
+}
 
 pub fn Scene.on_mast(self, link: Link, end: End, height: F64) -> Spot {
   foot = link.foot(end)
@@ -81,6 +90,22 @@ pub fn Scene.forest(self, points: [Point]) -> Text {
     left = Spot { x: foot.x - spread, y: foot.y + 3.0 }
     right = Spot { x: foot.x + spread, y: foot.y + 3.0 }
     path.add("M{left.text()}L{tip.text()}L{right.text()}Z")
+  }
+
+  path
+}
+
+// An SVG path with a band over each stretch that has an allowance, standing on today's treetops.
+pub fn Scene.allowance(self, link: Link) -> Text {
+  places = link.places()
+  var path = "", start = 0
+  for i, point in places {
+    if clearance.allowance(link, point) > 0 and i < places.size - 1 { continue }
+    stretch = places[start..i + 1]
+    start = i
+    if stretch.all(it => clearance.allowance(link, it) == 0) { continue }
+    upper = stretch.map(it => @judged_top(link, it))
+    path.add("M{outline(upper + stretch.reversed().map(it => @top(it)))}Z")
   }
 
   path

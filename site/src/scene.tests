@@ -1,3 +1,4 @@
+import ./allowances { Allowances }
 import ./samples { knoll, link_over, standard, thin }
 
 const pair = Pair { a: 30, b: 20 }
@@ -10,6 +11,16 @@ test "the gap that's drawn is the margin that's judged" (air: Air, heights: Pair
   scene = Scene(link, 800.0, 400.0)
   for point in link.profile.points {
     drawn = rise(scene, scene.top(point), scene.section(link, heights, air, point.at.units).limit)
+    expect (drawn * 1000.0 - F64(clearance.margin(link, heights, point, air))).abs() <= 1.0
+  }
+}
+
+test "so is the gap above an allowance" (allowances: Allowances, air: Air, heights: Pair) {
+  link = Link { ..link_over(knoll, airs: [air]), allowances }
+  scene = Scene(link, 800.0, 400.0)
+  for point in link.places() {
+    limit = scene.section(link, heights, air, point.at.units).limit
+    drawn = rise(scene, scene.judged_top(link, point), limit)
     expect (drawn * 1000.0 - F64(clearance.margin(link, heights, point, air))).abs() <= 1.0
   }
 }
@@ -32,5 +43,18 @@ test "the ground and both masts are inside the picture" (sketch: samples.Sketch)
   for spot in tops
       + link.profile.points.flat_map(point => [scene.ground(point), scene.top(point)]) {
     expect 0.0 < spot.x < 800.0 and 0.0 < spot.y < scene.up.start
+  }
+}
+
+test "every place's allowance is drawn, inside the picture" (
+  sketch: samples.Sketch,
+  allowances: Allowances,
+) {
+  link = Link { ..link_over(sketch.points()), allowances }
+  scene = Scene(link, 800.0, 400.0)
+  path = scene.allowance(link)
+  for point in link.places().filter(it => clearance.allowance(link, it) > 0) {
+    top = scene.judged_top(link, point)
+    expect 0.0 < top.y and path.contains(top.text()) and path.contains(scene.top(point).text())
   }
 }
