@@ -21,6 +21,18 @@ test "the last five are listed, newest first and none twice" {
   expect pages.earlier_plans(tab) == [63, 66, 65, 64, 62].map(ridges_at)
 }
 
+test "a pair of heights is much nearer to its own sites than to the next plan's" {
+  tab = open_tab("/")
+  for height in 61..=63 { open_ridges(tab, height) }
+  tab.click("Earlier plans")
+  wait(1s)
+  [newer, older] = [62, 61].map(
+    height => tab.bounding_box(css(".earlier", text: ridges_at(height)))
+  ) else panic("there are two")
+  heights = tab.bounding_box(css(".earlier small", text: "A 62 m, B 28 m"))
+  expect heights.y > newer.y and older.y - (heights.y + heights.height) >= 14.0
+}
+
 test "an untouched example isn't kept, nor is a plan that hasn't been replaced" {
   tab = open_tab("/")
   for example in Example.all { pick_example(tab, example) }

@@ -1,5 +1,6 @@
 .toolbar { display: flex; flex-wrap: wrap; gap: 2px; margin-inline-start: auto }
 .earlier { max-width: 280px; overflow-wrap: anywhere; white-space: normal }
+div.earlier { margin-block: 8px; line-height: 1.25 }
 .earlier small { display: block; color: var(--muted-foreground) }
 p.earlier { margin: 6px 10px }
 
