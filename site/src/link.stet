@@ -20,8 +20,7 @@ pub data Link is Json {
   a: Mast,
   b: Mast,
   allowances: Allowances = Allowances {},
-}
-  where 1 <= airs.size <= max_airs
+} where 1 <= airs.size <= max_airs
 
 pub table End | letter: Str {
   a           | "A"

@@ -1,6 +1,8 @@
 // The profile as a table, for entering exact figures.
 import browser
 import extra/data_table
+import extra/data_table/cells
+import extra/data_table/clipboard_text
 import extra/data_table/grid
 import widgets/dialog
 import widgets/toasts
@@ -42,6 +44,10 @@ pub view PointsSheet(on.close) {
 }
 
 view PointTable() {
+  // The grid doesn't report a pasted figure that its cell already showed. A place that isn't a
+  // point would then follow its new neighbors, so those under a paste are made points with it.
+  var under_paste: List<Point> = []
+
   // This follows the settled plan, so that a drag doesn't sort the rows at every move.
   live lines = report.lines(desk.settled)
   live table =
@@ -49,13 +55,46 @@ view PointTable() {
   live cursor = grid.cursor(
     @table,
     can_edit: (_, field) => field is "ground" | "trees" | "name",
-    on.edit: put_points(value.map(change => change.after.point())),
+    on.edit: put_points(replace(edit @under_paste, []) + value.map(change => change.after.point())),
   )
+
+  // This comes before the grid hears of the paste, while the rows are still as they were shown.
+  fn begin_paste(text: Str) {
+    block = @cursor.block else return
+    if @cursor.editing is not none { return }
+    rows = @cursor.lines[block.top..].filter_map(line => line.position())
+    reached = @table.visible_columns[block.left..]
+    (height, width) = (block.bottom - block.top + 1, block.right - block.left + 1)
+    pasted = cells.paste(clipboard_text.read(text), rows, reached.size, height, width) else return
+    with_figures = pasted.filter(
+      it => reached[..it.texts.size].any(column => column.field is "ground" | "trees")
+    )
+    land = desk.settled.link.profile
+    @under_paste = @table.rows_at(with_figures.map(it => it.row))
+      .filter(line => land.points[land.nearest(line.at.units)].at != line.at)
+      .map(line => line.point())
+  }
+
+  // If no cell changed, only the grid's words tell a paste that it took from one that it refused.
+  fn end_paste() {
+    places = replace(edit @under_paste, [])
+    if not places.is_empty() and @cursor.news.starts_with("Changed") { put_points(places) }
+  }
 
   <p class="muted">
     "Heights are in meters. Type over the ground, trees or landmark, or paste a column."
   </p>
-  <grid.Grid table={@table} cursor={@cursor} label="Profile points" class="table">
+  <grid.Grid
+    table={@table}
+    cursor={@cursor}
+    label="Profile points"
+    class="table"
+    on.mount={element.on_paste(
+      event => begin_paste(event.clipboard_data?.get_data("text/plain") else ""),
+      capture: true,
+    )}
+    on.paste={end_paste()}
+  >
     view cell(line, field) {
       <span class.blocked={field == "margin" and line.margin < 0}>
         {@table.cell_text(line, field)}

@@ -1,6 +1,7 @@
 import test_tabs { BrowserTab, css }
+import ./examples { Example }
 import ./pages { allow, open_link, open_wood, saved_plan, verdict }
-import ./samples { valley }
+import ./samples { link_over, valley }
 
 with test_tabs
 
@@ -147,4 +148,84 @@ test "the table gives each place's allowance, and an edit saves the figures as s
   for key in ["9", "enter"] { tab.press(key) }
   expect first_row(tab) == "5.000 100.0 9.0 2.3 11.0"
   expect saved_plan(tab).link.profile.points.has(Point { at: 5, ground: 100, trees: 9 })
+}
+
+// Opens the table on Two ridges, at a column's cell for 0 km. The next five rows aren't points.
+fn open_ridges_at(column: Int) -> BrowserTab {
+  tab = open_link(30, 28, link: Example.ridges.plan().link)
+  tab.click("Points")
+  tab.click(css("td", text: "0.000"))
+  for _ in 0..column { tab.press("right") }
+  tab
+}
+
+fn first_cells(tab: BrowserTab, column: Int) -> Text {
+  tab.texts(css("tbody td:nth-child({column + 1})"))[..7].join(" ")
+}
+
+test "a pasted figure is kept though its cell already showed it, and one Undo takes it all back" {
+  tab = open_ridges_at(2)
+  tab.paste("Profile points", "0\n0\n0\n0\n0\n35\n0\n")
+  expect first_cells(tab, 2) == "0.0 0.0 0.0 0.0 0.0 35.0 0.0"
+  tab.press("ctrl+z")
+  expect saved_plan(tab) == Example.ridges.plan() and tab.is_disabled("Undo")
+}
+
+test "a pasted column of ground is kept whole, whichever of its figures is new" {
+  set_time_limit(120s)
+  tab = open_ridges_at(1)
+  shown = first_cells(tab, 1).words().list().map(Text)
+  for new in 0..7 {
+    var column = copy shown
+    column[new] = "250.0"
+    tab.paste("Profile points", column.join("\n"))
+    expect first_cells(tab, 1) == column.join(" ")
+    tab.press("ctrl+z")
+  }
+}
+
+test "so is one figure that fills a block" {
+  tab = open_ridges_at(2)
+  tab.paste("Profile points", "10")
+  expect first_cells(tab, 2) == "10.0 9.5 9.0 8.5 7.5 5.0 0.0"
+  for _ in 0..3 { tab.press("shift+down") }
+  tab.paste("Profile points", "9.5")
+  tab.click(css("td", text: "0.000"))
+  for key in ["right", "right", "0", "enter"] { tab.press(key) }
+  expect first_cells(tab, 2).starts_with("0.0 9.5 9.5 9.5 ")
+}
+
+// By ground, the table begins with mast B's foot and the place 10 m from it.
+test "so is a paste that changes the table's order" {
+  tab = open_link(60, 1, link: link_over([
+    Point { at: 0, ground: 900 },
+    Point { at: 2, ground: 0 },
+  ]))
+  tab.click("Points")
+  tab.click("Ground")
+  tab.click(css("td", text: "2.000"))
+  tab.press("right")
+  tab.paste("Profile points", "600\n4.5")
+  expect saved_plan(tab).link.places().reversed()[..2]
+    == [Point { at: 2, ground: 600 }, Point { at: 1.99, ground: 4.5 }]
+}
+
+test "a paste that changes no cell still holds through a later edit" {
+  tab = open_ridges_at(2)
+  tab.paste("Profile points", "0\n0\n0")
+  for key in ["9", "enter"] { tab.press(key) }
+  expect first_cells(tab, 2) == "9.0 0.0 0.0 0.0 0.0 0.0 0.0"
+}
+
+test "a paste that's refused, or has no figure in it, makes no place a point" {
+  set_time_limit(120s)
+  (column, text) =
+    each((2, "0\n0\n0\n501"), (2, "0\n0\n".repeat(99)), (4, "\n\n\n"), (0, "0\n0.01"))
+  tab = open_ridges_at(column)
+  tab.paste("Profile points", text)
+  expect tab.is_disabled("Undo")
+
+  tab.click(css("td", text: "0.000"))
+  for key in ["right", "right", "8", "enter"] { tab.press(key) }
+  expect first_cells(tab, 2) == "8.0 7.6 7.2 6.8 6.0 4.0 0.0"
 }
