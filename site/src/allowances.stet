@@ -22,6 +22,13 @@ pub data Allowances is Json {
 // The other two figures only limit the growth.
 pub fn Allowances.are_in_use(self) -> Bool { @error > 0 or @growth > 0 }
 
+pub spec fn Allowances.is_within(self, other: Allowances) -> Bool {
+  @error <= other.error
+    and @growth <= other.growth
+    and @mature <= other.mature
+    and @life <= other.life
+}
+
 // The millimeters that trees of this height gain by the end of the service life.
 pub fn Allowances.gain(self, trees: TreeHeight) -> Int {
   if trees == 0 or trees >= @mature { return 0 }

@@ -1,4 +1,5 @@
 // Whether a link's beam clears the ground, and where it comes closest to failing.
+import ./allowances { Allowances }
 import ./link { Air, End, Link, Pair }
 import ./mast { Height }
 import ./physics { Level, Meters }
@@ -62,6 +63,16 @@ pub spec fn is_clear(link: Link, pair: Pair) -> Bool {
   every point in link.places() {
     every air in link.airs { margin(link, pair, point, air) >= 0 }
   }
+}
+
+// No margin grows as any of the four allowances is raised.
+pub proof fn allowing_less_keeps_a_pass(link: Link, less: Allowances, pair: Pair) {
+  require less.is_within(link.allowances) and is_clear(link, pair)
+
+  spec eased = Link { ..link, allowances: less }
+  claim is_clear(eased, pair)
+
+  prove every point in link.places() { allowance(eased, point) <= allowance(link, point) }
 }
 
 // The margin at one of a link's places in one of its air conditions, each given by its position.

@@ -1,6 +1,8 @@
 // What a planner can rely on about a verdict and a recommendation. These are only proofs, and none
 // of them runs.
+import ./allowances { Allowances, Years }
 import ./clearance { controlling, is_clear, margin }
+import ./lifetime { first_failure }
 import ./link { Air, Link, Pair }
 import ./mast { Mast }
 import ./physics
@@ -67,6 +69,18 @@ proof fn swapping_keeps_a_margin(link: Link, pair: Pair, point: Point, air: Air)
     == margin(link, pair, point, air)
 }
 
+// Nor does it change the first year of failure, or whether there is one.
+pub proof fn swapping_keeps_the_first_failure(link: Link, pair: Pair) {
+  spec other = link.swapped()
+  claim first_failure(other, pair.swapped())?.year == first_failure(link, pair)?.year
+
+  prove every year: Years {
+    is_clear(other.in_year(year), pair.swapped()) == is_clear(link.in_year(year), pair)
+  } by {
+    swapping_keeps_the_verdict(link.in_year(year), pair)
+  }
+}
+
 // The recommendation costs the same from either end, and there's one from both or from neither.
 pub proof fn swapping_keeps_the_cost(link: Link) {
   spec other = link.swapped()
@@ -86,10 +100,34 @@ pub proof fn a_pass_is_real(link: Link, pair: Pair) {
   claim all_clear_by(link, pair, 0)
 
   prove every point in link.places() {
-    every air in link.airs { clears_by(link, pair, point, air, 0) }
+    every air in link.airs { clears_by(link, pair, point, air, full_rise(link, point)) }
   } by {
-    rounding_adds_nothing(link, pair, point, air, 0)
+    rounding_adds_nothing(link, pair, point, air, full_rise(link, point))
   }
+}
+
+// A link that passes clears in every year of its service life, with any place's ground higher by
+// any number of millimeters up to the survey's error.
+pub proof fn a_pass_lasts(link: Link, pair: Pair, year: Years, higher: Int) {
+  require controlling(link, pair).passes()
+  require year <= link.allowances.life and higher <= 100 * link.allowances.error.units
+  claim every point in link.places() {
+    every air in link.airs {
+      clears_by(link, pair, point, air, rise(link, point, year, higher))
+    }
+  } by {
+    rounding_adds_nothing(link, pair, point, air, rise(link, point, year, higher))
+  }
+}
+
+// A place's allowance is just how far it may have risen by the end of the service life. That goes
+// for the link as it's judged in any other year too, and without allowances nothing rises.
+pub proof fn the_allowance_is_right(link: Link, point: Point, year: Years) {
+  require point.at <= link.profile.length
+  claim clearance.allowance(link, point) == full_rise(link, point)
+  claim clearance.allowance(link.in_year(year), point)
+    == rise(link, point, year, 100 * link.allowances.error.units)
+  claim clearance.allowance(link.without_allowances(), point) == 0
 }
 
 // Nor does it fail one that has 3 mm to spare.
@@ -100,7 +138,7 @@ pub proof fn a_failure_is_real(link: Link, pair: Pair) {
   prove every point in link.places() {
     every air in link.airs { margin(link, pair, point, air) >= 0 }
   } by {
-    rounding_takes_little(link, pair, point, air, 0)
+    rounding_takes_little(link, pair, point, air, full_rise(link, point))
   }
 }
 
@@ -108,7 +146,7 @@ pub proof fn a_failure_is_real(link: Link, pair: Pair) {
 pub proof fn a_margin_is_real(link: Link, pair: Pair, point: Point, air: Air) {
   require point.at <= link.profile.length
 
-  spec found = margin(link, pair, point, air)
+  spec found = margin(link, pair, point, air) + full_rise(link, point)
   claim clears_by(link, pair, point, air, found)
     and not clears_by(link, pair, point, air, found + 4)
 
@@ -131,6 +169,21 @@ pub proof fn nothing_that_works_is_cheaper(link: Link, rival: Pair) {
   claim cheapest(link) is some(best) and dollars(link, best) <= dollars(link, rival)
 
   a_failure_is_real(link, rival)
+}
+
+// Raising any of the four allowances never makes it cheaper, or finds a pair where there was none.
+pub proof fn allowing_more_is_never_cheaper(link: Link, more: Allowances) {
+  spec less = link.allowances
+
+  require less.error <= more.error and less.growth <= more.growth
+  require less.mature <= more.mature and less.life <= more.life
+
+  spec stricter = Link { ..link, allowances: more }
+  claim if cheapest(stricter) is some(after) {
+    cheapest(link) is some(before) and dollars(link, before) <= dollars(link, after)
+  }
+
+  if cheapest(stricter) is some(best) { clearance.allowing_less_keeps_a_pass(stricter, less, best) }
 }
 
 pub proof fn the_cost_is_right(link: Link, pair: Pair) {
@@ -175,8 +228,31 @@ pub proof fn no_stretch_goes_unchecked(link: Link) {
 
 spec fn all_clear_by(link: Link, pair: Pair, spare: Int) -> Bool {
   every point in link.places() {
-    every air in link.airs { clears_by(link, pair, point, air, spare) }
+    every air in link.airs {
+      clears_by(link, pair, point, air, full_rise(link, point) + spare)
+    }
   }
+}
+
+// How many millimeters above its survey a place's top is in a year, if the ground between the masts
+// is `higher` by so many. This is written apart from the code too.
+spec fn rise(link: Link, point: Point, year: Int, higher: Int) -> Int {
+  (today, mature) = (100 * point.trees.units, 100 * link.allowances.mature.units)
+  unchecked = today + year * 10 * link.allowances.growth.units
+  grown = if today > 0 { max(today, min(unchecked, mature)) } else { 0 }
+  ground = if 0 < point.at.units < link.profile.length.units { higher } else { 0 }
+  ground + grown - today
+}
+
+spec fn full_rise(link: Link, point: Point) -> Int {
+  rise(link, point, link.allowances.life, 100 * link.allowances.error.units)
+}
+
+// The margin that the code finds over the survey as it stands.
+spec fn surveyed_margin(link: Link, pair: Pair, point: Point, air: Air) -> Int {
+  require point.at <= link.profile.length
+
+  margin(link, pair, point, air) + clearance.allowance(link, point)
 }
 
 // The physics with no rounding, written apart from the code. With `spare` millimeters taken off it,
@@ -212,7 +288,7 @@ spec fn exact_gap(link: Link, pair: Pair, point: Point, air: Air) -> Int {
 }
 
 proof fn rounding_adds_nothing(link: Link, pair: Pair, point: Point, air: Air, spare: Int) {
-  require point.at <= link.profile.length and margin(link, pair, point, air) >= spare
+  require point.at <= link.profile.length and surveyed_margin(link, pair, point, air) >= spare
   claim clears_by(link, pair, point, air, spare)
 
   (near, far) = clearance.distances(link, point)
@@ -232,7 +308,7 @@ proof fn rounding_adds_nothing(link: Link, pair: Pair, point: Point, air: Air, s
 
 // The beam, the bulge, the radius and its share each lose less than a millimeter.
 proof fn rounding_takes_little(link: Link, pair: Pair, point: Point, air: Air, spare: Int) {
-  require point.at <= link.profile.length and margin(link, pair, point, air) < spare
+  require point.at <= link.profile.length and surveyed_margin(link, pair, point, air) < spare
   claim not clears_by(link, pair, point, air, spare + 3)
 
   (near, far) = clearance.distances(link, point)
@@ -254,7 +330,7 @@ proof fn rounding_takes_little(link: Link, pair: Pair, point: Point, air: Air, s
 proof fn the_gap_is_close(link: Link, pair: Pair, point: Point, air: Air) {
   require point.at <= link.profile.length
 
-  spec found = margin(link, pair, point, air) + clearance.room_needed(link, point, air)
+  spec found = surveyed_margin(link, pair, point, air) + clearance.room_needed(link, point, air)
   spec parts = parts_to_a_meter(link, air)
   claim found * parts <= 1000 * exact_gap(link, pair, point, air) < (found + 2) * parts
 

@@ -11,7 +11,7 @@ pub data Failure { year: Years, obstacle: Reading }
 pub fn first_failure(link: Link, pair: Pair) -> Failure? {
   claim never panics
   claim every year: Years {
-    is_clear(link.in_year(year), pair) == (result is none or year < (result?.year else 0))
+    is_clear(link.in_year(year), pair) == (year < (result?.year else max_years + 1))
   }
 
   claim if result is some(first) {
@@ -21,8 +21,22 @@ pub fn first_failure(link: Link, pair: Pair) -> Failure? {
   // Trees never shrink, so the years that pass all come before those that fail.
   var first: Failure? = none, low = 0, high = max_years + 1
   while low < high {
+    invariant 0 <= low <= high <= max_years + 1 and high == (first?.year else max_years + 1)
+    invariant every other: Years {
+      if other < low { is_clear(link.in_year(other), pair) }
+    }
+
+    invariant every other: Years {
+      if other >= high { not is_clear(link.in_year(other), pair) }
+    }
+
+    invariant if first is some(found) {
+      found.obstacle == controlling(link.in_year(found.year), pair)
+    }
+
     year = (low + high) / 2
     obstacle = controlling(link.in_year(year), pair)
+    proof years_keep_order(link, pair, year)
     if obstacle.passes() {
       low = year + 1
     } else {
@@ -31,4 +45,18 @@ pub fn first_failure(link: Link, pair: Pair) -> Failure? {
   }
 
   first
+}
+
+proof fn years_keep_order(link: Link, pair: Pair, year: Years) {
+  spec passes = is_clear(link.in_year(year), pair)
+  claim every other: Years {
+    if (passes and other <= year) or (not passes and other >= year) {
+      is_clear(link.in_year(other), pair) == passes
+    }
+  } by {
+    (early, late) = (link.in_year(min(year, other)), link.in_year(max(year, other)))
+    if is_clear(late, pair) {
+      clearance.allowing_less_keeps_a_pass(late, early.allowances, pair)
+    }
+  }
 }
