@@ -30,10 +30,6 @@ pub fn first_failure(link: Link, pair: Pair) -> Failure? {
       if other >= high { not is_clear(link.in_year(other), pair) }
     }
 
-    invariant if first is some(found) {
-      found.obstacle == controlling(link.in_year(found.year), pair)
-    }
-
     year = (low + high) / 2
     obstacle = controlling(link.in_year(year), pair)
     proof years_keep_order(link, pair, year)

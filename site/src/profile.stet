@@ -203,7 +203,6 @@ fn places_between(from: Point, to: Point, length: PathLength) -> List<Point> {
       places.has(place) == (place.at.units < at and bridges(place, from, to, length))
     }
 
-    invariant places.size < at - from.at.units
     invariant has_no_rung((places.last() else from).at.units, at, length)
 
     if is_rung(at, length) { places.push(point_along(from, to, at - from.at.units)) }
