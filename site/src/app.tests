@@ -1,6 +1,7 @@
 import json
 import test_tabs { BrowserTab, css, open_blank_tab, open_tab }
 import ./examples { Example }
+import ./link { Link }
 import ./pages { allow, antennas, enter, open_link, recommended, verdict }
 import ./profile { Kilometers, Point, Tenths }
 import ./samples { link_over, thin, valley }
@@ -43,8 +44,7 @@ test "random clicking and typing breaks nothing" {
   open_tab("/").run_random_steps(80)
 }
 
-test "the largest link that can be entered is judged, and can be shaped" {
-  set_time_limit(120s)
+fn largest_link() -> Link {
   points = List.filled_by(5000, i => Point {
     at: Kilometers.units(i * 30),
     ground: Tenths.units(if i == 0 or i == 4999 { 9000 } else { i % 700 }),
@@ -53,7 +53,23 @@ test "the largest link that can be entered is judged, and can be shaped" {
 
   var link = link_over(points, airs: List.filled(6, thin))
   (link.a.height, link.b.height) = (500, 500)
-  tab = open_link(100, 100, link: link)
+  link
+}
+
+// The 20 m trees at mast A's foot are level with its antenna in year 16. By year 96 they're 500 m.
+test "the largest link is judged with the largest allowances" {
+  set_time_limit(120s)
+  tab = open_link(100, 101, link: largest_link())
+  allow(tab, error: "50", growth: "5", mature: "500", life: "100")
+  expect verdict(tab) == "Link fails, 400.0 m short"
+  expect recommended(tab) == "A 500 m, B 500 m $200,000"
+  expect tab.texts(css(".lifetime")) == ["First fails in year 17: Trees at 0 km."]
+  expect tab.texts(css(".readout dd"))[4] == "530.0 m"
+}
+
+test "the largest link that can be entered is judged, and can be shaped" {
+  set_time_limit(120s)
+  tab = open_link(100, 100, link: largest_link())
   expect verdict(tab).starts_with("Link passes")
   tab.click("Hills")
   tab.point_at(css("#path-chart"), 428.0, 400.0)
