@@ -57,27 +57,33 @@ Where the brief was silent, the page decides as follows.
 
 - The share is 100%, the beam's full width, unless the planner lowers it for an air condition. The verdict gives every share that's been lowered.
 - The controlling obstacle is the place with the least margin in meters, since it's the first to fail as both antennas come down. The ground at each mast's foot counts as a point, so an antenna has to be level with any trees there, or above them. "The earth's curve" is only named for bare ground that's close to the lowest on the path.
+- The first year of failure names that year's obstacle by the same rule, so it may not be the verdict's. With no growth, no year is given.
+- An allowance is judged unrounded, and is shown and saved to the nearest 0.1 m.
 - The picture keeps to the chosen air condition as others come and go, and goes back to Worst case if that one is removed.
 - A pair's cost is each antenna's height times its mast's price a meter. Of two pairs that cost the same, the one whose higher antenna is lower wins.
 - Positions run from 1 m to the mast's top. An antenna can be tried at a taken one. The page then warns of it, and the verdict is still just about clearance.
 - Distances are kept to the meter, and elevations and trees to 0.1 m. A survey's figures are rounded to the nearest. A margin is shown rounded against the link, so the figures beside it may add up 0.1 m differently.
 - In a survey with semicolons, a comma is a decimal mark, and so is a point. It's refused, by line and column, if its distances, ground and trees use both, or have a point that might mark thousands, as in 1.500 but not 0.500. In any survey, a row of empty cells is passed over.
-- A survey's other columns are passed over, and a warning that stays until it's dismissed names each one that has anything in it. If there's no `trees_m`, and another heading starts with "tree", the survey is refused. So is a plan with a field that the page doesn't know.
+- A survey's other columns are passed over, and a warning that stays until it's dismissed names each one that has anything in it. If there's no `trees_m`, and another heading starts with "tree", the survey is refused. So is a plan with a field that the page doesn't know. `allowance_m` is never read, and is warned of unless the page saved the file.
 - Set point leaves a point's trees and name as they are if those fields are blank. Type 0 to fell the trees, and erase a name in the table.
+- A paste keeps every figure in it. Each place that it puts ground or trees on becomes a point, even if no cell changes.
 - A new path length stretches the profile. Paths run from 0.2 to 150 km, frequencies from 0.1 to 100 GHz, and masts up to 500 m.
 
 It checks clearance only. It knows nothing of power, rain, reflections or interference.
 
 ## What's proved
 
-These hold for every link that the page can hold. "The exact formula" is the one above with no rounding, on the figures as they're kept. It's written apart from the code, in `guarantees.stet`.
+These hold for every link that the page can hold. "The exact formula" is the one above with no rounding, on the figures as they're kept. With its allowance, it's written apart from the code, in `guarantees.stet`.
 
 **The verdict** (`clearance.stet`, `guarantees.stet`, `report.stet`)
 
 - It's a pass exactly when no checked place's margin is negative in any air condition, and the controlling obstacle has the least margin of all.
 - A margin is never more than the exact formula's, and is less than 4 mm below it. A link that passes truly clears at those places, and one that truly clears with 3 mm to spare passes. One with less to spare may fail.
+- A link that passes truly clears at those places in every year of its service life, with the ground at any of them but the masts' feet higher by anything up to the survey error.
 - Raising an antenna never turns a pass into a failure.
-- The table and the CSV are made from a line for each checked place, with its least margin in any air condition, rounded down. Some line is negative exactly when the link fails.
+- The table and the CSV are made from a line for each checked place, with its least margin in any air condition, rounded down, its allowance, and its ground and trees as surveyed. Some line is negative exactly when the link fails.
+
+**The first year of failure** divides the years from 0 to 100 that pass from those that fail, exactly, and comes with that year's controlling obstacle. There's none only if they all pass (`lifetime.stet`).
 
 **The places that are checked** include every point, run from one mast to the other, and keep to both spacings above. Any that isn't a point has its ground and its trees each on the straight line, or less than 0.1 m above it (`profile.stet`, `guarantees.stet`).
 
@@ -85,10 +91,11 @@ These hold for every link that the page can hold. "The exact formula" is the one
 
 - It's whole meters, on the masts, at no taken position, and passes. No such pair costs less, and there's no recommendation only if there's no such pair.
 - That holds by the exact formula too, except that a pair with less than 3 mm to spare may be passed over.
+- Raising any of the four allowances never makes it cheaper, or finds a pair where there was none. The pair without allowances comes from the same search, with every place's allowance at 0.
 - A pair's cost is each height times its own mast's price, and a tie goes to the pair whose higher antenna is lower.
 - The heights that the trade plot is drawn from divide the pairs that pass from those that fail, exactly.
 
-**Swapping the ends** changes neither the verdict, the margin nor the cheapest pair's cost (`guarantees.stet`). If obstacles or pairs tie, a different one may be named.
+**Swapping the ends** doesn't change the verdict, the margin, the first year of failure, the cheapest pair's cost or the four allowances (`guarantees.stet`, `link.stet`). If obstacles or pairs tie, a different one may be named.
 
 **What's entered is what's judged** (`profile.stet`, `link.stet`, `mast.stet`, `plan.stet`)
 
@@ -111,9 +118,10 @@ A plan from a file or from the browser's storage is checked each time that it's 
 ## What's only tested
 
 - That a survey from the other end gives the same ground, and the limit below on what's missed between two places.
+- That a new length or a survey leaves the allowances alone, that an older plan opens with the starting figures, and that a paste is kept whole.
 - The brushes, and reading and writing files, including how a survey's figures are rounded, which columns are warned of, and that a saved file opens again.
 - That the fields, the table and the buttons change what they name, including freeing a taken stretch, and that each field says what it takes. Mark taken and Set point say so in the browser's own bubble, which no test can read.
-- All that the page draws and says, including the obstacle's name, the readout's sum, its warnings and what's green, and that it follows a drag.
+- All that the page draws and says, including the obstacle's name, the readout's sum, its warnings, what's green, shaded or hatched, and that it follows a drag.
 - That a replaced plan is added to Earlier plans, is stored, and comes back whole, and what gives way when there's no room.
 - Dragging, undo and saving, including two fingers or two tabs at once.
 
@@ -121,9 +129,11 @@ A plan from a file or from the browser's storage is checked each time that it's 
 
 Nothing between two neighboring places is checked, and the zone's edge curves a little below the straight line there. So a link that passes can be short between them by up to 0.45 / √f + 0.05 / k meters, with f in GHz. In standard air that's 0.33 m at 2.4 GHz, 0.15 m at 18 GHz and 1.5 m at 0.1 GHz. Nor can the page know of an obstacle that the survey missed.
 
+That limit takes the allowance as a straight line between two places too. At the edge of a wood, trees that stand between a wooded place and a bare one can outgrow it, so survey the edge with a point. And if a shorter path puts two points on the same meter, the one that's higher today is kept, whichever would grow.
+
 A survey's figures round to the nearest 0.1 m, so a link that's up to 0.15 m short by the file's own figures can pass.
 
-A link with 5,000 points, six air conditions and 500 m masts redrew about six times a second under a brush when it was measured.
+A link with 5,000 points, six air conditions and 500 m masts redrew about three times a second under a brush when it was measured, and half as often with allowances.
 
 A survey may have 5,000 rows, unless the page saved it. A file may have 16 MB, which is room for a point at every meter with a name of 24 letters. The browser keeps about 5 MB, and the page says so if a plan won't fit. A browser that's killed can lose its last minute of changes.
 
@@ -133,7 +143,7 @@ It's all in site/src, with each file's tests and styles beside it.
 
 | | |
 |-|-|
-| The rules | `physics`, `profile`, `mast`, `link`, `plan`, `earlier`, `clearance`, `trade` and `guarantees` |
+| The rules | `physics`, `profile`, `mast`, `allowances`, `link`, `plan`, `earlier`, `clearance`, `lifetime`, `trade` and `guarantees` |
 | Other plain functions | `brush`, `grip`, `survey`, `report`, `scale`, `scene`, `wording` and `examples` |
 | The state | `desk` has the plan, its history, the chosen air condition and the drag that's under way. `shelf` has what's stored. `figures`, `files`, `keys` and `screen` hear from the browser |
 | The views | `app`, and the rest |
