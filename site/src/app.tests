@@ -64,7 +64,7 @@ test "the largest link is judged with the largest allowances" {
   expect verdict(tab) == "Link fails, 400.0 m short"
   expect recommended(tab) == "A 500 m, B 500 m $200,000"
   expect tab.texts(css(".lifetime")) == ["First fails in year 17: Trees at 0 km."]
-  expect tab.texts(css(".readout dd"))[4] == "530.0 m"
+  expect tab.texts(css(".readout dd"))[4] == "480.0 m"
 }
 
 test "the largest link that can be entered is judged, and can be shaped" {

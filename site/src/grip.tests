@@ -24,13 +24,13 @@ fn is_about(height: profile.Tenths, meters: F64) -> Bool { (F64(height) - meters
 test "Inspect reads out a point, and changes nothing" {
   tab = open_link(40, 20)
   at_the_knoll: List<Text> = [
-    "5 km", "140.0 m", "105.0 m", "12.0 m", "8.8 m", "13.7 m", "0.5 m to spare",
+    "5 km", "140.0 m", "105.0 m", "12.0 m", "0.0 m", "8.8 m", "13.7 m", "0.5 m to spare",
   ]
   expect tab.texts(css(".readout dd")) == at_the_knoll
 
   drag(tab, [(10_000, 150.0), (1960, 150.0)])
   expect tab.texts(css(".readout dd"))
-    == ["1.96 km", "140.0 m", "80.0 m", "0.0 m", "4.1 m", "9.4 m", "46.4 m to spare"]
+    == ["1.96 km", "140.0 m", "80.0 m", "0.0 m", "0.0 m", "4.1 m", "9.4 m", "46.4 m to spare"]
   expect tab.is_disabled("Undo")
 
   tab.hover("Swap ends")
