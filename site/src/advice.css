@@ -15,6 +15,6 @@ hgroup p, .own-cost { color: var(--muted-foreground); font-size: 0.9rem }
 .recommendation { display: grid; align-content: start; gap: 6px; min-height: 162px; margin-top: auto; padding: 12px 14px; border-radius: 10px; background: var(--desk) }
 .recommendation h3 { font-size: 0.9rem }
 .best { display: flex; flex-wrap: wrap; justify-content: space-between; gap: 0 12px; font-size: 1.25rem; font-variant-numeric: tabular-nums }
-.without { color: var(--muted-foreground); font-size: 0.9rem; font-variant-numeric: tabular-nums }
+.without, .hint { color: var(--muted-foreground); font-size: 0.9rem; font-variant-numeric: tabular-nums }
 .without strong { display: block; color: var(--foreground) }
 .own-cost { font-variant-numeric: tabular-nums; text-align: center }

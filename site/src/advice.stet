@@ -30,7 +30,11 @@ pub view Advice() {
         <h3>"No pair passes"</h3>
         <p class="why-not">{why_not(desk.link)}</p>
       }
-      if desk.link.allowances.are_in_use() { <WithoutAllowances/> }
+      if desk.link.allowances.are_in_use() {
+        <WithoutAllowances/>
+      } else {
+        <p class="hint">"To plan for survey error or tree growth, enter them under Allowances."</p>
+      }
     </div>
     <p class="own-cost">
       "Yours: {wording.pair(desk.heights)}, for {wording.dollars(desk.link.cost(desk.heights))}"

@@ -51,6 +51,7 @@ test "the cheapest pair without allowances is given once there's an error or gro
   tab = open_wood()
   allow(tab, mature: "40", life: "10")
   expect without(tab) == [] and recommended(tab) == "A 33 m, B 33 m $6,600"
+  expect tab.has_text(css(".recommendation"), "enter them under Allowances.")
   if each(true, false) { allow(tab, error: "5") } else { allow(tab, growth: "0.5") }
   expect without(tab) == [plain_pair] and recommended(tab) == "A 38 m, B 38 m $7,600"
   tab.click("Use these heights")
