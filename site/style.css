@@ -60,8 +60,9 @@ svg text { fill: var(--ink); font-size: 12px; font-variant-numeric: tabular-nums
 /* A drag in a chart would otherwise select the words around it. */
 svg { user-select: none }
 
-/* The browser would otherwise scroll to follow a shape that moves when a chart is rescaled. */
-svg { overflow-anchor: none }
+/* The browser would otherwise scroll to follow a shape that moves when a chart is rescaled, or a
+   line that moves when the answer changes. */
+svg, .verdict, .recommendation { overflow-anchor: none }
 
 .settings { display: grid; gap: 16px; grid-template-columns: repeat(auto-fit, minmax(min(100%, 290px), 1fr)) }
 .panel h3 { font-size: 0.95rem }
