@@ -13,7 +13,7 @@ It's written in Stet, and runs in the browser with no server. Stet's pages are e
 
 - **Drag an antenna** up its mast, or focus it and use the arrow keys. Dragging in the trade plot moves both. Escape cancels a drag.
 - **Shape the land** with Hills, Ground and Trees, or type exact figures under Points. Point at the picture to see the sum behind any point's margin, or focus the distance under it and use the arrow keys.
-- **Enter** the frequency, the length, up to six air conditions, and each mast's height, price and taken positions. A field that refuses a figure gives its range and its decimals, and one that's left blank gets its figure back.
+- **Enter** the frequency, the length, up to six air conditions, and each mast's height, price and taken positions. A k factor can be a decimal, or a fraction such as 4/3. A field that refuses a figure gives its range and its decimals, and one that's left blank gets its figure back.
 - **Allow** for a survey error and for tree growth, under Allowances. The verdict then says what it allows for, and in which year the present heights first fail. The picture hatches the allowance on top of today's ground and trees. The recommendation also gives the cheapest pair without allowances, and the trade plot shades the pairs that pass only without them.
 - **Open** a CSV survey with the columns `distance_km` and `ground_m`, and optionally `trees_m` and `name`. **Save** downloads the plan, or the points with their margins and allowances.
 
@@ -28,6 +28,8 @@ At a point that's d₁ from one mast and d₂ from the other:
     margin = sight line − ground − trees − allowance − d₁d₂ / 2kR − share × √(λd₁d₂ / (d₁ + d₂))
 
 R is 6,371 km, and k is the air condition's k factor. A point clears if its margin is zero or more.
+
+A k factor is from 0.2 to 100. It's either a decimal with up to two places, or two whole numbers from 1 to 999 with a slash between them, and any spaces around them. Anything else with a slash is refused, and no other field takes a fraction. A fraction is judged exactly, and is shown with its own two numbers and no spaces, so 8/6 stays 8/6.
 
 A place's allowance is its survey error plus its trees' growth by the end of the service life. It comes off the margin whole, whatever the share of the zone.
 
@@ -45,6 +47,8 @@ The four figures are part of the plan, and one that was saved without them has t
 3. **Swapping the two ends, or entering the survey from the other end, never changes the verdict or the first year of failure.**
 4. **A plan that an example or a file has just replaced can be brought back, or the page says that it can't.**
 5. **Ground and trees are always shown, edited and saved as surveyed, so nothing is padded twice.**
+6. **A fraction still reads as it was typed after Swap ends, Undo and Redo, a reload, saving and opening the plan, and coming back from Earlier plans.**
+7. **A plan that was saved before there were fractions opens, and gives the answers that it did.**
 
 Between two points, the ground and the trees are straight lines. Every point is checked, and neighboring places that are checked are never further apart than:
 
