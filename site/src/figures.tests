@@ -137,3 +137,38 @@ test "a decimal comma is still taken in German, and one that's unclear is still 
   enter(german, "Frequency, GHz", "2,4")
   expect saved_plan(german).link.frequency == 2.4
 }
+
+// Tree growth has two decimals too, and takes any of these that's a number.
+test "a k factor's decimal is taken, refused and left in its field as another field's is" {
+  set_time_limit(240s)
+  language = each("en", "de", "de-CH")
+  tab = open_blank_tab()
+  tab.set_language(language)
+  tab.visit("/")
+  fields = ["k factor of air 1", "Tree growth, m a year"]
+  for (text, is_taken) in [
+    (" 2.5 ", true),
+    ("2", true),
+    (".5", true),
+    ("+1.25", true),
+    ("133e−2", true),
+    ("1.30e0", true),
+    ("１．５", true),
+    ("\u{200f}١٫٧\u{a0}", true),
+    ("1,6", language == "de"),
+    ("1.400", false),
+    ("0,500", false),
+    ("1 .5", false),
+    ("²", false),
+    ("", false),
+  ] {
+    for field in fields {
+      enter(tab, field, text)
+      tab.press("tab")
+      expect (tab.value(field) == text) == is_taken
+    }
+
+    link = saved_plan(tab).link
+    expect "{link.airs[0].k}" == "{link.allowances.growth}"
+  }
+}
