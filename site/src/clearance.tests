@@ -44,13 +44,20 @@ test "a point that just touches the zone clears" {
   expect not controlling(link, Pair { a: 19, b: 60 }).passes()
 }
 
+fn textbook_k(air: Air) -> F64 {
+  match air.k {
+    :decimal(factor) => F64(factor)
+    :fraction(fraction) => F64(fraction.over) / F64(fraction.under)
+  }
+}
+
 // The textbook's formulas in floats and meters, which share no code with the page's.
 fn textbook_margin(link: Link, pair: Pair, near: F64, top: F64, air: Air) -> F64 {
   length = F64(link.profile.length.units)
   far = length - near
   start = F64(link.profile.points[0].ground) + F64(pair.a)
   end = F64(link.profile.last().ground) + F64(pair.b)
-  bulge = near * far / (2.0 * F64(air.k) * 6_371_000.0)
+  bulge = near * far / (2.0 * textbook_k(air) * 6_371_000.0)
   radius = (0.299792458 / F64(link.frequency) * near * far / length).sqrt()
   obstacle = top + bulge
   start + (end - start) * near / length - obstacle - radius * F64(air.share) / 100.0
@@ -149,5 +156,5 @@ test "no meter of a slope is much tighter than the verdict says" (
   slopes = [Point { at: 0, ground: 9000 }, floor, Point { at: length, ground: 9000 }]
   link = Link { ..link_over(slopes, airs: [air]), frequency }
   unseen = F64(controlling(link, pair).margin) / 1000.0 - walked_margin(link, pair, air)
-  expect unseen <= 0.45 / F64(frequency).sqrt() + 0.05 / F64(air.k)
+  expect unseen <= 0.45 / F64(frequency).sqrt() + 0.05 / textbook_k(air)
 }

@@ -23,9 +23,9 @@ pub fn Example.plan(self) -> Plan {
 pub fn is_untouched(plan: Plan) -> Bool { Example.all.any(example => example.plan() == plan) }
 
 const usual_airs: List<Air> = [
-  Air { name: "Standard", k: 1.33 },
-  Air { name: "Sub-refractive", k: 0.67 },
-  Air { name: "Super-refractive", k: 3 },
+  Air { name: "Standard", k: :decimal(1.33) },
+  Air { name: "Sub-refractive", k: :decimal(0.67) },
+  Air { name: "Super-refractive", k: :decimal(3) },
 ]
 
 fn ridges() -> Link {

@@ -169,6 +169,6 @@ test "a k factor's decimal is taken, refused and left in its field as another fi
     }
 
     link = saved_plan(tab).link
-    expect "{link.airs[0].k}" == "{link.allowances.growth}"
+    expect link.airs[0].k.text() == "{link.allowances.growth}"
   }
 }

@@ -125,7 +125,7 @@ test "the largest plan is saved in files that aren't too large to open" {
     name,
   })
 
-  var link = link_over(points, airs: [Air { name, k: 0.2 }])
+  var link = link_over(points, airs: [Air { name, k: :decimal(0.2) }])
   link.allowances.error = 50
   plan = Plan(link, Pair { a: 1, b: 1 })
   expect json.encode(plan).size < max_bytes and survey.write(plan).size < max_bytes

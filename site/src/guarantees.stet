@@ -268,22 +268,30 @@ spec fn clears_by(link: Link, pair: Pair, point: Point, air: Air, spare: Int) ->
       >= air.share * air.share * 299_792_458 * near * (length - near) * parts * parts
 }
 
-// A unit that's small enough for the gap to be a whole number of them.
-spec fn parts_to_a_meter(link: Link, air: Air) -> Int {
-  10 * link.profile.length.units * (2 * air.k.units * 6_371_000)
+// An air condition's k factor, as one whole number over another.
+spec fn exact_k(air: Air) -> (Int, Int) {
+  match air.k {
+    :decimal(hundredths) => (hundredths.units, 100)
+    :fraction(typed) => (typed.over, typed.under)
+  }
 }
 
-// How far the middle of the beam is above a point. Elevations count tenths, and k hundredths.
+// A unit that's small enough for the gap to be a whole number of them.
+spec fn parts_to_a_meter(link: Link, air: Air) -> Int {
+  10 * link.profile.length.units * (2 * exact_k(air).0 * 6_371_000)
+}
+
+// How far the middle of the beam is above a point. Elevations count tenths.
 spec fn exact_gap(link: Link, pair: Pair, point: Point, air: Air) -> Int {
   points = link.profile.points
   (length, near) = (link.profile.length.units, point.at.units)
   far = length - near
-  diameter = 2 * air.k.units * 6_371_000
+  diameter = 2 * exact_k(air).0 * 6_371_000
   start = points[0].ground.units + 10 * pair.a
   end = points[points.size - 1].ground.units + 10 * pair.b
   beam = (start * far + end * near) * diameter
   obstacle = (point.ground.units + point.trees.units) * length * diameter
-  bulge = 100 * near * far * 10 * length
+  bulge = exact_k(air).1 * near * far * 10 * length
   beam - obstacle - bulge
 }
 
@@ -336,13 +344,13 @@ proof fn the_gap_is_close(link: Link, pair: Pair, point: Point, air: Air) {
 
   (near, far) = clearance.distances(link, point)
   length = link.profile.length.units
-  diameter = 2 * air.k.units * 6_371_000
+  diameter = 2 * exact_k(air).0 * 6_371_000
   bulge = physics.bulge(near, far, air.k)
   beam = clearance.beam_level(link, pair, point)
   (a, b) = (clearance.antenna_level(link, :a, pair.a), clearance.antenna_level(link, :b, pair.b))
   scaling_keeps_order(beam * length, a * far + b * near, diameter)
   scaling_keeps_order(a * far + b * near + 1, (beam + 1) * length, diameter)
-  scaling_keeps_order(near * far * 100_000, bulge * diameter, length)
+  scaling_keeps_order(near * far * exact_k(air).1 * 1000, bulge * diameter, length)
 }
 
 proof fn squares_keep_order(

@@ -1,8 +1,9 @@
 // All that's entered about a link, apart from where its antennas are.
 import json { Json }
 import ./allowances { Allowances, Years }
+import ./k_factor { DecimalFactor, Fraction, KFactor }
 import ./mast { Height, Mast }
-import ./physics { Frequency, KFactor }
+import ./physics { Frequency }
 import ./profile { Point, Profile }
 
 pub const max_airs = 6
@@ -10,7 +11,35 @@ pub const max_airs = 6
 pub type Percent = Int where 1 <= it <= 100, "Enter a whole percentage from 1 to 100."
 
 // An air condition. `share` is how much of the Fresnel zone's radius has to be clear in it.
-pub data Air is Json { name: Text, k: KFactor, share: Percent = 100 }
+pub data Air { name: Text, k: KFactor, share: Percent = 100 }
+
+// A decimal is saved in `k`, as it was before there were fractions. A fraction is saved in place of
+// it, so that an older page can't take it for another value.
+pub data SavedAir is Json {
+  name: Text,
+  k: DecimalFactor? = none,
+  k_fraction: Fraction? = none,
+  share: Percent = 100,
+}
+
+pub Air is StandIn {
+  fn stand_in(self) -> SavedAir {
+    match @k {
+      :decimal(k) => SavedAir { name: @name, k, share: @share }
+      :fraction(k_fraction) => SavedAir { name: @name, k_fraction, share: @share }
+    }
+  }
+
+  fn from_stand_in(take saved: SavedAir) -> Air? {
+    k: KFactor = match (saved.k, saved.k_fraction) {
+      (some(factor), none) => :decimal(factor)
+      (none, some(fraction)) => :fraction(fraction)
+      else => return none
+    }
+
+    Air { name: saved.name, k, share: saved.share }
+  }
+}
 
 // With no air condition at all, any link would pass.
 pub data Link is Json {

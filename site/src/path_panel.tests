@@ -154,7 +154,7 @@ test "nothing is green that doesn't pass" {
 }
 
 test "the verdict names the air condition that controls, wherever it's listed" {
-  airs: List<Air> = [samples.standard, samples.thin, Air { name: "", k: 3 }]
+  airs: List<Air> = [samples.standard, samples.thin, Air { name: "", k: :decimal(3) }]
   tab = open_link(38, 20, link: samples.link_over(samples.knoll, airs: airs))
   expect tab.texts(css(".obstacle"))
     == ["Controlling obstacle: Trees on Knoll at 5 km, in Sub-refractive air (k = 0.67)."]
@@ -175,7 +175,7 @@ test "the ground is redrawn under a brush before it's let go" {
 
 // In thin air the full zone would be 4 m short.
 test "a pass says so if it isn't for the beam's full width" {
-  airs: List<Air> = [Air { ..samples.thin, share: 10 }, Air { name: "Ducting", k: 3 }]
+  airs: List<Air> = [Air { ..samples.thin, share: 10 }, Air { name: "Ducting", k: :decimal(3) }]
   tab = open_link(34, 20, link: samples.link_over(samples.knoll, airs: airs))
   expect verdict(tab) == "Link passes, 2.8 m to spare"
   expect tab.texts(css(".verdict .shares"))
@@ -195,7 +195,7 @@ test "the verdict gives each share that's been lowered, whichever air condition 
   airs: List<Air> = [
     Air { ..samples.standard, share: each(100, 1) },
     Air { ..samples.thin, share: each(100, 60) },
-    Air { name: "", k: 3, share: each(100, 99) },
+    Air { name: "", k: :decimal(3), share: each(100, 99) },
   ]
 
   tab = open_link(each(20, 60), 20, link: samples.link_over(samples.knoll, airs: airs))

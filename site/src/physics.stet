@@ -3,6 +3,7 @@
 // Each is worked out in whole millimeters, at a place that's `from_a` meters from one end and
 // `from_b` from the other. Whole numbers give the same answer from either end, which floats
 // wouldn't, and each is rounded against the link, so rounding can never make one pass.
+import ./k_factor { KFactor }
 
 pub const max_path_meters = 150_000
 const earth_radius_km = 6371
@@ -16,10 +17,6 @@ pub type Level = Int where -1_000_000 <= it <= 10_000_000
 pub type Gigahertz = Decimal(3)
 pub type Frequency = Gigahertz where 0.1 <= it <= 100, "Enter from 0.1 to 100 GHz."
 
-// Air bends a beam, which then acts as a straight one would over an earth k times the size.
-pub type Factor = Decimal(2)
-pub type KFactor = Factor where 0.2 <= it <= 100, "Enter a k factor from 0.2 to 100."
-
 // The height of a straight line between two antennas, rounded down.
 pub fn beam_level(a: Level, b: Level, from_a: Meters, from_b: Meters) -> Int {
   require from_a + from_b > 0
@@ -31,12 +28,12 @@ pub fn beam_level(a: Level, b: Level, from_a: Meters, from_b: Meters) -> Int {
 
 // How far the earth rises above a straight line between the ends: d₁d₂ / 2kR, rounded up.
 pub fn bulge(from_a: Meters, from_b: Meters, k: KFactor) -> Int {
-  // k's units are hundredths, and there are a thousand millimeters to a meter.
-  spec diameter = 2 * k.units * 6_371_000
-  claim (result - 1) * diameter < from_a * from_b * 100 * 1000 <= result * diameter
+  // There are a thousand millimeters to a meter.
+  spec diameter = 2 * k.numerator() * 6_371_000
+  claim (result - 1) * diameter < from_a * from_b * k.denominator() * 1000 <= result * diameter
   claim 0 <= result <= 10_000_000
 
-  (from_a * from_b * 50).ceil_div(k.units * earth_radius_km)
+  (from_a * from_b * k.denominator()).ceil_div(2 * k.numerator() * earth_radius_km)
 }
 
 // The radius of the first Fresnel zone: the square root of λd₁d₂ / (d₁ + d₂), rounded up.

@@ -1,3 +1,5 @@
+import ./samples { fraction }
+
 test "the beam runs straight from one antenna to the other" {
   expect beam_level(100_000, 200_000, 0, 8000) == 100_000
   expect beam_level(100_000, 200_000, 2000, 6000) == 125_000
@@ -10,10 +12,16 @@ test "the beam's level is rounded down below sea level too" {
 
 // The handbooks give the bulge in meters as d₁d₂ / 12.74k, with the distances in kilometers.
 test "the bulge matches the handbook formula" {
-  expect bulge(25_000, 25_000, 1) == 49_051
-  expect bulge(25_000, 25_000, 1.33) == 36_880
-  expect bulge(10_000, 30_000, 0.67) == 35_141
-  expect bulge(0, 30_000, 0.67) == 0
+  expect bulge(25_000, 25_000, :decimal(1)) == 49_051
+  expect bulge(25_000, 25_000, :decimal(1.33)) == 36_880
+  expect bulge(10_000, 30_000, :decimal(0.67)) == 35_141
+  expect bulge(0, 30_000, :decimal(0.67)) == 0
+}
+
+test "a fraction's bulge is that of its exact value, and not of the nearest decimal" {
+  expect bulge(25_000, 25_000, each(fraction(4, 3), fraction(8, 6))) == 36_788
+  expect bulge(10_000, 30_000, fraction(2, 3)) == 35_317
+  expect bulge(75_000, 75_000, each(fraction(1, 5), fraction(199, 995), :decimal(0.2))) == 2_207_268
 }
 
 // They give the radius in meters as 17.31 √(d₁d₂ / fD), in kilometers and gigahertz.

@@ -4,15 +4,16 @@ import icons { Icon }
 import widgets/menus
 import ./desk
 import ./figures
+import ./k_field { KField }
 import ./link { Air, max_airs }
 import ./wording
 
 const presets: List<Air> = [
-  Air { name: "Standard", k: 1.33 },
-  Air { name: "Unbent", k: 1 },
-  Air { name: "Sub-refractive", k: 0.67 },
-  Air { name: "Ground fog", k: 0.5 },
-  Air { name: "Super-refractive", k: 3 },
+  Air { name: "Standard", k: :decimal(1.33) },
+  Air { name: "Unbent", k: :decimal(1) },
+  Air { name: "Sub-refractive", k: :decimal(0.67) },
+  Air { name: "Ground fog", k: :decimal(0.5) },
+  Air { name: "Super-refractive", k: :decimal(3) },
 ]
 
 pub view RadioPanel() {
@@ -73,12 +74,10 @@ view AirFields(index: Size, air: Air) {
       value={air.name}
       on.change={change((edit it) => it.name = value.trim())}
     />
-    <input
-      aria-label="k factor of air {index + 1}"
-      inputmode="decimal"
-      value={air.k}
-      on.mount={figures.explain(element, :k_factor)}
-      on.change={change((edit it) => it.k = value)}
+    <KField
+      label="k factor of air {index + 1}"
+      k={air.k}
+      on.enter={change((edit it) => it.k = value)}
     />
     <input
       aria-label="Zone to clear in air {index + 1}"

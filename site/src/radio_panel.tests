@@ -64,7 +64,8 @@ test "each row's fields change that row's air condition" {
   enter(tab, "Name of air 1", " Dawn ")
   enter(tab, "k factor of air 1", "0.9")
   enter(tab, "Zone to clear in air 1", "80")
-  expect saved_plan(tab).link.airs == [Air { name: "Dawn", k: 0.9, share: 80 }, samples.thin]
+  expect saved_plan(tab).link.airs
+    == [Air { name: "Dawn", k: :decimal(0.9), share: 80 }, samples.thin]
 }
 
 test "the air conditions on offer have the usual k factors, and need the whole zone" {

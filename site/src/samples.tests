@@ -1,5 +1,6 @@
 // Profiles and links for the other tests to use.
 import ./allowances { Allowances }
+import ./k_factor { Fraction, KFactor, Term }
 import ./link { Air, Link }
 import ./mast { Mast }
 import ./profile { Elevation, Kilometers, PathLength, Point, Profile, TreeHeight }
@@ -29,8 +30,10 @@ pub fn Sketch.points(self) -> List<Point> {
   by_meter.values().sorted_by(point => point.at)
 }
 
-pub const standard = Air { name: "Standard", k: 1.33 }
-pub const thin = Air { name: "Sub-refractive", k: 0.67 }
+pub fn fraction(over: Term, under: Term) -> KFactor { :fraction(Fraction { over, under }) }
+
+pub const standard = Air { name: "Standard", k: :decimal(1.33) }
+pub const thin = Air { name: "Sub-refractive", k: :decimal(0.67) }
 
 // A 6 GHz link between two empty 60 m masts.
 pub fn link_over(points: [Point], airs: List<Air> = [standard, thin]) -> Link {

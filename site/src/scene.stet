@@ -46,7 +46,9 @@ fn judged_elevation(link: Link, point: Point) -> F64 {
   F64(point.top()) + F64(clearance.allowance(link, point)) / 1000.0
 }
 
-fn curve(length: Meters, at: Meters) -> F64 { F64(physics.bulge(at, length - at, 1)) / 1000.0 }
+fn curve(length: Meters, at: Meters) -> F64 {
+  F64(physics.bulge(at, length - at, :decimal(1))) / 1000.0
+}
 
 // Where an elevation is drawn, `at` meters from end A.
 pub fn Scene.spot(self, at: Meters, elevation: F64) -> Spot {

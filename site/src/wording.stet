@@ -69,7 +69,7 @@ fn landmark_near(profile: Profile, point: Point) -> Text? {
 // has to be within a tenth of that bulge of the lowest ground, or it's a hill in its own right.
 fn is_lifted_by_the_curve(profile: Profile, point: Point) -> Bool {
   is_low = point.trees == 0 and point.ground <= min(profile.first().ground, profile.last().ground)
-  bulge = physics.bulge(point.at.units, (profile.length - point.at).units, 1)
+  bulge = physics.bulge(point.at.units, (profile.length - point.at).units, :decimal(1))
   is_level =
     profile.points.all(other => clearance.millimeters(point.ground - other.ground) <= bulge / 10)
   is_low and is_level and bulge >= 10_000
@@ -82,7 +82,7 @@ pub fn air_name(condition: Air) -> Text {
 // A share is only mentioned when it's less than the whole zone.
 pub fn air(condition: Air) -> Text {
   share = if condition.share == 100 { "" } else { ", {condition.share}% of the zone" }
-  "{air_name(condition)} air (k = {trimmed("{condition.k}")}{share})"
+  "{air_name(condition)} air (k = {trimmed(condition.k.text())}{share})"
 }
 
 // A caveat for the verdict, if any air condition needs less than the whole zone.

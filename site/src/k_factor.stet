@@ -1,0 +1,37 @@
+// Air bends a beam, which then acts as a straight one would over an earth k times the size.
+import json { Json }
+
+pub type Factor = Decimal(2)
+pub type DecimalFactor = Factor where 0.2 <= it <= 100
+
+pub type Term = Int where 1 <= it <= 999
+
+// It isn't reduced, so 8/6 and 4/3 are different entries with the same value.
+pub data Fraction is Json { over: Term, under: Term } where is_in_range(over, under)
+
+// Whether a fraction is from 0.2 to 100.
+fn is_in_range(over: Term, under: Term) -> Bool { under <= 5 * over and over <= 100 * under }
+
+pub type KFactor = decimal(DecimalFactor) | fraction(Fraction)
+
+// Either kind is exactly its numerator divided by its denominator.
+pub fn KFactor.numerator(self) -> Int {
+  match self {
+    :decimal(factor) => factor.units
+    :fraction(fraction) => fraction.over
+  }
+}
+
+pub fn KFactor.denominator(self) -> Int {
+  match self {
+    :decimal(_) => 100
+    :fraction(fraction) => fraction.under
+  }
+}
+
+pub fn KFactor.text(self) -> Text {
+  match self {
+    :decimal(factor) => "{factor}"
+    :fraction(fraction) => "{fraction.over}/{fraction.under}"
+  }
+}
