@@ -4,7 +4,7 @@ import browser
 pub table Figure | takes: Str {
   frequency      | "Enter from 0.1 to 100 GHz, with up to three decimals."
   length         | "Enter from 0.2 to 150 km, with up to three decimals."
-  k_factor       | "Enter from 0.2 to 100, with up to two decimals."
+  k_factor       | "Enter from 0.2 to 100, with up to two decimals, or as a fraction such as 4/3, of whole numbers from 1 to 999."
   share          | "Enter a whole percentage from 1 to 100."
   height         | "Enter whole meters from 1 to 500."
   price          | "Enter whole dollars from 0 to 1000000."

@@ -47,9 +47,9 @@ fn lone_fields() -> List<Rule> {
     ),
     rule(
       "k factor of air 2",
-      "Enter from 0.2 to 100, with up to two decimals.",
-      "0.2 100 0.66",
-      "0.19 100.01 0.667",
+      "Enter from 0.2 to 100, with up to two decimals, or as a fraction such as 4/3, of whole numbers from 1 to 999.",
+      "0.2 100 0.66 1/5 100/1 999/999",
+      "0.19 100.01 0.667 199/996 901/9 1000/999",
     ),
     rule(
       "Zone to clear in air 2",

@@ -1,7 +1,7 @@
 // Reads a k factor as it's typed. Stet only allows for the planner's own digits and decimal mark in
 // a field that holds a plain number, so the same is done here.
 import unicode
-import ./k_factor { DecimalFactor, Factor, KFactor }
+import ./k_factor { DecimalFactor, Factor, Fraction, KFactor }
 
 // What a field holds. Its `read` can't ask the browser's language, so there's a second type for
 // those that write a decimal comma.
@@ -18,7 +18,14 @@ pub CommaEntry is Shown, FromText {
   fn read(text: Str) -> CommaEntry? { CommaEntry { k: try read_k(text.replace(",", ".")) } }
 }
 
-fn read_k(typed: Str) -> KFactor? { :decimal(try read_decimal(unicode.trim(in_ascii(typed)))) }
+pub fn read_k(typed: Str) -> KFactor? {
+  plain = in_ascii(typed)
+  (before, after) = plain.cut('/')
+  under = after else return :decimal(try read_decimal(unicode.trim(plain)))
+  :fraction(try Fraction.of(try read_whole(before), try read_whole(under)))
+}
+
+fn read_whole(text: Str) -> Int? { unicode.trim(text).parse_digits(10) }
 
 // A third decimal is refused even if it's a zero, since 1.000 may mean a thousand.
 fn read_decimal(text: Str) -> DecimalFactor? {

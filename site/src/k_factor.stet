@@ -12,6 +12,11 @@ pub data Fraction is Json { over: Term, under: Term } where is_in_range(over, un
 // Whether a fraction is from 0.2 to 100.
 fn is_in_range(over: Term, under: Term) -> Bool { under <= 5 * over and over <= 100 * under }
 
+pub fn Fraction.of(over: Int, under: Int) -> Fraction? {
+  (top, bottom) = (try Term.of(over), try Term.of(under))
+  if is_in_range(top, bottom) { Fraction { over: top, under: bottom } } else { none }
+}
+
 pub type KFactor = decimal(DecimalFactor) | fraction(Fraction)
 
 // Either kind is exactly its numerator divided by its denominator.

@@ -1,7 +1,7 @@
-// The field for a k factor.
+// The field for a k factor. It has no inputmode, since a phone's keypad for numbers has no slash.
 import browser
 import ./figures
-import ./k_entry { CommaEntry, Entry }
+import ./k_entry { CommaEntry, Entry, read_k }
 import ./k_factor { KFactor }
 
 var has_decimal_comma = writes_decimal_comma()
@@ -31,6 +31,12 @@ pub view KField(label: Str, k: KFactor, on.enter: KFactor) {
 }
 
 fn prepare(element: HTMLElement) {
-  element.input_mode = "decimal"
   figures.explain(element, :k_factor)
+  input = element.as<HTMLInputElement>() else panic("a k factor is typed in an input")
+  input.on_change(_ => tidy(input))
+}
+
+// Stet leaves an entry as it was typed, but a fraction is shown without its spaces.
+fn tidy(input: HTMLInputElement) {
+  if read_k(input.value) is some(k) and k is :fraction(_) { input.value = k.text() }
 }

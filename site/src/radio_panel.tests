@@ -83,7 +83,11 @@ test "the air conditions on offer have the usual k factors, and need the whole z
 test "a refused entry is told what its field takes" {
   tab = open_link(40, 20)
   for (field, text, words) in [
-    ("k factor of air 1", "0.667", "Enter from 0.2 to 100, with up to two decimals."),
+    (
+      "k factor of air 1",
+      "0.667",
+      "Enter from 0.2 to 100, with up to two decimals, or as a fraction such as 4/3, of whole numbers from 1 to 999.",
+    ),
     ("Frequency, GHz", "0", "Enter from 0.1 to 100 GHz, with up to three decimals."),
   ] {
     enter(tab, field, text)
