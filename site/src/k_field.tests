@@ -97,3 +97,19 @@ test "a fraction is one step to undo, and stays as its air condition changes and
   expect tab.value(first) == "3/4" and tab.value(second) == "3.00"
   expect obstacle(tab).ends_with("in Dawn air (k = 3/4, 90% of the zone).")
 }
+
+test "the longest fractions fit on a desk and on a phone, whose keyboard has a slash" {
+  set_time_limit(120s)
+  width = each(360, 1024, 1280)
+  tab = open_blank_tab()
+  if width == 360 { tab.add_touch_screen() }
+  tab.visit("/")
+  tab.resize(width, 800)
+  enter(tab, first, "157/117")
+  enter(tab, second, "888/999")
+  tab.press("tab")
+  expect not tab.overflows_horizontally(css("[aria-label^='k factor']"))
+  expect not tab.overflows_horizontally(css("[aria-label^='Zone to clear']"))
+  expect not tab.overflows_horizontally(css("html"))
+  expect tab.attribute(first, "inputmode") is none and tab.attribute(first, "type") is none
+}
