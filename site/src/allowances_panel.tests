@@ -1,6 +1,7 @@
 import test_tabs { BrowserTab, open_blank_tab }
 import ./examples { Example }
 import ./pages { allow, bring_back, drop, enter, open_wood, pick_example, saved_plan, verdict }
+import ./samples { old_wood }
 import ./wording
 
 with test_tabs
@@ -75,34 +76,20 @@ test "the examples have the starting figures" {
   expect Example.all.all(example => example.plan().link.allowances == Allowances {})
 }
 
-// The wooded link, written out as the page saved it before it had allowances.
-fn old_plan() -> Text {
-  points = List.filled_by(101, i => {
-    trees = if i == 50 { 20 } else { 0 }
-    "\{\"at\":{i / 10}.{i % 10}00,\"ground\":100.0,\"trees\":{trees}.0,\"name\":\"\"}"
-  })
-
-  `{"link":{"profile":{"length":10.000,"points":[`
-    + points.join(",")
-    + `]},"frequency":6.000,"airs":[{"name":"Standard","k":1.33,"share":100}],`
-    + `"a":{"name":"West","height":60,"price":100,"taken":[]},`
-    + `"b":{"name":"East","height":60,"price":100,"taken":[]}},"heights":{"a":35,"b":35}}`
-}
-
 type Source = file | browser | earlier_plans
 
 test "a plan that was saved before there were allowances opens with the starting figures" {
   set_time_limit(120s)
   source = each(Source.file, :browser, :earlier_plans)
   tab = open_blank_tab()
-  if source == :browser { tab.store(:local, "plan", old_plan()) }
-  if source == :earlier_plans { tab.store(:local, "earlier", "\{\"plans\":[{old_plan()}]}") }
+  if source == :browser { tab.store(:local, "plan", old_wood()) }
+  if source == :earlier_plans { tab.store(:local, "earlier", "\{\"plans\":[{old_wood()}]}") }
   tab.visit("/")
   if source != :browser {
     allow(tab, error: "3", growth: "1", mature: "40", life: "50")
   }
 
-  if source == :file { drop(tab, "old.json", old_plan()) }
+  if source == :file { drop(tab, "old.json", old_wood()) }
   if source == :earlier_plans { bring_back(tab, wood_entry) }
   expect entries(tab) == starting and verdict(tab) == "Link passes, 2.3 m to spare"
 }

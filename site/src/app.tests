@@ -56,6 +56,15 @@ fn largest_link() -> Link {
   link
 }
 
+// Half way, a k of 1/5 lifts the ground by 2,206 m. The beam is some 900 m above it.
+test "the largest link is judged with the fraction that bends it most" {
+  set_time_limit(120s)
+  tab = open_link(100, 100, link: largest_link())
+  enter(tab, "k factor of air 6", "199/995")
+  expect verdict(tab) == "Link fails, 1316.7 m short"
+  expect tab.has_text(css(".obstacle"), "(k = 199/995)")
+}
+
 // The 20 m trees at mast A's foot are level with its antenna in year 16. By year 96 they're 500 m.
 test "the largest link is judged with the largest allowances" {
   set_time_limit(120s)

@@ -1,5 +1,8 @@
 import test_tabs { BrowserTab, css, open_blank_tab, open_tab }
-import ./pages { allow, enter, open_wood, recommended, saved_plan, verdict }
+import ./pages {
+  allow, bring_back, drop, enter, open_wood, pick_example, recommended, saved_plan, verdict,
+}
+import ./samples { old_wood }
 
 with test_tabs
 
@@ -112,4 +115,57 @@ test "the longest fractions fit on a desk and on a phone, whose keyboard has a s
   expect not tab.overflows_horizontally(css("[aria-label^='Zone to clear']"))
   expect not tab.overflows_horizontally(css("html"))
   expect tab.attribute(first, "inputmode") is none and tab.attribute(first, "type") is none
+}
+
+fn k_factors(tab: BrowserTab) -> Text {
+  [first, second, "k factor of air 3"].map(field => tab.value(field)).join(" ")
+}
+
+type Trip = swap | reload | file | earlier_plans
+
+test "fractions read as they were typed after a swap, a reload, a saved plan and Earlier plans" {
+  set_time_limit(120s)
+  tab = open_tab("/")
+  pick_example(tab, :forest)
+  enter(tab, first, "4/3")
+  enter(tab, second, "2/3")
+  expect recommended(tab) == "A 24 m, B 20 m $4,960"
+  expect k_factors(tab) == "4/3 2/3 3.00" and verdict(tab) == "Link fails, 0.8 m short"
+  tab.click("Save")
+  tab.click("The whole plan, as JSON")
+  file = tab.downloads()[0].body
+
+  trip = each(Trip.swap, :reload, :file, :earlier_plans)
+  if trip is :file | :earlier_plans {
+    pick_example(tab, :ridges)
+    tab.reload()
+    expect k_factors(tab) == "1.33 0.67 3.00" and verdict(tab) == "Link fails, 12.5 m short"
+  }
+
+  match trip {
+    :swap => tab.click("Swap ends")
+    :reload => tab.reload()
+    :file => drop(tab, "mine.json", file)
+    :earlier_plans => bring_back(tab, "School to Water Tower, 3.6 km A 22 m, B 21 m")
+  }
+
+  expect k_factors(tab) == "4/3 2/3 3.00" and verdict(tab) == "Link fails, 0.8 m short"
+  expect obstacle(tab).ends_with("in Sub-refractive air (k = 2/3).")
+}
+
+type Source = file | browser | earlier_plans
+
+test "a plan that was saved before there were fractions opens with its decimal" {
+  set_time_limit(120s)
+  saved = old_wood(more: `,"allowances":{"error":0.0,"growth":0.00,"mature":30.0,"life":20}`)
+  source = each(Source.file, :browser, :earlier_plans)
+  tab = open_blank_tab()
+  if source == :browser { tab.store(:local, "plan", saved) }
+  if source == :earlier_plans { tab.store(:local, "earlier", "\{\"plans\":[{saved}]}") }
+  tab.visit("/")
+  if source != :browser { enter(tab, first, "4/3") }
+  if source == :file { drop(tab, "old.json", saved) }
+  if source == :earlier_plans { bring_back(tab, "West to East, 10 km A 35 m, B 35 m") }
+  expect tab.value(first) == "1.33" and obstacle(tab) == trees_in("1.33")
+  expect verdict(tab) == "Link passes, 2.3 m to spare"
 }

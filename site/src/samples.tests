@@ -82,3 +82,19 @@ pub fn wood(allowances: Allowances = Allowances {}) -> Link {
   (link.b.price, link.allowances) = (100, allowances)
   link
 }
+
+// That link, written out as the page saved it before it had allowances, or with `more` fields.
+pub fn old_wood(more: Str = "") -> Text {
+  points = List.filled_by(101, i => {
+    trees = if i == 50 { 20 } else { 0 }
+    "\{\"at\":{i / 10}.{i % 10}00,\"ground\":100.0,\"trees\":{trees}.0,\"name\":\"\"}"
+  })
+
+  `{"link":{"profile":{"length":10.000,"points":[`
+    + points.join(",")
+    + `]},"frequency":6.000,"airs":[{"name":"Standard","k":1.33,"share":100}],`
+    + `"a":{"name":"West","height":60,"price":100,"taken":[]},`
+    + `"b":{"name":"East","height":60,"price":100,"taken":[]}`
+    + more
+    + `},"heights":{"a":35,"b":35}}`
+}
