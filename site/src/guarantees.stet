@@ -1,11 +1,13 @@
 // What a planner can rely on about a verdict and a recommendation. These are only proofs, and none
 // of them runs.
+import json
 import ./allowances { Allowances, Years }
 import ./clearance { controlling, is_clear, margin }
+import ./k_factor { KFactor }
 import ./lifetime { first_failure }
 import ./link { Air, Link, Pair }
 import ./mast { Mast }
-import ./physics
+import ./physics { Meters }
 import ./profile { Point, Profile, bridges }
 import ./trade { cheapest, is_option }
 
@@ -67,6 +69,15 @@ proof fn swapping_keeps_a_margin(link: Link, pair: Pair, point: Point, air: Air)
   require point.at <= link.profile.length
   claim margin(link.swapped(), pair.swapped(), mirrored(point, link.profile), air)
     == margin(link, pair, point, air)
+
+  (near, far) = clearance.distances(link, point)
+  (other, mirror) = (link.swapped(), mirrored(point, link.profile))
+  prove clearance.distances(other, mirror) == (far, near)
+  prove physics.bulge(far, near, air.k) == physics.bulge(near, far, air.k)
+  prove clearance.room_needed(other, mirror, air) == clearance.room_needed(link, point, air)
+  prove clearance.level_needed(other, mirror, air) == clearance.level_needed(link, point, air)
+  prove clearance.beam_level(other, pair.swapped(), mirror)
+    == clearance.beam_level(link, pair, point)
 }
 
 // Nor does it change the first year of failure, or whether there is one.
@@ -152,6 +163,54 @@ pub proof fn a_margin_is_real(link: Link, pair: Pair, point: Point, air: Air) {
 
   rounding_adds_nothing(link, pair, point, air, found)
   rounding_takes_little(link, pair, point, air, found + 1)
+}
+
+// How a k factor is written changes no margin, so 3/4, 6/8 and 0.75 are judged alike.
+pub proof fn only_the_value_of_k_counts(
+  link: Link,
+  pair: Pair,
+  point: Point,
+  air: Air,
+  k: KFactor,
+) {
+  spec other = Air { ..air, k }
+
+  require point.at <= link.profile.length
+  require exact_k(air).0 * exact_k(other).1 == exact_k(other).0 * exact_k(air).1
+
+  claim margin(link, pair, point, other) == margin(link, pair, point, air)
+
+  (near, far) = clearance.distances(link, point)
+  a_larger_k_bulges_less(near, far, air.k, k)
+  a_larger_k_bulges_less(near, far, k, air.k)
+}
+
+proof fn a_larger_k_bulges_less(near: Meters, far: Meters, small: KFactor, large: KFactor) {
+  require small.numerator() * large.denominator() <= large.numerator() * small.denominator()
+  claim physics.bulge(near, far, large) <= physics.bulge(near, far, small)
+
+  (less, more) = (physics.bulge(near, far, large), physics.bulge(near, far, small))
+  area = near * far * 1000
+  scaling_keeps_order(
+    small.numerator() * large.denominator(),
+    large.numerator() * small.denominator(),
+    area,
+  )
+  scaling_keeps_order(
+    area * small.denominator(),
+    more * 2 * small.numerator() * 6_371_000,
+    large.numerator(),
+  )
+  scaling_keeps_order(
+    (less - 1) * 2 * large.numerator() * 6_371_000 + 1,
+    area * large.denominator(),
+    small.numerator(),
+  )
+}
+
+// An air condition that's saved is read back the same, with a fraction's own two numbers.
+pub proof fn a_saved_air_comes_back(air: Air) {
+  claim json.try_decode<Air>(json.encode(air)) == air
 }
 
 // The recommended pair can be mounted, and clears by the exact formula.

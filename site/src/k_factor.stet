@@ -13,6 +13,11 @@ pub data Fraction is Json { over: Term, under: Term } where is_in_range(over, un
 fn is_in_range(over: Term, under: Term) -> Bool { under <= 5 * over and over <= 100 * under }
 
 pub fn Fraction.of(over: Int, under: Int) -> Fraction? {
+  spec is_allowed =
+    1 <= over <= 999 and 1 <= under <= 999 and 2 * under <= 10 * over <= 1000 * under
+  claim (result is not none) == is_allowed
+  claim if result is some(made) { made.over == over and made.under == under }
+
   (top, bottom) = (try Term.of(over), try Term.of(under))
   if is_in_range(top, bottom) { Fraction { over: top, under: bottom } } else { none }
 }
