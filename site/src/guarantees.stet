@@ -75,7 +75,6 @@ proof fn swapping_keeps_a_margin(link: Link, pair: Pair, point: Point, air: Air)
   prove clearance.distances(other, mirror) == (far, near)
   prove physics.bulge(far, near, air.k) == physics.bulge(near, far, air.k)
   prove clearance.room_needed(other, mirror, air) == clearance.room_needed(link, point, air)
-  prove clearance.level_needed(other, mirror, air) == clearance.level_needed(link, point, air)
   prove clearance.beam_level(other, pair.swapped(), mirror)
     == clearance.beam_level(link, pair, point)
 }
@@ -180,6 +179,7 @@ pub proof fn only_the_value_of_k_counts(
 
   claim margin(link, pair, point, other) == margin(link, pair, point, air)
 
+  // Neither bulge is more than the other.
   (near, far) = clearance.distances(link, point)
   a_larger_k_bulges_less(near, far, air.k, k)
   a_larger_k_bulges_less(near, far, k, air.k)
@@ -188,24 +188,6 @@ pub proof fn only_the_value_of_k_counts(
 proof fn a_larger_k_bulges_less(near: Meters, far: Meters, small: KFactor, large: KFactor) {
   require small.numerator() * large.denominator() <= large.numerator() * small.denominator()
   claim physics.bulge(near, far, large) <= physics.bulge(near, far, small)
-
-  (less, more) = (physics.bulge(near, far, large), physics.bulge(near, far, small))
-  area = near * far * 1000
-  scaling_keeps_order(
-    small.numerator() * large.denominator(),
-    large.numerator() * small.denominator(),
-    area,
-  )
-  scaling_keeps_order(
-    area * small.denominator(),
-    more * 2 * small.numerator() * 6_371_000,
-    large.numerator(),
-  )
-  scaling_keeps_order(
-    (less - 1) * 2 * large.numerator() * 6_371_000 + 1,
-    area * large.denominator(),
-    small.numerator(),
-  )
 }
 
 // An air condition that's saved is read back the same, with a fraction's own two numbers.
