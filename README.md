@@ -60,6 +60,7 @@ For the first, a survey's long gaps are filled with points. For the second, a ga
 Where the brief was silent, the page decides as follows.
 
 - The share is 100%, the beam's full width, unless the planner lowers it for an air condition. The verdict gives every share that's been lowered.
+- A fraction's leading zeros are dropped, so 04/03 reads 4/3. Going from 3/4 to 6/8 or 0.75 is a change to the plan, and a step to undo. A saved plan has a decimal in `k`, and a fraction in `k_fraction` in place of it.
 - The controlling obstacle is the place with the least margin in meters, since it's the first to fail as both antennas come down. The ground at each mast's foot counts as a point, so an antenna has to be level with any trees there, or above them. "The earth's curve" is only named for bare ground that's close to the lowest on the path.
 - The first year of failure names that year's obstacle by the same rule, so it may not be the verdict's. With no growth, no year is given.
 - An allowance is judged unrounded, and is shown and saved to the nearest 0.1 m.
@@ -84,6 +85,7 @@ These hold for every link that the page can hold. "The exact formula" is the one
 - It's a pass exactly when no checked place's margin is negative in any air condition, and the controlling obstacle has the least margin of all.
 - A margin is never more than the exact formula's, and is less than 4 mm below it. A link that passes truly clears at those places, and one that truly clears with 3 mm to spare passes. One with less to spare may fail.
 - A link that passes truly clears at those places in every year of its service life, with the ground at any of them but the masts' feet higher by anything up to the survey error.
+- Only a k factor's value counts, so 3/4, 6/8 and 0.75 give the same margins.
 - Raising an antenna never turns a pass into a failure.
 - The table and the CSV are made from a line for each checked place, with its least margin in any air condition, rounded down, its allowance, and its ground and trees as surveyed. Some line is negative exactly when the link fails.
 
@@ -99,15 +101,17 @@ These hold for every link that the page can hold. "The exact formula" is the one
 - A pair's cost is each height times its own mast's price, and a tie goes to the pair whose higher antenna is lower.
 - The heights that the trade plot is drawn from divide the pairs that pass from those that fail, exactly.
 
-**Swapping the ends** doesn't change the verdict, the margin, the first year of failure, the cheapest pair's cost or the four allowances (`guarantees.stet`, `link.stet`). If obstacles or pairs tie, a different one may be named.
+**Swapping the ends** doesn't change the verdict, the margin, the first year of failure, the cheapest pair's cost, the air conditions or the four allowances (`guarantees.stet`, `link.stet`). If obstacles or pairs tie, a different one may be named.
 
-**What's entered is what's judged** (`profile.stet`, `link.stet`, `mast.stet`, `plan.stet`)
+**What's entered is what's judged** (`profile.stet`, `k_factor.stet`, `link.stet`, `mast.stet`, `plan.stet`, `guarantees.stet`)
 
 - A profile runs in order from one mast to the other, with its points no more than a hundredth of the path apart.
 - Any points that run in order from 0 to at least 0.2 km make a profile, which has every one of them. The only others are between two of those, with the ground and the trees each on the straight line or less than 0.1 m above it.
 - Setting a point keeps all those at other distances, and adds no other. It has the figures that were entered, and a blank keeps the trees or the name that were there.
 - Stretching keeps both ends. Each point leaves one within a meter of its new place, with treetops at least as high. It's only tested that no point comes out more than 0.1 m above the old ones around it.
 - Adding or removing an air condition does just that, unless it would leave none or more than six. Changing one gives it the new figures, and leaves the others alone.
+- Two numbers make a fraction exactly when each is from 1 to 999 and its value is from 0.2 to 100, and it keeps them both. Reading them from what's typed is only tested.
+- An air condition that's written as JSON is read back the same, with a fraction's own two numbers.
 - Marking a stretch as taken takes those positions, and no others.
 - An antenna is never above its mast. Moving one changes nothing else, and a change to the link only moves an antenna that its mast has become too short for.
 
@@ -123,6 +127,8 @@ A plan from a file or from the browser's storage is checked each time that it's 
 
 - That a survey from the other end gives the same ground, and the limit below on what's missed between two places.
 - That a new length or a survey leaves the allowances alone, that an older plan opens with the starting figures, and that a paste is kept whole.
+- That a fraction is shown as it was typed, fits its field, and comes back through Undo, a reload, a file and Earlier plans. Every k factor that could be saved before is read back as it was.
+- That a k factor's decimal is read as another field's is, with the planner's own digits and decimal comma. Stet doesn't do that for a field that takes a fraction, so `k_entry.stet` does.
 - The brushes, and reading and writing files, including how a survey's figures are rounded, which columns are warned of, and that a saved file opens again.
 - That the fields, the table and the buttons change what they name, including freeing a taken stretch, and that each field says what it takes. Mark taken and Set point say so in the browser's own bubble, which no test can read.
 - All that the page draws and says, including the obstacle's name, the readout's sum, its warnings, what's green, shaded or hatched, and that it follows a drag.
@@ -147,8 +153,8 @@ It's all in site/src, with each file's tests and styles beside it.
 
 | | |
 |-|-|
-| The rules | `physics`, `profile`, `mast`, `allowances`, `link`, `plan`, `earlier`, `clearance`, `lifetime`, `trade` and `guarantees` |
-| Other plain functions | `brush`, `grip`, `survey`, `report`, `scale`, `scene`, `wording` and `examples` |
+| The rules | `k_factor`, `physics`, `profile`, `mast`, `allowances`, `link`, `plan`, `earlier`, `clearance`, `lifetime`, `trade` and `guarantees` |
+| Other plain functions | `brush`, `grip`, `k_entry`, `survey`, `report`, `scale`, `scene`, `wording` and `examples` |
 | The state | `desk` has the plan, its history, the chosen air condition and the drag that's under way. `shelf` has what's stored. `figures`, `files`, `keys` and `screen` hear from the browser |
 | The views | `app`, and the rest |
 
