@@ -78,20 +78,26 @@ It checks clearance only. It knows nothing of power, rain, reflections or interf
 
 ## What's proved
 
-These hold for every link that the page can hold. "The exact formula" is the one above with no rounding, on the figures as they're kept. With its allowance, it's written apart from the code, in `guarantees.stet`.
+These hold for every link that the page can hold, with three gaps that they share:
+
+- They're about the places that are checked. Limits, below, says what can be missed between those.
+- They're about the figures as the page keeps them, after a survey's distances are rounded to the meter and its heights to 0.1 m.
+- They're about the calculations. That each control uses the right one, and that the page shows its answer, is only tested.
+
+"The exact formula" is the one under The rules, with no rounding. The proofs use their own copy of it and of the allowance, in `guarantees.stet`.
 
 **The verdict** (`clearance.stet`, `guarantees.stet`, `report.stet`)
 
 - It's a pass exactly when no checked place's margin is negative in any air condition, and the controlling obstacle has the least margin of all.
-- A margin is never more than the exact formula's, and is less than 4 mm below it. A link that passes truly clears at those places, and one that truly clears with 3 mm to spare passes. One with less to spare may fail.
-- A link that passes truly clears at those places in every year of its service life, with the ground at any of them but the masts' feet higher by anything up to the survey error.
+- A margin is never more than the exact formula's, and is less than 4 mm below it. So a link that passes truly clears. One that truly clears with 3 mm to spare passes, and one with less may fail.
+- A link that passes clears in every year of its service life, even if the ground between the masts is higher by anything up to the survey error.
 - Only a k factor's value counts, so 3/4, 6/8 and 0.75 give the same margins.
 - Raising an antenna never turns a pass into a failure.
-- The table and the CSV are made from a line for each checked place, with its least margin in any air condition, rounded down, its allowance, and its ground and trees as surveyed. Some line is negative exactly when the link fails.
+- The table and the CSV have a line for each checked place. It gives the ground and trees as surveyed, the allowance, and the least margin in any air condition, rounded down. Some margin is negative exactly when the link fails.
 
-**The first year of failure** divides the years from 0 to 100 that pass from those that fail, exactly, and comes with that year's controlling obstacle. There's none only if they all pass (`lifetime.stet`).
+**The first year of failure** is exact: the link passes in every year before it, and fails from then to year 100. It comes with that year's controlling obstacle. There's none only if every year from 0 to 100 passes (`lifetime.stet`).
 
-**The places that are checked** include every point, run from one mast to the other, and keep to both spacings above. Any that isn't a point has its ground and its trees each on the straight line, or less than 0.1 m above it (`profile.stet`, `guarantees.stet`).
+**The places that are checked** include every point, run from one mast to the other, and keep to both spacings under The rules. At a place between two points, the ground and the trees are each on the straight line, or less than 0.1 m above it (`profile.stet`, `guarantees.stet`).
 
 **The recommendation** (`trade.stet`, `guarantees.stet`)
 
@@ -101,23 +107,21 @@ These hold for every link that the page can hold. "The exact formula" is the one
 - A pair's cost is each height times its own mast's price, and a tie goes to the pair whose higher antenna is lower.
 - The heights that the trade plot is drawn from divide the pairs that pass from those that fail, exactly.
 
-**Swapping the ends** doesn't change the verdict, the margin, the first year of failure, the cheapest pair's cost, the air conditions or the four allowances (`guarantees.stet`, `link.stet`). If obstacles or pairs tie, a different one may be named.
+**Swap ends** doesn't change the verdict, the margin, the first year of failure, the cheapest pair's cost, the air conditions or the four allowances (`guarantees.stet`, `link.stet`). If obstacles or pairs tie, a different one may be named. The other half of rule 3, entering the survey from the other end, is only tested, and only for distances in whole meters. With finer distances the verdict can differ (REVIEWS.md).
 
-**What's entered is what's judged** (`profile.stet`, `k_factor.stet`, `link.stet`, `mast.stet`, `plan.stet`, `guarantees.stet`)
+**Editing a plan** (`profile.stet`, `k_factor.stet`, `link.stet`, `mast.stet`, `plan.stet`, `guarantees.stet`)
 
 - A profile runs in order from one mast to the other, with its points no more than a hundredth of the path apart.
-- Any points that run in order from 0 to at least 0.2 km make a profile, which has every one of them. The only others are between two of those, with the ground and the trees each on the straight line or less than 0.1 m above it.
-- Setting a point keeps all those at other distances, and adds no other. It has the figures that were entered, and a blank keeps the trees or the name that were there.
-- Stretching keeps both ends. Each point leaves one within a meter of its new place, with treetops at least as high. It's only tested that no point comes out more than 0.1 m above the old ones around it.
+- Any points that run in order from 0 to at least 0.2 km make a profile, and none of them is lost. A point that fills a gap has its ground and its trees each on the straight line, or less than 0.1 m above it.
+- Setting a point keeps all those at other distances, and adds no other. It has the figures that were entered, and a blank keeps the trees or the name of a point at that very distance. Anywhere else, a blank means no trees. That includes the table's extra rows beside a mast, even where they show trees (REVIEWS.md).
+- A new length keeps both ends. Within a meter of each point's new place, there's a point whose top is at least as high today. That may be bare ground in place of trees that would have grown. It's only tested that no point comes out more than 0.1 m above the old ones around it.
 - Adding or removing an air condition does just that, unless it would leave none or more than six. Changing one gives it the new figures, and leaves the others alone.
 - Two numbers make a fraction exactly when each is from 1 to 999 and its value is from 0.2 to 100, and it keeps them both. Reading them from what's typed is only tested.
 - An air condition that's written as JSON is read back the same, with a fraction's own two numbers.
 - Marking a stretch as taken takes those positions, and no others.
 - An antenna is never above its mast. Moving one changes nothing else, and a change to the link only moves an antenna that its mast has become too short for.
 
-**Earlier plans** never has more than five, or one twice. Adding one puts it first, with the newest four others after it in their order (`earlier.stet`).
-
-The proofs stop at plain functions. None says that a control calls the right one, or that the page shows its answer.
+**Earlier plans** never has more than five, or one twice. Adding one puts it first, with the newest four others after it in their order (`earlier.stet`). It isn't proved that a chosen plan stays on the list, and the oldest of five can drop off as it's chosen (REVIEWS.md).
 
 ## What's checked as it runs
 
@@ -125,7 +129,7 @@ A plan from a file or from the browser's storage is checked each time that it's 
 
 ## What's only tested
 
-- That a survey from the other end gives the same ground, and the limit below on what's missed between two places.
+- That a survey whose distances are whole meters gives the same ground from the other end, and the limit below on what's missed between two places.
 - That a new length or a survey leaves the allowances alone, that an older plan opens with the starting figures, and that a paste is kept whole.
 - That a fraction is shown as it was typed, fits its field, and comes back through Undo, a reload, a file and Earlier plans. Every k factor that could be saved before is read back as it was.
 - That a k factor's decimal is read as another field's is, with the planner's own digits and decimal comma. Stet doesn't do that for a field that takes a fraction, so `k_entry.stet` does.
