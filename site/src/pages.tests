@@ -4,7 +4,7 @@ import test_tabs { BrowserTab, css, open_blank_tab }
 import ./examples { Example }
 import ./link { Link, Pair }
 import ./plan { Plan }
-import ./samples { knoll, link_over, wood }
+import ./samples { knoll, link_over, survey_of, wood }
 import ./scale { Spot }
 import ./scene { Scene }
 
@@ -17,6 +17,13 @@ pub fn open_link(a: Int, b: Int, link: Link = link_over(knoll)) -> BrowserTab {
 }
 
 pub fn open_wood() -> BrowserTab { open_link(35, 35, link: wood()) }
+
+// Opens a survey over the example "Level ground, 12 km", with both antennas at one height.
+pub fn open_survey(lines: Str, height: Int = 25) -> BrowserTab {
+  tab = open_link(height, height, link: Example.blank.plan().link)
+  drop(tab, "survey.csv", survey_of(lines))
+  tab
+}
 
 pub fn saved_plan(tab: BrowserTab) -> Plan {
   json.try_decode<Plan>(tab.stored(:local, "plan") else "") else panic("a plan has been saved")

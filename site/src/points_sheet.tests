@@ -1,6 +1,6 @@
 import test_tabs { BrowserTab, css }
 import ./examples { Example }
-import ./pages { allow, open_link, open_wood, saved_plan, verdict }
+import ./pages { allow, open_link, open_survey, open_wood, recommended, saved_plan, verdict }
 import ./samples { link_over, valley }
 
 with test_tabs
@@ -123,6 +123,47 @@ test "a point's trees are felled by typing 0" {
   tab.type("Tree height, m", "0")
   tab.click("Set point")
   expect saved_plan(tab).link.profile.points.has(Point { at: 5, ground: 105, name: "Knoll" })
+}
+
+fn set_point(tab: BrowserTab, at: Str, ground: Str, trees: Str = "") {
+  tab.type("Km from A", at)
+  tab.type("Elevation, m", ground)
+  if trees != "" { tab.type("Tree height, m", trees) }
+  tab.click("Set point")
+}
+
+test "a blank Tree height keeps the trees on a row beside a mast" {
+  tab = open_survey("0,100,20 12,100,20", height: 40)
+  tab.click("Points")
+  set_point(tab, "0.05", "125")
+  expect saved_plan(tab).link.profile.points.has(Point { at: 0.05, ground: 125, trees: 20 })
+  expect verdict(tab) == "Link fails, 6.3 m short" and recommended(tab) == "A 47 m, B 26 m $7,300"
+}
+
+test "it keeps them where the table has no row too, and 0 still fells them" {
+  tab = open_survey("0,100,20 12,100,20", height: 40)
+  tab.click("Points")
+  set_point(tab, "6.05", "115")
+  expect verdict(tab) == "Link fails, 8.3 m short" and recommended(tab) == "A 48 m, B 49 m $9,700"
+
+  tab.press("ctrl+z")
+  set_point(tab, "6.05", "115", trees: "0")
+  expect verdict(tab) == "Link passes, 6.7 m to spare"
+}
+
+// The first survey is filled in with trees of 12.0 at 6 km and 12.3 at 6.12 km, which makes 12.125.
+// The second has points of its own on either side, which make exactly 12.1.
+test "between two points, it keeps the trees on the straight line, rounded up" {
+  (lines, trees, answer) = each(
+    ("0,100,0 12,100,24", "12.2", "Link fails, 5.5 m short"),
+    ("0,100,0 6,100,12 6.1,100,12.2 12,100,24", "12.1", "Link fails, 5.4 m short"),
+  )
+  tab = open_survey(lines, height: 40)
+  tab.click("Points")
+  set_point(tab, "6.05", "120")
+  made = saved_plan(tab).link.profile.points.filter(point => point.at == 6.05)
+  expect made.map(point => "{point.ground} {point.trees}") == ["120.0 {trees}"]
+  expect verdict(tab) == answer and recommended(tab) == "A 45 m, B 46 m $9,100"
 }
 
 test "the table shows where a slope is short, and typing there makes a point" {
