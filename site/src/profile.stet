@@ -339,14 +339,20 @@ pub fn Profile.entered(
   trees: TreeHeight?,
   name: Str,
 ) -> Point {
+  require at <= @length
   claim result.at == at and result.ground == ground
   claim if trees is some(height) { result.trees == height }
   claim name.is_empty() or result.name == name
 
   // A blank never fells trees or erases a name, and doesn't make any up.
   claim if trees is none {
-    (any point in @points { point.at == at and point.trees == result.trees })
-      or (result.trees == 0 and every point in @points { point.at != at })
+    every i in 1..@points.size {
+      (from, to) = (@points[i - 1], @points[i])
+      (done, rest) = (at.units - from.at.units, to.at.units - at.units)
+      if done >= 0 and rest >= 0 {
+        is_on_line(result.trees.units, from.trees.units, to.trees.units, done, rest)
+      }
+    }
   }
 
   claim if name.is_empty() {

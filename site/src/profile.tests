@@ -1,5 +1,5 @@
 import json
-import ./samples { Sketch, profile_of }
+import ./samples { Sketch, Thousandths, profile_of }
 
 fn bare(at: Distance, ground: Elevation) -> Point { Point { at, ground } }
 
@@ -90,6 +90,28 @@ test "a point is put between its neighbors, or in place of another" {
   for point in [bare(0.15, 7), bare(0.2, 8), bare(0, 9)] { profile.put(point) }
   expect profile.points[..5]
     == [bare(0, 9), bare(0.1, 0), bare(0.15, 7), bare(0.2, 8), bare(0.3, 0)]
+}
+
+// The trees at a meter, in tenths, as one whole number over another.
+fn trees_at(profile: Profile, meters: Int) -> (Int, Int) {
+  next = max(profile.points.partition_point(point => point.at.units < meters), 1)
+  (from, to) = (profile.points[next - 1], profile.points[next])
+  (done, rest) = (meters - from.at.units, to.at.units - meters)
+  (from.trees.units * rest + to.trees.units * done, done + rest)
+}
+
+test "a point that's set with a blank for its trees lowers no trees anywhere" (
+  sketch: Sketch,
+  place: Thousandths,
+  ground: Elevation,
+) {
+  before = profile_of(sketch.points())
+  var after = copy before
+  after.put(before.entered(Kilometers.units(before.length.units * place / 1000), ground, none, ""))
+  for point in before.checked().points + after.checked().points {
+    (was, now) = (trees_at(before, point.at.units), trees_at(after, point.at.units))
+    expect now.0 * was.1 >= was.0 * now.1
+  }
 }
 
 // A filled point's ground and trees are each rounded up, which is where the 0.1 m comes from.
