@@ -9,6 +9,10 @@ It's written in Stet, and runs in the browser with no server. Stet's pages are e
     stet prove          # proves the claims
     stet release        # writes the site to site/dist
 
+## A question for the owner
+
+**Should a blank Tree height look past the points that fill a survey's gaps?** It doesn't, since a plan doesn't record which those are. They're rounded up to 0.1 m, so trees between two of them can come out 0.1 m above the file's own line. On the survey `0,100,0` `12,100,24`, the points at 6 and 6.12 km have trees of 12.0 and 12.3. A blank at 6.05 km keeps 12.2, where the file's line has 12.1, which would lower the plan's trees.
+
 ## Using it
 
 - **Drag an antenna** up its mast, or focus it and use the arrow keys. Dragging in the trade plot moves both. Escape cancels a drag.
@@ -70,7 +74,7 @@ Where the brief was silent, the page decides as follows.
 - Distances are kept to the meter, and elevations and trees to 0.1 m. A survey's figures are rounded to the nearest. A margin is shown rounded against the link, so the figures beside it may add up 0.1 m differently.
 - In a survey with semicolons, a comma is a decimal mark, and so is a point. It's refused, by line and column, if its distances, ground and trees use both, or have a point that might mark thousands, as in 1.500 but not 0.500. In any survey, a row of empty cells is passed over.
 - A survey's other columns are passed over, and a warning that stays until it's dismissed names each one that has anything in it. If there's no `trees_m`, and another heading starts with "tree", the survey is refused. So is a plan with a field that the page doesn't know. `allowance_m` is never read, and is warned of unless the page saved the file.
-- Set point leaves a point's trees and name as they are if those fields are blank. Type 0 to fell the trees, and erase a name in the table.
+- Set point keeps the trees that stand at that distance if Tree height is blank. Between two points, they're the ones on the straight line, rounded up to 0.1 m. Type 0 to fell them. A blank Name keeps a point's name, which can be erased in the table.
 - A paste keeps every figure in it. Each place that it puts ground or trees on becomes a point, even if no cell changes.
 - A new path length stretches the profile. Paths run from 0.2 to 150 km, frequencies from 0.1 to 100 GHz, and masts up to 500 m.
 
@@ -113,7 +117,7 @@ These hold for every link that the page can hold, with three gaps that they shar
 
 - A profile runs in order from one mast to the other, with its points no more than a hundredth of the path apart.
 - Any points that run in order from 0 to at least 0.2 km make a profile, and none of them is lost. A point that fills a gap has its ground and its trees each on the straight line, or less than 0.1 m above it.
-- Setting a point keeps all those at other distances, and adds no other. It has the figures that were entered, and a blank keeps the trees or the name of a point at that very distance. Anywhere else, a blank means no trees. That includes the table's extra rows beside a mast, even where they show trees (REVIEWS.md).
+- Setting a point keeps all those at other distances, and adds no other. It has the figures that were entered, and a blank keeps the trees or the name of a point at that very distance. Anywhere else, a blank gives the trees on the straight line between the neighboring points, or less than 0.1 m above it.
 - A new length keeps both ends. Within a meter of each point's new place, there's a point whose top is at least as high today. That may be bare ground in place of trees that would have grown. It's only tested that no point comes out more than 0.1 m above the old ones around it.
 - Adding or removing an air condition does just that, unless it would leave none or more than six. Changing one gives it the new figures, and leaves the others alone.
 - Two numbers make a fraction exactly when each is from 1 to 999 and its value is from 0.2 to 100, and it keeps them both. Reading them from what's typed is only tested.

@@ -360,11 +360,34 @@ pub fn Profile.entered(
       or (result.name == "" and every point in @points { point.at != at })
   }
 
-  there = @points.first_where(point => point.at == at) else Point { at, ground }
+  there = @point_at(at)
   Point {
     at,
     ground,
     trees: trees else there.trees,
     name: if name.is_empty() { there.name } else { name },
   }
+}
+
+// The point at a distance, or else the place there on the straight lines between its neighbors.
+fn Profile.point_at(self, at: Distance) -> Point {
+  require at <= @length
+  claim never panics
+  claim result.at == at
+  claim @points.has(result) or (result.name == "" and every point in @points { point.at != at })
+  claim every i in 1..@points.size {
+    if @points[i - 1].at <= at <= @points[i].at {
+      result == @points[i - 1]
+        or result == @points[i]
+        or is_filling(result, @points[i - 1], @points[i])
+    }
+  }
+
+  prove every later in 0..@points.size {
+    every earlier in 0..later { @points[earlier].at < @points[later].at }
+  }
+
+  next = @points.partition_point(point => point.at < at)
+  if @points[next].at == at { return @points[next] }
+  point_along(@points[next - 1], @points[next], (at - @points[next - 1].at).units)
 }
