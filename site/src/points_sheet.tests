@@ -270,3 +270,55 @@ test "a paste that's refused, or has no figure in it, makes no place a point" {
   for key in ["right", "right", "8", "enter"] { tab.press(key) }
   expect first_cells(tab, 2) == "8.0 7.6 7.2 6.8 6.0 4.0 0.0"
 }
+
+// Types over the ground in column 1 or the trees in column 2, and leaves the entry open.
+fn type_over(tab: BrowserTab, at: Str, column: Int, text: Str) {
+  tab.click(css("td", text: at))
+  for _ in 0..column { tab.press("right") }
+  for key in text.chars { tab.press("{key}") }
+}
+
+fn open_level_table() -> BrowserTab {
+  tab = open_link(25, 25, link: Example.blank.plan().link)
+  tab.click("Points")
+  tab
+}
+
+fn click_outside(tab: BrowserTab) {
+  tab.point_at(css("dialog"), -200.0, 300.0)
+  tab.pointer_down()
+  tab.pointer_up()
+}
+
+fn toasts_shown(tab: BrowserTab) -> List<Text> { tab.texts(css("[data-kind]")) }
+
+const ground_words = "Enter from -500 to 9000 m, with up to one decimal."
+const trees_words = "Enter from 0 to 500 m, with up to one decimal."
+
+test "Done or a click outside says that a figure wasn't kept, and what its column takes" {
+  (column, text, words) = each(
+    (1, "130.25", "“130.25” wasn't kept as the ground at 0.5 km. {ground_words}"),
+    (2, "501", "“501” wasn't kept as the trees at 0.5 km. {trees_words}"),
+  )
+  tab = open_level_table()
+  type_over(tab, "0.500", column, text)
+  if each(true, false) { tab.click("Done") } else { click_outside(tab) }
+  expect tab.count(css("dialog")) == 0 and toasts_shown(tab) == [words]
+  expect saved_plan(tab) == Example.blank.plan() and tab.is_disabled("Undo")
+}
+
+test "Done keeps a figure that the table can take" {
+  tab = open_level_table()
+  type_over(tab, "0.500", 1, "130.2")
+  tab.click("Done")
+  expect tab.count(css("dialog")) == 0 and toasts_shown(tab) == []
+  expect verdict(tab) == "Link fails, 9.5 m short" and recommended(tab) == "A 36 m, B 4 m $4,000"
+}
+
+test "Escape drops an entry quietly" {
+  tab = open_level_table()
+  type_over(tab, "0.500", 1, each("130.25", "130.2"))
+  tab.press("escape")
+  tab.click("Done")
+  expect tab.count(css("dialog")) == 0 and toasts_shown(tab) == [] and tab.is_disabled("Undo")
+}
