@@ -1,4 +1,5 @@
-import test_tabs { BrowserTab, css }
+import json
+import test_tabs { BrowserTab, becomes_true, css, wait }
 import ./examples { Example }
 import ./pages { allow, open_link, open_survey, open_wood, recommended, saved_plan, verdict }
 import ./samples { link_over, valley }
@@ -290,12 +291,15 @@ fn click_outside(tab: BrowserTab) {
   tab.pointer_up()
 }
 
-fn toasts_shown(tab: BrowserTab) -> List<Text> { tab.texts(css("[data-kind]")) }
+fn toasts_shown(tab: BrowserTab) -> List<Text> {
+  tab.texts(css("[data-kind]")).map(text => text.replace(" ×", ""))
+}
 
 const ground_words = "Enter from -500 to 9000 m, with up to one decimal."
 const trees_words = "Enter from 0 to 500 m, with up to one decimal."
 
 test "Done or a click outside says that a figure wasn't kept, and what its column takes" {
+  set_time_limit(120s)
   (column, text, words) = each(
     (1, "130.25", "“130.25” wasn't kept as the ground at 0.5 km. {ground_words}"),
     (2, "501", "“501” wasn't kept as the trees at 0.5 km. {trees_words}"),
@@ -321,4 +325,98 @@ test "Escape drops an entry quietly" {
   tab.press("escape")
   tab.click("Done")
   expect tab.count(css("dialog")) == 0 and toasts_shown(tab) == [] and tab.is_disabled("Undo")
+}
+
+type Exit = done | outside | finger_on_done | swipe | other_cell | heading | form | words
+
+fn leave_by(tab: BrowserTab, exit: Exit) {
+  match exit {
+    :done => tab.click("Done")
+    :outside => click_outside(tab)
+    :finger_on_done => tab.tap("Done")
+    :swipe => {
+      tab.finger_down(css("dialog h2"), 10.0, 10.0)
+      tab.finger_move(css("dialog h2"), 600.0, 10.0)
+      tab.finger_up()
+      expect becomes_true(2s, () => tab.count(css("dialog")) == 0)
+    }
+    :other_cell => tab.click(css("td", text: "0.020"))
+    :heading => tab.click("Margin")
+    :form => {
+      tab.click("Km from A")
+      expect tab.is_focused("Km from A")
+    }
+    :words => tab.click(css("dialog h2"))
+  }
+}
+
+// The window is too low to show the lines under the table.
+test "however an entry is left, it counts in the verdict or a notice in view says that it doesn't" {
+  set_time_limit(240s)
+  exit = Exit.all[each(0..Exit.all.size)]
+  tab = open_link(25, 25, link: Example.blank.plan().link)
+  tab.resize(1280, 400)
+  for (column, text, words) in [
+    (1, "130.25", ground_words),
+    (2, "x", trees_words),
+    (1, "160", ""),
+  ] {
+    tab.reload()
+    tab.click("Points")
+    type_over(tab, "0.010", column, text)
+    leave_by(tab, exit)
+    if words.is_empty() {
+      expect verdict(tab) == "Link fails, 35.6 m short" and toasts_shown(tab) == []
+      continue
+    }
+
+    expect toasts_shown(tab).size == 1
+    notice = toasts_shown(tab)[0]
+    expect notice.starts_with("“{text}” wasn't kept") and notice.ends_with(words)
+    wait(1s)
+    box = tab.bounding_box(css("[data-kind]"))
+    expect box.y >= 0.0 and box.y + box.height <= 400.0 and tab.is_disabled("Undo")
+  }
+}
+
+test "the notice comes just when the table refuses an entry, however that's spelled" {
+  set_time_limit(120s)
+  tab = open_level_table()
+  for text in ["+130", "0130.0", "130.", "1.3e2", "\u{a0}130 ", "130.00", "130,0", ""] {
+    type_over(tab, "0.500", 1, "1")
+    tab.type(css("td input"), text)
+    tab.click("Km from A")
+    is_kept = saved_plan(tab).link.profile.points.has(Point { at: 0.5, ground: 130 })
+    expect toasts_shown(tab).size == if is_kept { 0 } else { 1 }
+    if is_kept { tab.press_in("Done", "ctrl+z") } else { tab.click(css("[data-kind] button")) }
+  }
+}
+
+test "there's a notice if the entry's row goes while it's being typed" {
+  tab = open_level_table()
+  type_over(tab, "0.500", 1, "160")
+  tab.store(:local, "plan", json.encode(Example.ridges.plan()))
+  expect toasts_shown(tab) == ["“160” wasn't kept as the ground at 0.5 km. {ground_words}"]
+  expect saved_plan(tab) == Example.ridges.plan()
+}
+
+test "there's one if the sheet closes on a point that hasn't been set" {
+  set_time_limit(120s)
+  tab = open_level_table()
+  (field, text) = each(("Km from A", "6"), ("Elevation, m", "130.25"), ("Tree height, m", "30"))
+  tab.type(field, text)
+  tab.click("Done")
+  expect toasts_shown(tab) == ["The new point wasn't kept, since Set point wasn't pressed."]
+}
+
+test "Escape drops such a point quietly, and one that's been set needs no notice" {
+  tab = open_level_table()
+  tab.type("Km from A", "6")
+  tab.press("escape")
+  expect tab.count(css("dialog")) == 0 and toasts_shown(tab) == []
+
+  tab.click("Points")
+  set_point(tab, "6", "101")
+  tab.click("Done")
+  expect toasts_shown(tab) == ["Set the point at 6 km."]
 }
