@@ -53,6 +53,8 @@ The four figures are part of the plan, and one that was saved without them has t
 5. **Ground and trees are always shown, edited and saved as surveyed, so nothing is padded twice.**
 6. **A fraction still reads as it was typed after Swap ends, Undo and Redo, a reload, saving and opening the plan, and coming back from Earlier plans.**
 7. **A plan that was saved before there were fractions opens, and gives the answers that it did.**
+8. **A figure that's entered counts in the verdict, or the page says that it doesn't.**
+9. **A blank Tree height never lowers any trees.**
 
 Between two points, the ground and the trees are straight lines. Every point is checked, and neighboring places that are checked are never further apart than:
 
@@ -75,6 +77,7 @@ Where the brief was silent, the page decides as follows.
 - In a survey with semicolons, a comma is a decimal mark, and so is a point. It's refused, by line and column, if its distances, ground and trees use both, or have a point that might mark thousands, as in 1.500 but not 0.500. In any survey, a row of empty cells is passed over.
 - A survey's other columns are passed over, and a warning that stays until it's dismissed names each one that has anything in it. If there's no `trees_m`, and another heading starts with "tree", the survey is refused. So is a plan with a field that the page doesn't know. `allowance_m` is never read, and is warned of unless the page saved the file.
 - Set point keeps the trees that stand at that distance if Tree height is blank. Between two points, they're the ones on the straight line, rounded up to 0.1 m. Type 0 to fell them. A blank Name keeps a point's name, which can be erased in the table.
+- Leaving a cell keeps its entry, and so does closing the sheet. If the table can't take it, a notice says that it wasn't kept and what the column takes. Enter and Tab stay in the cell to have it mended. There's a notice too if the sheet closes on figures that Set point wasn't pressed for. Escape drops either quietly.
 - A paste keeps every figure in it. Each place that it puts ground or trees on becomes a point, even if no cell changes.
 - A new path length stretches the profile. Paths run from 0.2 to 150 km, frequencies from 0.1 to 100 GHz, and masts up to 500 m.
 

@@ -33,3 +33,8 @@ fn reword(input: HTMLInputElement, figure: Figure) {
   if message.is_empty() or message.contains(figure.takes) { return }
   input.set_custom_validity("{message.replace("This isn't valid.", "")} {figure.takes}".trim())
 }
+
+// Takes the focus from a field, which then keeps its entry or says why it can't.
+pub fn leave_field() {
+  if document.active_element?.as<HTMLInputElement>() is some(input) { input.blur() }
+}

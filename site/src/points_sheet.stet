@@ -1,5 +1,6 @@
 // The profile as a table, for entering exact figures.
 import browser
+import unicode
 import extra/data_table
 import extra/data_table/cells
 import extra/data_table/clipboard_text
@@ -9,7 +10,7 @@ import widgets/toasts
 import ./desk
 import ./figures { Figure }
 import ./keys
-import ./profile { Distance, Elevation, Point, TreeHeight }
+import ./profile { Distance, Elevation, Point, Tenths, TreeHeight }
 import ./report { Line }
 import ./wording
 
@@ -26,8 +27,24 @@ fn put_points(points: [Point]) {
   desk.change_link((edit link) => for point in points { link.profile.put(point) })
 }
 
+// The verdict may be wrong without the figure, and the sheet may be closing, so it takes a toast.
+fn warn(words: Str) { toasts.show(words, kind: :error, duration: 15s) }
+
 pub view PointsSheet(on.close) {
-  <dialog.Sheet side={:right} class="points" aria-label="Profile points" on.close={on.close()}>
+  // A field that's removed isn't told that it has been left, so that has to come first.
+  action close() {
+    skip if running
+
+    figures.leave_field()
+    await next_draw()
+    if has_unset_point() {
+      warn("The new point wasn't kept, since Set point wasn't pressed.")
+    }
+
+    await on.close()
+  }
+
+  <dialog.Sheet side={:right} class="points" aria-label="Profile points" on.close={close()}>
     // A key that's pressed in a dialog doesn't reach the page.
     <div class="contents" on.keydown={keys.press(event)}>
       <header>
@@ -35,18 +52,25 @@ pub view PointsSheet(on.close) {
           <h2>"Profile points"</h2>
           <p>"{desk.checked.points.size.with_commas()} points. {wording.verdict(desk.verdict)}."</p>
         </hgroup>
-        <button class="primary" on.click={on.close()}>"Done"</button>
+        <button class="primary" on.click={close()}>"Done"</button>
       </header>
-      <PointForm/>
+      <PointForm on.keydown.escape={on.close()}/>
       <PointTable/>
     </div>
   </dialog.Sheet>
+}
+
+fn has_figure(line: Line, figure: Figure, text: Str) -> Bool {
+  Tenths.read(unicode.trim(text)) == if figure == :ground { line.ground } else { line.trees }
 }
 
 view PointTable() {
   // The grid doesn't report a pasted figure that its cell already showed. A place that isn't a
   // point would then follow its new neighbors, so those under a paste are made points with it.
   var under_paste: List<Point> = []
+
+  // What's been typed over a cell, until the cell is left.
+  var entry: grid.Editing<Line>? = none
 
   // This follows the settled plan, so that a drag doesn't sort the rows at every move.
   live lines = report.lines(desk.settled)
@@ -57,6 +81,31 @@ view PointTable() {
     can_edit: (_, field) => field is "ground" | "trees" | "name",
     on.edit: put_points(replace(edit @under_paste, []) + value.map(change => change.after.point())),
   )
+
+  // The key that begins an edit is in its field from the start, with no input event.
+  fn note_first_key() {
+    begun = @cursor.editing else return
+    if begun.problem is not none { return }
+    if begun.text != @table.cell_text(begun.record, begun.column.field) { @entry = begun }
+  }
+
+  // There are many ways to leave a cell, so this goes by what the cell has afterward.
+  fn settle_entry() {
+    typed = @entry.take() else return
+    figure = Figure.from_name(typed.column.field) else return
+    line = @lines.first_where(it => it.at == typed.record.at)
+    if line is some(now) and has_figure(now, figure, typed.text) { return }
+    place = wording.kilometers(typed.record.at)
+    what = if typed.text.is_blank() { "A blank" } else { "“{typed.text}”" }
+    warn("{what} wasn't kept as the {figure.name} at {place}. {figure.takes}")
+  }
+
+  // When the grid ends an edit itself, its field is removed and the focus isn't heard to leave.
+  task follow_edits {
+    run while @cursor.editing is none
+
+    settle_entry()
+  }
 
   // This comes before the grid hears of the paste, while the rows are still as they were shown.
   fn begin_paste(text: Str) {
@@ -81,6 +130,14 @@ view PointTable() {
     if not places.is_empty() and @cursor.news.starts_with("Changed") { put_points(places) }
   }
 
+  fn listen_first(element: HTMLElement) {
+    element.on_paste(
+      event => begin_paste(event.clipboard_data?.get_data("text/plain") else ""),
+      capture: true,
+    )
+    element.on_keydown(event => if event.key == "Escape" { @entry = none }, capture: true)
+  }
+
   <p class="muted">
     "Heights are in meters. Type over the ground, trees or landmark, or paste a column."
   </p>
@@ -89,11 +146,11 @@ view PointTable() {
     cursor={@cursor}
     label="Profile points"
     class="table"
-    on.mount={element.on_paste(
-      event => begin_paste(event.clipboard_data?.get_data("text/plain") else ""),
-      capture: true,
-    )}
+    on.mount={listen_first(element)}
     on.paste={end_paste()}
+    on.focusin={note_first_key()}
+    on.input={@entry = @cursor.editing}
+    on.focusout={settle_entry()}
   >
     view cell(line, field) {
       <span class.blocked={field == "margin" and line.margin < 0}>
@@ -108,7 +165,12 @@ view PointTable() {
   </p>
 }
 
-view PointForm() {
+// The fields are read, since a var doesn't hold a figure that its field refuses.
+fn has_unset_point() -> Bool {
+  document.query_selector_all("#new-point input").any(input => not input.value.is_blank())
+}
+
+view PointForm(...form) {
   var at: Distance? = none
   var ground: Elevation? = none
   var trees: TreeHeight? = none
@@ -131,7 +193,7 @@ view PointForm() {
     (@at, @ground, @trees, @name, @problem) = (none, none, none, "", "")
   }
 
-  <form class="inline-form" on.submit={submit()} on.input={@problem = ""}>
+  <form id="new-point" class="inline-form" on.submit={submit()} on.input={@problem = ""} ...>
     <label>
       "Km from A"
       <input inputmode="decimal" value={edit @at} on.mount={figures.explain(element, :distance)}/>
