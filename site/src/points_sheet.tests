@@ -420,3 +420,21 @@ test "Escape drops such a point quietly, and one that's been set needs no notice
   tab.click("Done")
   expect toasts_shown(tab) == ["Set the point at 6 km."]
 }
+
+fn enter_over(tab: BrowserTab, at: Str, column: Int, text: Str) {
+  type_over(tab, at, column, text)
+  tab.press("enter")
+}
+
+test "a typed figure stays, though its row already showed it" {
+  (lines, column, shown, neighbor) = each(
+    ("0,100 0.1,160 0.2,100 12,100", 1, "130", "110"),
+    ("0,100,0 0.1,100,60 0.2,100,0 12,100,0", 2, "30", "10"),
+  )
+  tab = open_survey(lines)
+  tab.click("Points")
+  enter_over(tab, "0.050", column, shown)
+  enter_over(tab, "0.100", column, neighbor)
+  expect first_cells(tab, column).words().list()[4] == "{shown}.0"
+  expect verdict(tab) == "Link fails, 6.3 m short" and recommended(tab) == "A 32 m, B 5 m $3,700"
+}
