@@ -438,3 +438,43 @@ test "a typed figure stays, though its row already showed it" {
   expect first_cells(tab, column).words().list()[4] == "{shown}.0"
   expect verdict(tab) == "Link fails, 6.3 m short" and recommended(tab) == "A 32 m, B 5 m $3,700"
 }
+
+// On Two ridges, the row at 0.010 km isn't a point, and has ground of 182.1 and no trees.
+test "whatever is typed beside a mast becomes a point in one step, however the cell is left" {
+  set_time_limit(240s)
+  choice = each(0..Exit.all.size + 2)
+  tab = open_link(30, 28, link: Example.ridges.plan().link)
+  for (column, text, point) in [
+    (1, "182.1", Point { at: 0.01, ground: 182.1 }),
+    (2, "0", Point { at: 0.01, ground: 182.1 }),
+    (2, "7", Point { at: 0.01, ground: 182.1, trees: 7 }),
+  ] {
+    tab.reload()
+    tab.click("Points")
+    type_over(tab, "0.010", column, text)
+    if Exit.all.get(choice) is some(exit) {
+      leave_by(tab, exit)
+    } else {
+      tab.press(["enter", "tab"][choice - Exit.all.size])
+    }
+
+    expect saved_plan(tab).link.profile.points[1] == point and toasts_shown(tab) == []
+    if tab.count(css("dialog")) > 0 { tab.click("Done") }
+    tab.click("Undo")
+    expect saved_plan(tab) == Example.ridges.plan() and tab.is_disabled("Undo")
+  }
+}
+
+test "a cell that's only opened, or left with Escape, makes no place a point" {
+  tab = open_ridges_at(2)
+  for key in ["down", "f2", "enter", "0", "escape"] { tab.press(key) }
+  tab.click("Done")
+  expect tab.is_disabled("Undo")
+}
+
+test "typing the figure that a point already has is no step to undo" {
+  tab = open_ridges_at(2)
+  for key in ["0", "enter"] { tab.press(key) }
+  tab.click("Done")
+  expect tab.is_disabled("Undo") and toasts_shown(tab) == []
+}
