@@ -78,7 +78,7 @@ Where the brief was silent, the page decides as follows.
 - A survey's other columns are passed over, and a warning that stays until it's dismissed names each one that has anything in it. If there's no `trees_m`, and another heading starts with "tree", the survey is refused. So is a plan with a field that the page doesn't know. `allowance_m` is never read, and is warned of unless the page saved the file.
 - Set point keeps the trees that stand at that distance if Tree height is blank. Between two points, they're the ones on the straight line, rounded up to 0.1 m. Type 0 to fell them. A blank Name keeps a point's name, which can be erased in the table.
 - Leaving a cell keeps its entry, and so does closing the sheet. If the table can't take it, a notice says that it wasn't kept and what the column takes. Enter and Tab stay in the cell to have it mended. There's a notice too if the sheet closes on figures that Set point wasn't pressed for. Escape drops either quietly.
-- A paste keeps every figure in it. Each place that it puts ground or trees on becomes a point, even if no cell changes.
+- A paste keeps every figure in it. Each place that ground or trees are pasted or typed on becomes a point, even if no cell changes.
 - A new path length stretches the profile. Paths run from 0.2 to 150 km, frequencies from 0.1 to 100 GHz, and masts up to 500 m.
 
 It checks clearance only. It knows nothing of power, rain, reflections or interference.

@@ -94,7 +94,12 @@ view PointTable() {
     typed = @entry.take() else return
     figure = Figure.from_name(typed.column.field) else return
     line = @lines.first_where(it => it.at == typed.record.at)
-    if line is some(now) and has_figure(now, figure, typed.text) { return }
+
+    // As with a paste, the grid doesn't report a figure that the cell already showed.
+    if line is some(now) and has_figure(now, figure, typed.text) {
+      return put_points([now.point()])
+    }
+
     place = wording.kilometers(typed.record.at)
     what = if typed.text.is_blank() { "A blank" } else { "“{typed.text}”" }
     warn("{what} wasn't kept as the {figure.name} at {place}. {figure.takes}")
