@@ -15,7 +15,7 @@ It's written in Stet, and runs in the browser with no server. Stet's pages are e
 
 ## Using it
 
-- **Drag an antenna** up its mast, or focus it and use the arrow keys. Dragging in the trade plot moves both. Escape cancels a drag.
+- **Drag an antenna** up its mast, or focus it and use the arrow keys. Dragging in the trade plot moves both. Escape cancels a drag. A figure that's still being typed is taken first, with a finger as with a mouse.
 - **Shape the land** with Hills, Ground and Trees, or type exact figures under Points. Point at the picture to see the sum behind any point's margin, or focus the distance under it and use the arrow keys.
 - **Enter** the frequency, the length, up to six air conditions, and each mast's height, price and taken positions. A k factor can be a decimal, or a fraction such as 4/3. A field that refuses a figure gives its range and its decimals, and one that's left blank gets its figure back.
 - **Allow** for a survey error and for tree growth, under Allowances. The verdict then says what it allows for, and in which year the present heights first fail. The picture hatches the allowance on top of today's ground and trees. The recommendation also gives the cheapest pair without allowances, and the trade plot shades the pairs that pass only without them.

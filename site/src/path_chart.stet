@@ -1,7 +1,9 @@
 // The side view of the path, with the ground, the masts and the beam.
+import browser
 import ./brush { Place }
 import ./clearance { Reading }
 import ./desk
+import ./figures
 import ./grip { Grip, Tool }
 import ./link { End }
 import ./physics { Meters }
@@ -53,6 +55,7 @@ pub view PathChart(shown: Reading, tool: Tool, edit pointed: Meters?) {
     viewBox="0 0 {@scene.width} {@scene.height}"
     role="group"
     aria-label="Side view of the path"
+    on.mount={figures.take_entry_first(element)}
     on.pointerdown={
       if tool.grip(place_of(event)) is some(held) { grab(held, event) }
       move(event)

@@ -1,5 +1,7 @@
 // A plot of mast A's heights against mast B's, shaded where the pair passes.
+import browser
 import ./desk
+import ./figures
 import ./link { End, Link, Pair }
 import ./scale { Scale, Spot, outline, whole }
 import ./trade
@@ -64,6 +66,7 @@ pub view TradeChart() {
     viewBox="0 0 {width} {height}"
     role="img"
     aria-label="The pairs of heights that pass"
+    on.mount={figures.take_entry_first(element)}
     on.pointerdown={
       if event.button != 0 { return }
       desk.begin_drag(event.id)
