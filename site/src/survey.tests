@@ -1,6 +1,11 @@
 import ./allowances { Allowances }
+import ./clearance
+import ./examples { Example }
+import ./lifetime
 import ./link { Link, Pair }
-import ./samples { Sketch, knoll, link_over, profile_of, valley }
+import ./samples { Sketch, knoll, link_over, profile_of, standard, survey_of, valley }
+import ./trade
+import ./wording
 
 fn reason(text: Str) -> Text {
   _ = read(text) catch problem { return problem.reason }
@@ -215,4 +220,51 @@ test "a comma is only a decimal mark between semicolons" {
 test "a row that has something in it still needs a cell for each heading" {
   expect reason("distance_km,ground_m,trees_m\n0,5,0\n{each("1,5", "1,5,5,30")}\n")
     == "a row has a different number of cells than the header, on line 3"
+}
+
+// A survey that's opened over the example "Level ground, 12 km".
+fn link_from(lines: Str) -> Link {
+  Link { ..Example.blank.plan().link, profile: read(survey_of(lines)).profile }
+}
+
+// The margin in millimeters, the first year of failure and the cheapest cost.
+fn answers(link: Link, pair: Pair) -> (Int, Int?, Int?) {
+  (
+    clearance.controlling(link, pair).margin,
+    lifetime.first_failure(link, pair).map(first => Int(first.year)),
+    trade.cheapest(link).map(best => link.cost(best)),
+  )
+}
+
+fn verdict_of(link: Link, pair: Pair) -> Text { wording.verdict(clearance.controlling(link, pair)) }
+
+const at_23_meters = Pair { a: 23, b: 23 }
+
+test "a survey whose distances aren't whole meters gives the same answers from either end" {
+  (forward, backward) = each(
+    ("0,100 0.5005,370.4 1,600", "0,600 0.4995,370.4 1,100"),
+    ("0,100 1.0125,321.6 2,500", "0,500 0.9875,321.6 2,100"),
+    ("0,100 0.3006,271.3 1.0004,600", "0,600 0.6998,271.3 1.0004,100"),
+    ("0,100 0.5005,370.4 1.001,600", "0,600 0.5005,370.4 1.001,100"),
+  )
+  expect answers(link_from(forward), at_23_meters) == answers(link_from(backward), at_23_meters)
+}
+
+test "so does one with a tree half way between two meters, beside a mast" {
+  ends = [
+    "0,0,0 0.005,0,0 0.0105,0,28.9 0.016,0,0 1,0,0",
+    "0,0,0 0.984,0,0 0.9895,0,28.9 0.995,0,0 1,0,0",
+  ].map(lines => Link { ..link_from(lines), frequency: 2.4, airs: [standard] })
+  expect answers(ends[0], Pair { a: 30, b: 34 }) == answers(ends[1], Pair { a: 34, b: 30 })
+}
+
+test "a steep link that's 0.23 m short at a half meter fails" {
+  link = link_from(each("0,100 0.5005,370.84 1,600", "0,600 0.4995,370.84 1,100"))
+  expect not clearance.controlling(link, at_23_meters).passes()
+}
+
+test "a survey in whole meters gives the answers that it always has" {
+  link = link_from(each("0,100 0.5,370.4 1,600", "0,600 0.5,370.4 1,100"))
+  expect verdict_of(link, at_23_meters) == "Link fails, 0.1 m short"
+  expect answers(link, at_23_meters).2 == 4700
 }
