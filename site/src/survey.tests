@@ -2,8 +2,9 @@ import ./allowances { Allowances }
 import ./clearance
 import ./examples { Example }
 import ./lifetime
-import ./link { Link, Pair }
-import ./samples { Sketch, knoll, link_over, profile_of, standard, survey_of, valley }
+import ./link { Air, Link, Pair }
+import ./physics { Frequency }
+import ./samples { Sketch, Thousandths, knoll, link_over, profile_of, standard, survey_of, valley }
 import ./trade
 import ./wording
 
@@ -267,4 +268,106 @@ test "a survey in whole meters gives the answers that it always has" {
   link = link_from(each("0,100 0.5,370.4 1,600", "0,600 0.5,370.4 1,100"))
   expect verdict_of(link, at_23_meters) == "Link fails, 0.1 m short"
   expect answers(link, at_23_meters).2 == 4700
+}
+
+type Millimeters = Int where 200_000 <= it <= 150_000_000
+
+// Few values, so that points often fall half way between two meters, or share one.
+type Nudge = Int where -15 <= it <= 15
+type Anchor = end_a | middle | end_b | along(Thousandths)
+
+// `nudge` is in tenths of a meter, and `ground` and `trees` are in centimeters.
+type GroundCm = Int where 0 <= it <= 900_000
+type TreesCm = Int where 0 <= it <= 50_000
+data Mark { anchor: Anchor, nudge: Nudge, ground: GroundCm, trees: TreesCm }
+
+// A survey as a mapping tool might give it, with finer figures than the page keeps.
+data Mapped { length: Millimeters, is_whole: Bool, feet: (GroundCm, GroundCm), marks: List<Mark> }
+
+// Each row has its distance in millimeters, its ground and its trees.
+fn Mapped.rows(self) -> List<(Int, Int, Int)> {
+  length = if @is_whole { @length / 1000 * 1000 } else { @length }
+  var rows = Map<Int, (Int, Int, Int)>()
+  for mark in @marks {
+    at = 100 * mark.nudge + match mark.anchor {
+      :end_a => 0
+      :middle => length / 2
+      :end_b => length
+      :along(place) => length / 1000 * place / 1000 * 1000
+    }
+
+    if 0 < at < length { rows[at] = (at, mark.ground, mark.trees) }
+  }
+
+  (rows.values() + [(0, @feet.0, 0), (length, @feet.1, 0)]).sorted()
+}
+
+fn from_the_other_end(rows: [(Int, Int, Int)]) -> List<(Int, Int, Int)> {
+  rows.reversed().map(((at, ground, trees)) => (rows[rows.size - 1].0 - at, ground, trees))
+}
+
+fn opened(rows: [(Int, Int, Int)]) -> Profile? {
+  lines = rows.map(((at, ground, trees)) => "{at}e-6,{ground}e-2,{trees}e-2")
+  read(survey_of(lines.join(" "))).profile catch _ { return none }
+}
+
+// Swapping the ends is proved to change none of the answers.
+test "from the other end, any survey gives the mirror image, or is refused too" (mapped: Mapped) {
+  expect opened(from_the_other_end(mapped.rows())) == opened(mapped.rows()).map(it => it.reversed())
+}
+
+test "so does one in even steps, with all the digits that a float has" {
+  (length, steps) = (each(1.0010000000004999, 12.344999123456789, 0.7 / 3.0), each(2, 10, 100))
+  ends = [false, true].map(is_backward => {
+    lines = List.filled_by(steps + 1, i => {
+      step = if is_backward { steps - i } else { i }
+      "{length * F64(i) / F64(steps)},{step * step % 97}"
+    })
+
+    link_from(lines.join(" ")).profile
+  })
+
+  expect ends[1] == ends[0].reversed()
+}
+
+test "a survey opens if its distances are on different meters, counted from either end" (
+  mapped: Mapped,
+) {
+  for rows in [mapped.rows(), from_the_other_end(mapped.rows())] {
+    if Set.of(rows.map(row => (row.0 + 500) / 1000)).size < rows.size { continue }
+    expect opened(mapped.rows()) is not none
+  }
+}
+
+// The limits are those that README.md gives. The formula shares no code with the page's.
+test "by its file's own figures, no link is much tighter than the verdict says" (
+  mapped: Mapped,
+  frequency: Frequency,
+  air: Air,
+  pair: Pair,
+) {
+  rows = mapped.rows()
+  profile = opened(rows) else return
+  link = Link { ..Example.blank.plan().link, profile, frequency, airs: [air] }
+  said = F64(clearance.controlling(link, pair).margin) / 1000.0
+
+  (f, k) = (F64(frequency), F64(air.k.numerator()) / F64(air.k.denominator()))
+  tops = rows.map(((at, ground, trees)) => (F64(at) / 1000.0, F64(ground + trees) / 100.0))
+  length = tops[tops.size - 1].0
+  (start, end) = (tops[0].1 + F64(pair.a), tops[tops.size - 1].1 + F64(pair.b))
+  is_beside_mast = tops[1].0 < 0.51 or tops[tops.size - 2].0 > length - 0.51
+  slope = (end - start).abs() / length * if is_beside_mast { 1.0 } else { 0.5 }
+  limit = 0.15 + slope + 0.13 / f.sqrt() + 0.01 / k
+  for i in 1..tops.size {
+    for eighths in 0..=8 {
+      along = F64(eighths) / 8.0
+      near = tops[i - 1].0 * (1.0 - along) + tops[i].0 * along
+      top = tops[i - 1].1 * (1.0 - along) + tops[i].1 * along
+      bulge = near * (length - near) / (2.0 * k * 6_371_000.0)
+      radius = (0.299792458 / f * near * max(length - near, 0.0) / length).sqrt()
+      margin = start + (end - start) * near / length - top - bulge - radius * F64(air.share) / 100.0
+      between = if eighths is 0 | 8 { 0.0 } else { 0.45 / f.sqrt() + 0.05 / k }
+      expect said - margin <= limit + between
+    }
+  }
 }
