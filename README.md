@@ -48,7 +48,7 @@ The four figures are part of the plan, and one that was saved without them has t
 
 1. **A link passes only if every place that's checked clears under every entered air condition, in every year of the service life, with the ground higher by anything up to the survey error.**
 2. **Recommended heights are whole meters at free mounting positions, and are the cheapest pair that passes with the allowances. Raising any of the four figures never makes it cheaper.**
-3. **Swapping the two ends, or entering the survey from the other end, never changes the verdict or the first year of failure.**
+3. **Swapping the two ends, or entering the survey from the other end, never changes the verdict or the first year of failure, whatever its distances.**
 4. **A plan that an example or a file has just replaced can be brought back, or the page says that it can't.**
 5. **Ground and trees are always shown, edited and saved as surveyed, so nothing is padded twice.**
 6. **A fraction still reads as it was typed after Swap ends, Undo and Redo, a reload, saving and opening the plan, and coming back from Earlier plans.**
@@ -73,7 +73,9 @@ Where the brief was silent, the page decides as follows.
 - The picture keeps to the chosen air condition as others come and go, and goes back to Worst case if that one is removed.
 - A pair's cost is each antenna's height times its mast's price a meter. Of two pairs that cost the same, the one whose higher antenna is lower wins.
 - Positions run from 1 m to the mast's top. An antenna can be tried at a taken one. The page then warns of it, and the verdict is still just about clearance.
-- Distances are kept to the meter, and elevations and trees to 0.1 m. A survey's figures are rounded to the nearest. A margin is shown rounded against the link, so the figures beside it may add up 0.1 m differently.
+- Distances are kept to the meter, and elevations and trees to 0.1 m. A survey's heights are rounded to the nearest. A margin is shown rounded against the link, so the figures beside it may add up 0.1 m differently.
+- A survey's length is rounded to the nearest meter, and its other distances are stretched to match. **Each point then goes to the nearest meter, or to both if it's half way between two,** but never onto a mast's foot. Distances are read to twelve decimals, and half way means to the micrometer.
+- Two points that are on the same meter, counted from either end, are refused. If others land on one meter, it gets their highest ground and their highest treetops, with at least 0.1 m of trees if any had trees. The meters beside it keep to the surveyed slopes.
 - In a survey with semicolons, a comma is a decimal mark, and so is a point. It's refused, by line and column, if its distances, ground and trees use both, or have a point that might mark thousands, as in 1.500 but not 0.500. In any survey, a row of empty cells is passed over.
 - A survey's other columns are passed over, and a warning that stays until it's dismissed names each one that has anything in it. If there's no `trees_m`, and another heading starts with "tree", the survey is refused. So is a plan with a field that the page doesn't know. `allowance_m` is never read, and is warned of unless the page saved the file.
 - Set point keeps the trees that stand at that distance if Tree height is blank. Between two points, they're the ones on the straight line, rounded up to 0.1 m. Type 0 to fell them. A blank Name keeps a point's name, which can be erased in the table.
@@ -114,7 +116,13 @@ These hold for every link that the page can hold, with three gaps that they shar
 - A pair's cost is each height times its own mast's price, and a tie goes to the pair whose higher antenna is lower.
 - The heights that the trade plot is drawn from divide the pairs that pass from those that fail, exactly.
 
-**Swap ends** doesn't change the verdict, the margin, the first year of failure, the cheapest pair's cost, the air conditions or the four allowances (`guarantees.stet`, `link.stet`). If obstacles or pairs tie, a different one may be named. The other half of rule 3, entering the survey from the other end, is only tested, and only for distances in whole meters. With finer distances the verdict can differ (REVIEWS.md).
+**Swap ends** doesn't change the verdict, the margin, the first year of failure, the cheapest pair's cost, the air conditions or the four allowances (`guarantees.stet`, `link.stet`). If obstacles or pairs tie, a different one may be named. The other half of rule 3, entering the survey from the other end, is only tested as a whole, but see below.
+
+**A survey's distances** (`whole_meters.stet`)
+
+- A point is kept at the same places from either end.
+- Those are within half a meter and a micrometer of its place on the stretched path, or are the first meter from a mast that it's closer to. Only the two feet are at the masts.
+- A point that stands for several has the highest ground of any, and treetops that are as high as any and at most 0.1 m higher. It has trees if any of them had.
 
 **Editing a plan** (`profile.stet`, `k_factor.stet`, `link.stet`, `mast.stet`, `plan.stet`, `guarantees.stet`)
 
@@ -136,8 +144,11 @@ A plan from a file or from the browser's storage is checked each time that it's 
 
 ## What's only tested
 
-- That a survey whose distances are whole meters gives the same ground from the other end, and the limit below on what's missed between two places.
-- That a new length or a survey leaves the allowances alone, that an older plan opens with the starting figures, and that a paste is kept whole.
+- That a whole survey gives the same ground from the other end, or is refused from both. That includes reading its distances, finding the points that share a meter, and filling its gaps.
+- The limits below on what's missed between two places, and on what rounding a survey can hide.
+- That a blank Tree height lowers no trees on either side of its point.
+- That a new length or a survey leaves the allowances alone, that an older plan opens with the starting figures, and that a paste or a typed figure is kept whole.
+- That an entry under Points is kept or warned of however it's left, and that a finger's drag takes a field's entry first. Touch has only been tried as Chromium emulates it.
 - That a fraction is shown as it was typed, fits its field, and comes back through Undo, a reload, a file and Earlier plans. Every k factor that could be saved before is read back as it was.
 - That a k factor's decimal is read as another field's is, with the planner's own digits and decimal comma. Stet doesn't do that for a field that takes a fraction, so `k_entry.stet` does.
 - The brushes, and reading and writing files, including how a survey's figures are rounded, which columns are warned of, and that a saved file opens again.
@@ -152,7 +163,9 @@ Nothing between two neighboring places is checked, and the zone's edge curves a 
 
 That limit takes the allowance as a straight line between two places too. At the edge of a wood, trees that stand between a wooded place and a bare one can outgrow it, so survey the edge with a point. And if a shorter path puts two points on the same meter, the one that's higher today is kept, whichever would grow.
 
-A survey's figures round to the nearest 0.1 m, so a link that's up to 0.15 m short by the file's own figures can pass.
+A survey's heights round to the nearest 0.1 m, so a link that's up to 0.15 m short at a surveyed point, by the file's own figures, can pass. Trees under 0.05 m become bare ground, and don't grow.
+
+If its distances aren't whole meters, a point can also move half a meter along the beam. The limit is then 0.15 + s / 2 + 0.13 / √f + 0.01 / k meters, where s is how far the sight line rises or falls in a meter. At 11 GHz in standard air, that's 0.2 m on a level link, and 0.45 m on one that climbs 500 m in a kilometer. For a point within half a meter of a mast, s counts whole. Between surveyed points, add the first limit above to either of these.
 
 A link with 5,000 points, six air conditions and 500 m masts redrew about three times a second under a brush when it was measured, and half as often with allowances.
 
@@ -164,7 +177,7 @@ It's all in site/src, with each file's tests and styles beside it.
 
 | | |
 |-|-|
-| The rules | `k_factor`, `physics`, `profile`, `mast`, `allowances`, `link`, `plan`, `earlier`, `clearance`, `lifetime`, `trade` and `guarantees` |
+| The rules | `k_factor`, `physics`, `profile`, `whole_meters`, `mast`, `allowances`, `link`, `plan`, `earlier`, `clearance`, `lifetime`, `trade` and `guarantees` |
 | Other plain functions | `brush`, `grip`, `k_entry`, `survey`, `report`, `scale`, `scene`, `wording` and `examples` |
 | The state | `desk` has the plan, its history, the chosen air condition and the drag that's under way. `shelf` has what's stored. `figures`, `files`, `keys` and `screen` hear from the browser |
 | The views | `app`, and the rest |

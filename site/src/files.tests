@@ -2,7 +2,7 @@ import csv
 import test_tabs { BoundingBox, BrowserTab, css, open_blank_tab, open_tab, wait }
 import ./examples { Example }
 import ./link { Air, Link, Pair }
-import ./pages { antennas, drop, open_link, recommended, saved_plan, verdict }
+import ./pages { antennas, drop, open_link, open_survey, recommended, saved_plan, verdict }
 import ./physics
 import ./profile { Kilometers, Point }
 import ./samples { link_over }
@@ -18,6 +18,12 @@ test "a survey replaces the ground, and the flat between its points is checked" 
   expect tab.is_visible("Opened lake.csv.") and verdict(tab) == "Link fails, 38.3 m short"
   expect tab.has_text(css(".obstacle"), "The earth's curve at 25 km")
     and antennas(tab) == ["60 m", "60 m"]
+}
+
+test "a survey with a point at a half meter reads the same from either end" {
+  tab = open_survey(each("0,100 0.5005,370.4 1,600", "0,600 0.4995,370.4 1,100"), height: 23)
+  expect tab.is_visible("Opened survey.csv.") and verdict(tab) == "Link fails, 0.1 m short"
+  expect recommended(tab).ends_with("$4,700")
 }
 
 test "a plan that's downloaded opens again" {

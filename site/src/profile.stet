@@ -109,7 +109,7 @@ fn points_between(from: Point, to: Point, longest_step: Meters) -> List<Point> {
   List.filled_by(steps - 1, i => point_along(from, to, (2 * gap * (i + 1) + steps) / (2 * steps)))
 }
 
-fn point_along(from: Point, to: Point, meters: Int) -> Point {
+pub fn point_along(from: Point, to: Point, meters: Int) -> Point {
   require 0 < meters < to.at.units - from.at.units
   claim result.at.units == from.at.units + meters and is_filling(result, from, to)
 

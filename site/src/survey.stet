@@ -1,8 +1,9 @@
 // Reads and writes a profile as CSV.
 import csv
 import ./plan { Plan }
-import ./profile { Distance, Elevation, Kilometers, Point, Profile, Tenths, TreeHeight }
+import ./profile { Elevation, Kilometers, Profile, Tenths, TreeHeight }
 import ./report
+import ./whole_meters { Exact, ExactDistance, Surveyed }
 
 pub const max_rows = 5000
 
@@ -24,20 +25,23 @@ const result_columns: List<Text> = ["margin_m", "worst_air"]
 // planner's own, and she's warned that it isn't read.
 const allowance_column = "allowance_m"
 
+const too_close = "each distance has to be at least a meter past the one before"
+
 pub fn read(text: Str) -> Survey {
-  (points, passed_over) = read_rows(text) catch problem {
+  (surveyed, passed_over) = read_rows(text) catch problem {
     match problem {
       Unreadable(unreadable) => fail unreadable
       else => fail Unreadable { reason: "{problem}" }
     }
   }
 
-  profile = Profile.through(points)
+  points = whole_meters.points_of(surveyed)
     else fail Unreadable { reason: "the path has to be at least 0.2 km long" }
+  profile = Profile.through(points) else panic("the points are in order")
   Survey { profile, passed_over }
 }
 
-fn read_rows(text: Str) -> (List<Point>, List<Text>) {
+fn read_rows(text: Str) -> (List<Surveyed>, List<Text>) {
   separator = guess_separator(text)
   var reader = csv.reader(text, separator), marks = Marks { takes_commas: separator == ';' }
   headings = if next_filled_row(edit reader) {
@@ -53,7 +57,8 @@ fn read_rows(text: Str) -> (List<Point>, List<Text>) {
 
   var known = point_columns + result_columns
   if is_saved_here { known.push(allowance_column) }
-  var points = List<Point>(), passed_over = Set<Text>()
+  var points = List<Surveyed>(), lines = List<Size>(), passed_over = Set<Text>()
+  var origin: F64? = none
   while next_filled_row(edit reader) {
     if reader.row.size != headings.size {
       fail csv.ParseError { line: reader.line, kind: :wrong_cell_count }
@@ -66,14 +71,23 @@ fn read_rows(text: Str) -> (List<Point>, List<Text>) {
     point = to_point(
       to_row(headings, reader.row, edit marks),
       points.last(),
+      edit origin,
     ) catch Unreadable(problem) {
       fail Unreadable { reason: "line {reader.line}: {problem.reason}" }
     }
 
     points.push(point)
+    lines.push(reader.line)
     for i, heading in headings {
       if known.has(heading) or reader.row[i].is_blank() { continue }
       passed_over.add(if heading.is_empty() { "column {i + 1}" } else { heading })
+    }
+  }
+
+  // This needs the path's length, so it can't be checked a row at a time.
+  for i in 1..points.size {
+    if whole_meters.are_crowded(points[i - 1].at, points[i].at, points[points.size - 1].at) {
+      fail Unreadable { reason: "line {lines[i]}: {too_close}" }
     }
   }
 
@@ -162,21 +176,25 @@ fn might_mark_thousands(figure: Str) -> Bool {
     and "{whole}{rest}".bytes.all(byte => byte.is_digit())
 }
 
-fn to_point(row: Row, previous: Point?) -> Point {
-  at = distance_of(row.distance_km)
+// `origin` is the first row's distance, which may be a little off 0.
+fn to_point(row: Row, previous: Surveyed?, edit origin: F64?) -> Surveyed {
+  start = origin else row.distance_km
+  origin = start
+  at = distance_of(row.distance_km - start)
     else fail Unreadable { reason: "a distance is from 0 to 150 km" }
   ground = elevation_of(row.ground_m)
     else fail Unreadable { reason: "the ground is from -500 to 9000 m" }
   trees = trees_of(row.trees_m) else fail Unreadable { reason: "trees are from 0 to 500 m" }
-  if previous is none and at != 0 { fail Unreadable { reason: "the first distance has to be 0" } }
-  if previous is some(before) and at <= before.at {
-    fail Unreadable { reason: "each distance has to be at least a meter past the one before" }
+  if Kilometers.from_float(start, :half_up) != 0 {
+    fail Unreadable { reason: "the first distance has to be 0" }
   }
 
-  Point { at, ground, trees, name: row.name }
+  if previous is some(before) and at <= before.at { fail Unreadable { reason: too_close } }
+
+  Surveyed { at, ground, trees, name: row.name }
 }
 
-fn distance_of(km: F64) -> Distance? { Distance.of(try Kilometers.from_float(km, :half_up)) }
+fn distance_of(km: F64) -> ExactDistance? { ExactDistance.of(try Exact.from_float(km, :half_even)) }
 fn elevation_of(meters: F64) -> Elevation? { Elevation.of(try Tenths.from_float(meters, :half_up)) }
 fn trees_of(meters: F64) -> TreeHeight? { TreeHeight.of(try Tenths.from_float(meters, :half_up)) }
 

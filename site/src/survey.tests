@@ -4,6 +4,7 @@ import ./examples { Example }
 import ./lifetime
 import ./link { Air, Link, Pair }
 import ./physics { Frequency }
+import ./profile { Point }
 import ./samples { Sketch, Thousandths, knoll, link_over, profile_of, standard, survey_of, valley }
 import ./trade
 import ./wording
@@ -268,6 +269,39 @@ test "a survey in whole meters gives the answers that it always has" {
   link = link_from(each("0,100 0.5,370.4 1,600", "0,600 0.5,370.4 1,100"))
   expect verdict_of(link, at_23_meters) == "Link fails, 0.1 m short"
   expect answers(link, at_23_meters).2 == 4700
+}
+
+// The points from one meter to another, each as its meter, its ground, its trees and any name.
+fn kept(text: Str, from: Int, to: Int) -> List<Text> {
+  read(text).profile.points
+    .filter(point => from <= point.at.units <= to)
+    .map(point => Text("{point.at.units} {point.ground} {point.trees} {point.name}".trim()))
+}
+
+test "a point goes to the nearest meter, or to both if it's half way, and is named once" {
+  text = "distance_km,ground_m,name\n0,0,\n50.0124,7,\n50.0375,9,Mill\n50.0626,8,\n100,0,\n"
+  expect kept(text, 50_000, 50_100)
+    == ["50012 7.0 0.0", "50037 9.0 0.0", "50038 9.0 0.0 Mill", "50063 8.0 0.0"]
+}
+
+test "a point beside a mast doesn't take the place of its foot" {
+  text = survey_of("0,100 0.0002,130 0.01,100 10.0006,100")
+  expect kept(text, 0, 10) == ["0 100.0 0.0", "1 130.0 0.0", "10 100.0 0.0"]
+}
+
+test "points that land on one meter give it the highest ground and treetops, and lift no slope" {
+  text = survey_of("0,100,0 5.0004,100,40 5.0005,130,0 5.02,130,0 10,100,0")
+  expect kept(text, 4999, 5001) == ["4999 100.0 40.0", "5000 130.0 10.0", "5001 130.0 0.0"]
+  expect read(text).profile.points.all(point => point.at >= 5 or point.ground == 100)
+}
+
+test "two points that are on the same meter from both ends are still refused" {
+  expect reason(survey_of("0,100 0.5001,100 0.5002,130 1,100"))
+    == "line 4: each distance has to be at least a meter past the one before"
+}
+
+test "distances count from the first, which may be a little off 0" {
+  expect link_from("0.0004,100 0.5009,370.4 1.0004,600") == link_from("0,100 0.5005,370.4 1,600")
 }
 
 type Millimeters = Int where 200_000 <= it <= 150_000_000
