@@ -1,5 +1,7 @@
 // Puts a survey's points on whole meters, in the same way from either end.
-import ./profile { Distance, Elevation, Kilometers, PathLength, Point, Tenths, TreeHeight, point_along }
+import ./profile {
+  Distance, Elevation, Kilometers, PathLength, Point, Tenths, TreeHeight, point_along,
+}
 
 // Kilometers to the nanometer, which is as fine as a float is at 150 km.
 pub type Exact = Decimal(12)
@@ -18,7 +20,8 @@ pub fn nearest_meter(at: ExactDistance) -> Distance {
 pub fn are_crowded(near: ExactDistance, far: ExactDistance, end: ExactDistance) -> Bool {
   require near <= far <= end
 
-  nearest_meter(near) == nearest_meter(far) and nearest_meter(end - near) == nearest_meter(end - far)
+  nearest_meter(near) == nearest_meter(far)
+    and nearest_meter(end - near) == nearest_meter(end - far)
 }
 
 // The points have to be in order from 0 km. It's none if the path is too short.
@@ -28,7 +31,10 @@ pub fn points_of(surveyed: [Surveyed]) -> List<Point>? {
   var landed = List<Point>()
   for it in surveyed {
     (low, high) = meters_for(it.at, end, length)
-    if low < high { landed.push(Point { at: low, ground: it.ground, trees: it.trees }) }
+    if low < high {
+      landed.push(Point { at: low, ground: it.ground, trees: it.trees })
+    }
+
     landed.push(Point { at: high, ground: it.ground, trees: it.trees, name: it.name })
   }
 
@@ -48,7 +54,12 @@ fn meters_for(at: ExactDistance, end: ExactDistance, length: PathLength) -> (Dis
 
 // Whether a meter is within half a meter and a micrometer of a point's place on the stretched path,
 // or is the first from a mast that the point is closer to. Only a foot is ever at a mast.
-spec fn is_near(meter: Kilometers, at: ExactDistance, end: ExactDistance, length: PathLength) -> Bool {
+spec fn is_near(
+  meter: Kilometers,
+  at: ExactDistance,
+  end: ExactDistance,
+  length: PathLength,
+) -> Bool {
   off = meter.units * end.units - at.units * length.units
   (meter == 0) == (at == 0)
     and (meter == length) == (at == end)
@@ -58,7 +69,11 @@ spec fn is_near(meter: Kilometers, at: ExactDistance, end: ExactDistance, length
 }
 
 // From the other end, a point is kept at the same places.
-pub proof fn either_end_gives_the_same_meters(at: ExactDistance, end: ExactDistance, length: PathLength) {
+pub proof fn either_end_gives_the_same_meters(
+  at: ExactDistance,
+  end: ExactDistance,
+  length: PathLength,
+) {
   require at <= end and nearest_meter(end) == length
 
   spec here = meters_for(at, end, length)
@@ -70,18 +85,20 @@ fn meter_from_mast(at: ExactDistance, end: ExactDistance, length: PathLength) ->
   require at <= end and nearest_meter(end) == length
   claim is_near(result, at, end, length)
 
+  // Half way goes up, so the measures from the two masts together cover the path.
+  claim 2 * (at.units * length.units - result.units * end.units) < end.units
+    or result == length - 0.001
+
   // Going by the micrometer keeps a float's last digits from deciding what's half way.
   stretched = ToMicrometers.units(length.units * 1_000_000).mul_div(at.units, end.units, :half_up)
     else panic("it's on the path")
   meter = Kilometers.from_decimal(stretched, :half_up) else panic("it's on the path")
-  prove (2 * (stretched.units * end.units - 1_000_000 * length.units * at.units)).abs() <= end.units
-  prove (meter.units * 1_000_000 - stretched.units).abs() <= 500_000
   prove ((meter.units * 1_000_000 - stretched.units) * end.units).abs() <= 500_000 * end.units
   if 0 < at < end { meter.clamp(0.001, length - 0.001) } else { meter }
 }
 
-// Points that share a meter are about to be raised to the highest of them. A point on the next meter
-// keeps that from lifting the whole line to a distant neighbor.
+// Points that share a meter are about to be raised to the highest of them. A point on the next
+// meter keeps that from lifting the whole line to a distant neighbor.
 fn with_slopes_held(points: [Point]) -> List<Point> {
   var held: List<Point> = [points[0]]
   for i in 1..points.size {
@@ -111,7 +128,9 @@ fn highest(points: [Point]) -> Point {
   require not points.is_empty()
   claim result.at == points[0].at
   claim every point in points {
-    result.ground >= point.ground and result.top() >= point.top() and (point.trees == 0 or result.trees > 0)
+    result.ground >= point.ground
+      and result.top() >= point.top()
+      and (point.trees == 0 or result.trees > 0)
   }
 
   claim any point in points { result.ground == point.ground }
