@@ -75,11 +75,11 @@ Where the brief was silent, the page decides as follows.
 - Positions run from 1 m to the mast's top. An antenna can be tried at a taken one. The page then warns of it, and the verdict is still just about clearance.
 - Distances are kept to the meter, and elevations and trees to 0.1 m. A survey's heights are rounded to the nearest. A margin is shown rounded against the link, so the figures beside it may add up 0.1 m differently.
 - A survey's length is rounded to the nearest meter, and its other distances are stretched to match. **Each point then goes to the nearest meter, or to both if it's half way between two,** but never onto a mast's foot. Distances are read to twelve decimals, and half way means to the micrometer.
-- Two points that are on the same meter, counted from either end, are refused. If others land on one meter, it gets their highest ground and their highest treetops, with at least 0.1 m of trees if any had trees. The meters beside it keep to the surveyed slopes.
+- A survey is refused if two points are on the same meter whichever end they're counted from. If others land on one meter, it gets their highest ground and their highest treetops, with at least 0.1 m of trees if any had trees. The meters beside it keep to the surveyed slopes.
 - In a survey with semicolons, a comma is a decimal mark, and so is a point. It's refused, by line and column, if its distances, ground and trees use both, or have a point that might mark thousands, as in 1.500 but not 0.500. In any survey, a row of empty cells is passed over.
 - A survey's other columns are passed over, and a warning that stays until it's dismissed names each one that has anything in it. If there's no `trees_m`, and another heading starts with "tree", the survey is refused. So is a plan with a field that the page doesn't know. `allowance_m` is never read, and is warned of unless the page saved the file.
 - Set point keeps the trees that stand at that distance if Tree height is blank. Between two points, they're the ones on the straight line, rounded up to 0.1 m. Type 0 to fell them. A blank Name keeps a point's name, which can be erased in the table.
-- Leaving a cell keeps its entry, and so does closing the sheet. If the table can't take it, a notice says that it wasn't kept and what the column takes. Enter and Tab stay in the cell to have it mended. There's a notice too if the sheet closes on figures that Set point wasn't pressed for. Escape drops either quietly.
+- Leaving a cell keeps its entry, and so does closing the sheet. If the table can't take it, a notice says that it wasn't kept and what the column takes. Enter and Tab stay in the cell to have it mended. There's a notice too if the sheet closes on figures that Set point wasn't pressed for. Escape in the cell or the field drops its entry quietly.
 - A paste keeps every figure in it. Each place that ground or trees are pasted or typed on becomes a point, even if no cell changes.
 - A new path length stretches the profile. Paths run from 0.2 to 150 km, frequencies from 0.1 to 100 GHz, and masts up to 500 m.
 

@@ -95,7 +95,9 @@ test "every drag leaves the same plan with a finger as with a mouse" {
   drag = Drag.all[each(0..Drag.all.size)]
   tab = open_tablet()
   for (field, text) in [("Frequency, GHz", "0.9"), ("Path length, km", "30")] {
-    expect plan_after(tab, field, text, drag, true) == plan_after(tab, field, text, drag, false)
+    by_finger = plan_after(tab, field, text, drag, true)
+    expect by_finger.link.frequency == 0.9 or by_finger.link.profile.length == 30
+    expect by_finger == plan_after(tab, field, text, drag, false)
   }
 }
 
