@@ -95,6 +95,16 @@ test "an example can be undone, and the plan outlasts a reload" {
   expect verdict(tab) == "Link fails, 7.0 m short"
 }
 
+test "picking the example that's already there is no step, and leaves Redo alone" {
+  tab = open_tab("/")
+  pages.enter(tab, css("#mast-a [name=antenna]"), "41")
+  tab.click("Undo")
+  pick_example(tab, :ridges)
+  expect tab.is_disabled("Undo")
+  tab.click("Redo")
+  expect antennas(tab) == ["41 m", "28 m"]
+}
+
 test "another tab's change ends a drag, and can't be undone from here" {
   tab = open_link(30, 20)
   tab.press_in("Antenna B", "up")

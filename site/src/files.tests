@@ -2,7 +2,9 @@ import csv
 import test_tabs { BoundingBox, BrowserTab, css, open_blank_tab, open_tab, wait }
 import ./examples { Example }
 import ./link { Air, Link, Pair }
-import ./pages { antennas, drop, open_link, open_survey, recommended, saved_plan, verdict }
+import ./pages {
+  antennas, drop, obstacle, open_link, open_survey, recommended, saved_plan, verdict,
+}
 import ./physics
 import ./profile { Kilometers, Point }
 import ./samples { link_over }
@@ -24,6 +26,34 @@ test "a survey with a point at a half meter reads the same from either end" {
   tab = open_survey(each("0,100 0.5005,370.4 1,600", "0,600 0.4995,370.4 1,100"), height: 23)
   expect tab.is_visible("Opened survey.csv.") and verdict(tab) == "Link fails, 0.1 m short"
   expect recommended(tab).ends_with("$4,700")
+}
+
+test "its CSV has the point at both meters, and opens again with the same answer" {
+  tab = open_survey("0,100,0, 0.5005,370.4,0,Crag 1,600,0,", height: 23)
+  tab.click("Save")
+  tab.click("The points and their margins, as CSV")
+  file = tab.downloads()[0]
+  halves = csv.rows(file.text(), ',').filter(row => row[0] is "0.500" | "0.501")
+  expect halves.map(row => row[..5].join(","))
+    == ["0.500,370.4,0.0,,-0.1", "0.501,370.4,0.0,Crag,0.4"]
+
+  fresh = open_link(23, 23, link: Example.blank.plan().link)
+  drop(fresh, "mine.csv", file.body)
+  expect verdict(fresh) == "Link fails, 0.1 m short"
+  expect obstacle(fresh).contains("Ground near Crag at 0.5 km")
+  expect recommended(fresh) == "A 23 m, B 24 m $4,700"
+}
+
+test "the worked example in README.md runs as it's shown" {
+  tab = open_tab("/")
+  pages.pick_example(tab, :blank)
+  drop(tab, "farm.csv", samples.survey_of("0,120,0,Farm 4,135,18,Beeches 9,110,0, 14,135,0,Mill"))
+  expect verdict(tab) == "Link fails, 17.3 m short"
+  expect obstacle(tab)
+    == "Controlling obstacle: Trees on Beeches at 4 km, in Sub-refractive air (k = 0.67)."
+  expect recommended(tab) == "A 58 m, B 3 m $6,100"
+  tab.click("Use these heights")
+  expect verdict(tab) == "Link passes, 0.0 m to spare"
 }
 
 test "a plan that's downloaded opens again" {

@@ -1,6 +1,7 @@
 import test_tabs { BrowserTab, css, open_blank_tab, open_tab }
 import ./pages {
-  allow, bring_back, drop, enter, open_wood, pick_example, recommended, saved_plan, verdict,
+  allow, bring_back, drop, enter, obstacle, open_wood, pick_example, recommended, saved_plan,
+  verdict,
 }
 import ./samples { old_wood }
 
@@ -8,8 +9,6 @@ with test_tabs
 
 const first = "k factor of air 1"
 const second = "k factor of air 2"
-
-fn obstacle(tab: BrowserTab) -> Text { tab.texts(css(".obstacle")).join("") }
 
 fn trees_in(k: Str) -> Text {
   "Controlling obstacle: Trees at 5 km, in Standard air (k = {k})."

@@ -31,6 +31,8 @@ pub fn saved_plan(tab: BrowserTab) -> Plan {
 
 pub fn verdict(tab: BrowserTab) -> Text { tab.texts(css(".verdict h2")).join("") }
 
+pub fn obstacle(tab: BrowserTab) -> Text { tab.texts(css(".obstacle")).join("") }
+
 pub fn antennas(tab: BrowserTab) -> List<Text> { tab.texts(css(".antenna text")) }
 
 // Where an elevation is in the side view, in a window of the usual size.

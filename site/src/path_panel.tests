@@ -283,3 +283,25 @@ test "the choice is told from its twins, and outlasts a change to its figures" {
   pages.enter(tab, "k factor of air 1", "0.9")
   expect chosen_name(tab) == "Dawn"
 }
+
+test "the choice outlasts an example that has the same air conditions" {
+  tab = open_tab("/")
+  tab.click(css(".air-choices .air-2"))
+  pages.pick_example(tab, :flats)
+  expect chosen_name(tab) == "Super-refractive" and tab.texts(css(".pinch")) == ["39.8 m to spare"]
+  expect verdict(tab) == "Link fails, 6.1 m short"
+}
+
+test "it outlasts a plan from a file only if that has the chosen air condition" {
+  set_time_limit(120s)
+  tab = open_tab("/")
+  for _ in 0..2 { tab.click("Remove air 1") }
+  tab.click("Save")
+  tab.click("The whole plan, as JSON")
+  for (chosen, after) in [(2, "Super-refractive"), (1, "Worst case")] {
+    pages.pick_example(tab, :ridges)
+    tab.click(css(".air-choices .air-{chosen}"))
+    pages.drop(tab, "mine.json", tab.downloads()[0].body)
+    expect chosen_name(tab) == after
+  }
+}

@@ -478,3 +478,31 @@ test "typing the figure that a point already has is no step to undo" {
   tab.click("Done")
   expect tab.is_disabled("Undo") and toasts_shown(tab) == []
 }
+
+test "a typed landmark makes its place a point too, and can be erased" {
+  tab = open_survey("0,100 0.1,160 0.2,100 12,100")
+  tab.click("Points")
+  enter_over(tab, "0.050", 4, "crag")
+  enter_over(tab, "0.100", 1, "110")
+  expect toasts_shown(tab) == ["Opened survey.csv."]
+  expect first_cells(tab, 1).words().list()[4] == "130.0"
+  expect verdict(tab) == "Link fails, 6.3 m short"
+  expect pages.obstacle(tab).contains(": crag at 0.05 km")
+
+  tab.click(css("td", text: "crag"))
+  tab.press("delete")
+  expect verdict(tab) == "Link fails, 6.3 m short"
+  expect pages.obstacle(tab).contains(": Ground at 0.05 km")
+}
+
+test "the line under the table gives the range of a figure that's refused, typed or pasted" {
+  tab = open_level_table()
+  enter_over(tab, "0.500", 1, "9001")
+  expect tab.value(css("td input")) == "9001"
+  expect tab.is_visible("Ground: Enter from -500 to 9000 m.")
+
+  tab.press("escape")
+  tab.paste("Profile points", "9001")
+  expect tab.is_visible("Nothing was changed. In 0.500, Ground: Enter from -500 to 9000 m.")
+  expect tab.is_disabled("Undo")
+}

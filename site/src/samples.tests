@@ -9,10 +9,12 @@ pub fn profile_of(points: [Point]) -> Profile {
   Profile.through(points) else panic("these points make a profile")
 }
 
-// A survey's text, from its lines with spaces between them. A third figure is the trees.
+// A survey's text, from its lines with spaces between them. A third cell is the trees, and a fourth
+// is the name.
 pub fn survey_of(lines: Str) -> Text {
-  has_trees = lines.words().list()[0].split(',').list().size == 3
-  "distance_km,ground_m{if has_trees { ",trees_m" } else { "" }}\n{lines.replace(" ", "\n")}\n"
+  cells = lines.words().list()[0].split(',').list().size
+  headings = ["distance_km", "ground_m", "trees_m", "name"][..cells]
+  "{headings.join(",")}\n{lines.replace(" ", "\n")}\n"
 }
 
 pub type Thousandths = Int where 0 <= it <= 1000

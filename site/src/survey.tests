@@ -300,6 +300,17 @@ test "two points that are on the same meter from both ends are still refused" {
     == "line 4: each distance has to be at least a meter past the one before"
 }
 
+test "of two faults, a figure that's out of range is named before the start or the spacing" {
+  expect reason(survey_of("1,9001 2,100")) == "line 2: the ground is from -500 to 9000 m"
+  expect reason(survey_of("0,100 0.5001,100 0.5002,130 0.7,9001 1,100"))
+    == "line 5: the ground is from -500 to 9000 m"
+}
+
+test "empty rows count as lines" {
+  expect reason(survey_of("0,100 , 0.5001,100 , 0.5002,130 1,100"))
+    == "line 6: each distance has to be at least a meter past the one before"
+}
+
 test "distances count from the first, which may be a little off 0" {
   expect link_from("0.0004,100 0.5009,370.4 1.0004,600") == link_from("0,100 0.5005,370.4 1,600")
 }
