@@ -9,10 +9,6 @@ It's written in Stet, and runs in the browser with no server. Stet's pages are e
     stet prove          # proves the claims
     stet release        # writes the site to site/dist
 
-## A question for the owner
-
-**Should a blank Tree height look past the points that fill a survey's gaps?** It doesn't, since a plan doesn't record which those are. They're rounded up to 0.1 m, so trees between two of them can come out 0.1 m above the file's own line. On the survey `0,100,0` `12,100,24`, the points at 6 and 6.12 km have trees of 12.0 and 12.3. A blank at 6.05 km keeps 12.2, where the file's line has 12.1, which would lower the plan's trees.
-
 ## Using it
 
 - **Drag an antenna** up its mast, or focus it and use the arrow keys. Dragging in the trade plot moves both. Escape cancels a drag. A figure that's still being typed is taken first, with a finger as with a mouse.
@@ -23,7 +19,7 @@ It's written in Stet, and runs in the browser with no server. Stet's pages are e
 
 The plan is kept in the browser. The last 200 changes can be undone, until the page is reloaded or another tab changes the plan.
 
-**Earlier plans** lists the last five plans that an example, a file or another earlier plan has replaced, newest first and none twice, in every tab. An untouched example isn't kept. One that's chosen stays on the list, and Undo and Redo add nothing to it. If the browser runs out of room, they give way to the current plan, oldest first, and a warning names them until it's dismissed. None gives way to a plan that wouldn't fit anyway.
+**Earlier plans** lists the last five plans that an example, a file or another earlier plan has replaced, newest first and none twice, in every tab. An untouched example isn't kept. Undo and Redo add nothing to the list. If the browser runs out of room, they give way to the current plan, oldest first, and a warning names them until it's dismissed. None gives way to a plan that wouldn't fit anyway.
 
 ## The rules
 
@@ -78,7 +74,7 @@ Where the brief was silent, the page decides as follows.
 - A survey is refused if two points are on the same meter whichever end they're counted from. If others land on one meter, it gets their highest ground and their highest treetops, with at least 0.1 m of trees if any had trees. The meters beside it keep to the surveyed slopes.
 - In a survey with semicolons, a comma is a decimal mark, and so is a point. It's refused, by line and column, if its distances, ground and trees use both, or have a point that might mark thousands, as in 1.500 but not 0.500. In any survey, a row of empty cells is passed over.
 - A survey's other columns are passed over, and a warning that stays until it's dismissed names each one that has anything in it. If there's no `trees_m`, and another heading starts with "tree", the survey is refused. So is a plan with a field that the page doesn't know. `allowance_m` is never read, and is warned of unless the page saved the file.
-- Set point keeps the trees that stand at that distance if Tree height is blank. Between two points, they're the ones on the straight line, rounded up to 0.1 m. Type 0 to fell them. A blank Name keeps a point's name, which can be erased in the table.
+- Set point keeps the trees that stand at that distance if Tree height is blank. Between two of the plan's own points, including those that fill a survey's gaps, they're the ones on the straight line, rounded up to 0.1 m. Type 0 to fell them. A blank Name keeps a point's name, which can be erased in the table.
 - Leaving a cell keeps its entry, and so does closing the sheet. If the table can't take it, a notice says that it wasn't kept and what the column takes. Enter and Tab stay in the cell to have it mended. There's a notice too if the sheet closes on figures that Set point wasn't pressed for. Escape in the cell or the field drops its entry quietly.
 - A paste keeps every figure in it. Each place that ground or trees are pasted or typed on becomes a point, even if no cell changes.
 - A new path length stretches the profile. Paths run from 0.2 to 150 km, frequencies from 0.1 to 100 GHz, and masts up to 500 m.
@@ -136,7 +132,7 @@ These hold for every link that the page can hold, with three gaps that they shar
 - Marking a stretch as taken takes those positions, and no others.
 - An antenna is never above its mast. Moving one changes nothing else, and a change to the link only moves an antenna that its mast has become too short for.
 
-**Earlier plans** never has more than five, or one twice. Adding one puts it first, with the newest four others after it in their order (`earlier.stet`). It isn't proved that a chosen plan stays on the list, and the oldest of five can drop off as it's chosen (REVIEWS.md).
+**Earlier plans** never has more than five, or one twice. Adding one puts it first, with the newest four others after it in their order (`earlier.stet`).
 
 ## What's checked as it runs
 
@@ -170,6 +166,13 @@ If its distances aren't whole meters, a point can also move half a meter along t
 A link with 5,000 points, six air conditions and 500 m masts redrew about three times a second under a brush when it was measured, and half as often with allowances.
 
 A survey may have 5,000 rows, unless the page saved it. A file may have 16 MB, which is room for a point at every meter with a name of 24 letters. The browser keeps about 5 MB, and the page says so if a plan won't fit. A browser that's killed can lose its last minute of changes.
+
+- Choosing an earlier plan doesn't take it off the list, but the plan that it replaces is added. So choosing the oldest of five can drop it from the list.
+- Six files that are dropped at once push the plan off Earlier plans, with no warning.
+- A name that's just a quote, such as a ditto mark, runs on to the next quote, and can swallow a survey's rows.
+- An unfinished entry in a field carries over to a file that's dropped on the page.
+- A paste goes by rows, and not by any distances in it.
+- The table refuses a decimal comma.
 
 ## The code
 
