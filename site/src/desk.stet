@@ -3,6 +3,7 @@ import extra/undo
 import ./clearance
 import ./link { Air, Link, follow_air }
 import ./plan { Plan }
+import ./profile { Point }
 import ./shelf
 import ./trade
 
@@ -43,6 +44,10 @@ pub fn change(make_change: fn(edit Plan), is_same_step: Bool = false) {
 
 pub fn change_link(make_change: fn(edit Link)) {
   change((edit edited) => edited.change_link(make_change))
+}
+
+pub fn put_points(points: [Point]) {
+  change_link((edit edited) => for point in points { edited.profile.put(point) })
 }
 
 // A change to the whole plan or all of its ground, after which the old one can be brought back.

@@ -2,6 +2,7 @@ import json
 import test_tabs { BrowserTab, becomes_true, css, wait }
 import ./examples { Example }
 import ./pages { allow, open_link, open_survey, open_wood, recommended, saved_plan, verdict }
+import ./profile { Point }
 import ./samples { link_over, valley }
 
 with test_tabs
@@ -261,8 +262,13 @@ test "a paste that changes no cell still holds through a later edit" {
 
 test "a paste that's refused, or has no figure in it, makes no place a point" {
   set_time_limit(120s)
-  (column, text) =
-    each((2, "0\n0\n0\n501"), (2, "0\n0\n".repeat(99)), (4, "\n\n\n"), (0, "0\n0.01"))
+  (column, text) = each(
+    (2, "0\n0\n0\n501"),
+    (2, "0\n0.00"),
+    (2, "0\n0\n".repeat(99)),
+    (4, "\n\n\n"),
+    (0, "0\n0.01"),
+  )
   tab = open_ridges_at(column)
   tab.paste("Profile points", text)
   expect tab.is_disabled("Undo")

@@ -306,6 +306,8 @@ pub fn Profile.nearest(self, meters: Meters) -> Size {
   if is_nearer { after - 1 } else { after }
 }
 
+pub fn Profile.has_point_at(self, at: Distance) -> Bool { @points[@nearest(at.units)].at == at }
+
 // Changes what's at a point, which stays where it is.
 pub fn Profile.set_point(edit self, index: Size, take point: Point) {
   require index < @points.size
