@@ -2,97 +2,76 @@
 import csv
 import ./plan { Plan }
 import ./profile { Elevation, Kilometers, Profile, Tenths, TreeHeight }
-import ./report
+import ./report { Line }
 import ./whole_meters { Exact, ExactDistance, Surveyed }
 
 pub const max_rows = 5000
 
 pub data Unreadable { reason: Text }
 
-// The figures are floats, since a mapping tool writes more decimals than the page keeps.
-data Row { distance_km: F64, ground_m: F64, trees_m: F64, name: Text }
-
-const point_columns: List<Text> = ["distance_km", "ground_m", "trees_m", "name"]
-
 // `passed_over` names the columns that have something in them, and weren't read. Any of them might
 // hold an obstacle, so the planner has to be told.
 pub data Survey { profile: Profile, passed_over: List<Text> }
 
-// These are written beside the points, and are worked out afresh when the file is opened again.
-const result_columns: List<Text> = ["margin_m", "worst_air"]
+// The columns that the page saves, in order.
+table Column | heading: Str  | role: Role {
+  distance   | "distance_km" | :point
+  ground     | "ground_m"    | :point
+  trees      | "trees_m"     | :point
+  name       | "name"        | :point
+  margin     | "margin_m"    | :result
+  air        | "worst_air"   | :result
+  allowance  | "allowance_m" | :result_if_saved_here
+}
 
-// So is this one, though older files don't have it. In a survey that the page didn't save, it's the
-// planner's own, and she's warned that it isn't read.
-const allowance_column = "allowance_m"
+// A result isn't read, since it's worked out afresh, and every file that the page has saved has
+// them all. The last kind is missing from older files, and in any other survey it's the planner's
+// own, so she's warned that it isn't read.
+type Role = point | result | result_if_saved_here
+
+// The figures are floats, since a mapping tool writes more decimals than the page keeps.
+data Written { distance_km: F64, ground_m: F64, trees_m: F64, name: Text }
+
+// A row that has been read, with its line in the file and its distance as it's written there.
+data Row { line: Size, distance_km: F64, surveyed: Surveyed }
 
 const too_close = "each distance has to be at least a meter past the one before"
 
 pub fn read(text: Str) -> Survey {
-  (surveyed, passed_over) = read_rows(text) catch problem {
+  (rows, passed_over) = read_rows(text) catch problem {
     match problem {
       Unreadable(unreadable) => fail unreadable
       else => fail Unreadable { reason: "{problem}" }
     }
   }
 
-  points = whole_meters.points_of(surveyed)
+  check_spacing(rows)
+  points = whole_meters.points_of(rows.map(row => row.surveyed))
     else fail Unreadable { reason: "the path has to be at least 0.2 km long" }
   profile = Profile.through(points) else panic("the points are in order")
   Survey { profile, passed_over }
 }
 
-fn read_rows(text: Str) -> (List<Surveyed>, List<Text>) {
+// Returns the rows, and the columns that were passed over. It stops at the first row with a fault.
+fn read_rows(text: Str) -> (List<Row>, List<Text>) {
   separator = guess_separator(text)
   var reader = csv.reader(text, separator), marks = Marks { takes_commas: separator == ';' }
-  headings = if next_filled_row(edit reader) {
-    reader.row.map(cell => Text(cell.trim()))
-  } else {
-    []
-  }
-
-  check_headings(headings, reader.line)
-
-  // Filled gaps and added points can take a profile past the limit, and what's saved has to open.
-  is_saved_here = result_columns.all(column => headings.has(column))
-
-  var known = point_columns + result_columns
-  if is_saved_here { known.push(allowance_column) }
-  var points = List<Surveyed>(), lines = List<Size>(), passed_over = Set<Text>()
-  var origin: F64? = none
+  header = read_header(edit reader)
+  var rows = List<Row>(), passed_over = Set<Text>()
   while next_filled_row(edit reader) {
-    if reader.row.size != headings.size {
-      fail csv.ParseError { line: reader.line, kind: :wrong_cell_count }
+    header.check_size(reader, rows.size)
+    row = to_row(reader.line, header.written(reader.row, edit marks), rows) catch problem {
+      fail on_line(reader.line, problem.reason)
     }
 
-    if points.size == max_rows and not is_saved_here {
-      fail Unreadable { reason: "it has more than {max_rows.with_commas()} points" }
-    }
-
-    point = to_point(
-      to_row(headings, reader.row, edit marks),
-      points.last(),
-      edit origin,
-    ) catch Unreadable(problem) {
-      fail Unreadable { reason: "line {reader.line}: {problem.reason}" }
-    }
-
-    points.push(point)
-    lines.push(reader.line)
-    for i, heading in headings {
-      if known.has(heading) or reader.row[i].is_blank() { continue }
-      passed_over.add(if heading.is_empty() { "column {i + 1}" } else { heading })
-    }
+    rows.push(row)
+    header.note_passed_over(reader.row, edit passed_over)
   }
 
-  // This needs the path's length, so it can't be checked a row at a time.
-  for i in 1..points.size {
-    if whole_meters.are_crowded(points[i - 1].at, points[i].at, points[points.size - 1].at) {
-      fail Unreadable { reason: "line {lines[i]}: {too_close}" }
-    }
-  }
-
-  (points, passed_over.keys())
+  (rows, passed_over.keys())
 }
+
+fn on_line(line: Size, reason: Str) -> Unreadable { Unreadable { reason: "line {line}: {reason}" } }
 
 // The guess goes by the first few lines, so it's made without those that are empty rows.
 fn guess_separator(text: Str) -> csv.Separator {
@@ -115,31 +94,73 @@ fn next_filled_row(edit reader: csv.Reader) -> Bool {
   false
 }
 
+// What a survey's first line says. `unknown` has the positions of the columns to warn of.
+data Header { headings: List<Text>, is_saved_here: Bool, unknown: List<Size> }
+
+fn read_header(edit reader: csv.Reader) -> Header {
+  headings = if next_filled_row(edit reader) {
+    reader.row.map(cell => Text(cell.trim()))
+  } else {
+    []
+  }
+
+  check_headings(headings, reader.line)
+  is_saved_here = Column.all.all(column => column.role != :result or headings.has(column.heading))
+  known = Column.all.filter(column => column.role != :result_if_saved_here or is_saved_here)
+  var unknown = List<Size>()
+  for i, heading in headings {
+    if not known.any(column => column.heading == heading) { unknown.push(i) }
+  }
+
+  Header { headings, is_saved_here, unknown }
+}
+
 fn check_headings(headings: [Text], line: Size) {
   named = headings.filter(heading => not heading.is_empty())
   if Set.of(named).size < named.size { fail csv.ParseError { line, kind: :duplicate_column } }
-  if not headings.has("distance_km") or not headings.has("ground_m") {
+  if not headings.has(Column.distance.heading) or not headings.has(Column.ground.heading) {
     fail Unreadable { reason: "its first line has to name the columns distance_km and ground_m" }
   }
 
   // A column that's plainly meant as the trees gets more than a warning.
-  if headings.has("trees_m") { return }
+  if headings.has(Column.trees.heading) { return }
   if headings.first_where(heading => heading.lower_ascii().starts_with("tree")) is some(other) {
     fail Unreadable { reason: "its trees have to be in a column named trees_m, and not {other}" }
   }
 }
 
-fn to_row(headings: [Text], cells: [Text], edit marks: Marks) -> Row {
-  [distance, ground, trees, name] = point_columns.map(column => {
-    if headings.find(column) is some(i) { csv.unescape_formula(cells[i].trim()) } else { "" }
-  }) else panic("a point has four columns")
-
-  Row {
-    distance_km: marks.read("distance_km", distance),
-    ground_m: marks.read("ground_m", ground),
-    trees_m: if trees.is_empty() { 0.0 } else { marks.read("trees_m", trees) },
-    name,
+// Checks that the reader's row has a cell for each heading, and that there's room for another.
+fn Header.check_size(self, reader: csv.Reader, rows_so_far: Size) {
+  if reader.row.size != @headings.size {
+    fail csv.ParseError { line: reader.line, kind: :wrong_cell_count }
   }
+
+  // Filled gaps and added points can take a profile past the limit, and what's saved has to open.
+  if rows_so_far == max_rows and not @is_saved_here {
+    fail Unreadable { reason: "it has more than {max_rows.with_commas()} points" }
+  }
+}
+
+fn Header.note_passed_over(self, cells: [Text], edit names: Set<Text>) {
+  for i in @unknown {
+    if cells[i].is_blank() { continue }
+    names.add(if @headings[i].is_empty() { "column {i + 1}" } else { @headings[i] })
+  }
+}
+
+fn Header.written(self, cells: [Text], edit marks: Marks) -> Written {
+  trees = @cell(cells, :trees)
+  Written {
+    distance_km: marks.read(Column.distance.heading, @cell(cells, :distance)),
+    ground_m: marks.read(Column.ground.heading, @cell(cells, :ground)),
+    trees_m: if trees.is_empty() { 0.0 } else { marks.read(Column.trees.heading, trees) },
+    name: @cell(cells, :name),
+  }
+}
+
+// It's empty if the survey has no such column.
+fn Header.cell(self, cells: [Text], column: Column) -> Text {
+  if @headings.find(column.heading) is some(i) { csv.unescape_formula(cells[i].trim()) } else { "" }
 }
 
 // The decimal marks in a survey's figures so far. Only one with semicolons may have commas.
@@ -176,43 +197,59 @@ fn might_mark_thousands(figure: Str) -> Bool {
     and "{whole}{rest}".bytes.all(byte => byte.is_digit())
 }
 
-// `origin` is the first row's distance, which may be a little off 0.
-fn to_point(row: Row, previous: Surveyed?, edit origin: F64?) -> Surveyed {
-  start = origin else row.distance_km
-  origin = start
-  at = distance_of(row.distance_km - start)
-    else fail Unreadable { reason: "a distance is from 0 to 150 km" }
-  ground = elevation_of(row.ground_m)
-    else fail Unreadable { reason: "the ground is from -500 to 9000 m" }
-  trees = trees_of(row.trees_m) else fail Unreadable { reason: "trees are from 0 to 500 m" }
-  if Kilometers.from_float(start, :half_up) != 0 {
+// Reads the row that comes after `earlier`.
+fn to_row(line: Size, written: Written, earlier: [Row]) -> Row {
+  origin = earlier.first()?.distance_km else written.distance_km
+  surveyed = to_surveyed(written, origin)
+  if earlier.last() is some(before) {
+    if surveyed.at <= before.surveyed.at { fail Unreadable { reason: too_close } }
+  } else if Kilometers.from_float(origin, :half_up) != 0 {
     fail Unreadable { reason: "the first distance has to be 0" }
   }
 
-  if previous is some(before) and at <= before.at { fail Unreadable { reason: too_close } }
+  Row { line, distance_km: written.distance_km, surveyed }
+}
 
-  Surveyed { at, ground, trees, name: row.name }
+// Distances count from `origin`, which is the first row's, and may be a little off 0.
+fn to_surveyed(written: Written, origin: F64) -> Surveyed {
+  at = distance_of(written.distance_km - origin)
+    else fail Unreadable { reason: "a distance is from 0 to 150 km" }
+  ground = elevation_of(written.ground_m)
+    else fail Unreadable { reason: "the ground is from -500 to 9000 m" }
+  trees = trees_of(written.trees_m) else fail Unreadable { reason: "trees are from 0 to 500 m" }
+  Surveyed { at, ground, trees, name: written.name }
 }
 
 fn distance_of(km: F64) -> ExactDistance? { ExactDistance.of(try Exact.from_float(km, :half_even)) }
 fn elevation_of(meters: F64) -> Elevation? { Elevation.of(try Tenths.from_float(meters, :half_up)) }
 fn trees_of(meters: F64) -> TreeHeight? { TreeHeight.of(try Tenths.from_float(meters, :half_up)) }
 
-// The profile in the form that `read` takes, with each point's margin and allowance beside it.
+// This needs the path's length, so it can't be checked a row at a time.
+fn check_spacing(rows: [Row]) {
+  end = rows.last()?.surveyed.at else return
+  for i in 1..rows.size {
+    if whole_meters.are_crowded(rows[i - 1].surveyed.at, rows[i].surveyed.at, end) {
+      fail on_line(rows[i].line, too_close)
+    }
+  }
+}
+
+// The profile in the form that `read` takes, with each place's margin and allowance beside it.
 pub fn write(plan: Plan) -> Text {
   var sheet = csv.Writer.for_people(',')
-  sheet.write_row(point_columns + result_columns + [allowance_column])
-  for line in report.lines(plan) {
-    sheet.write_row([
-      "{line.at}",
-      "{line.ground}",
-      "{line.trees}",
-      line.name,
-      "{line.margin}",
-      line.air,
-      "{line.allowance}",
-    ])
-  }
-
+  sheet.write_row(Column.all.map(column => Text(column.heading)))
+  for line in report.lines(plan) { sheet.write_row(Column.all.map(column => column.text(line))) }
   sheet.take_text()
+}
+
+fn Column.text(self, line: Line) -> Text {
+  match self {
+    :distance => "{line.at}"
+    :ground => "{line.ground}"
+    :trees => "{line.trees}"
+    :name => line.name
+    :margin => "{line.margin}"
+    :air => line.air
+    :allowance => "{line.allowance}"
+  }
 }
