@@ -2,13 +2,17 @@
 import json { Json }
 import ./profile { Tenths, TreeHeight }
 
+pub const max_error = 50
+pub const max_growth = 5
+pub const min_mature = 1
+pub const max_mature = 500
 pub const max_years = 100
 
 pub type Hundredths = Decimal(2)
 
-pub type SurveyError = Tenths where 0 <= it <= 50
-pub type Growth = Hundredths where 0 <= it <= 5
-pub type MatureHeight = Tenths where 1 <= it <= 500
+pub type SurveyError = Tenths where 0 <= it <= max_error
+pub type Growth = Hundredths where 0 <= it <= max_growth
+pub type MatureHeight = Tenths where min_mature <= it <= max_mature
 pub type Years = Int where 0 <= it <= max_years
 
 // `growth` is in meters a year, and `life` is how long the link has to last.

@@ -1,7 +1,9 @@
 // The ways to shape a profile by hand.
 import math
 import ./physics { Meters }
-import ./profile { Elevation, Point, Profile, Tenths, TreeHeight }
+import ./profile {
+  Elevation, Point, Profile, Tenths, TreeHeight, max_ground, max_trees, min_ground,
+}
 import ./scale { whole }
 
 // A place in the side view. `elevation` is in meters above sea level.
@@ -43,6 +45,8 @@ fn elevation_between(from: Place, to: Place, at: Meters) -> F64 {
   from.elevation + (to.elevation - from.elevation) * along
 }
 
-fn ground_near(meters: F64) -> Elevation { Tenths.units(whole(meters * 10.0).clamp(-5000, 90_000)) }
+fn ground_near(meters: F64) -> Elevation { tenths_near(meters).clamp(min_ground, max_ground) }
 
-fn trees_near(meters: F64) -> TreeHeight { Tenths.units(whole(meters * 10.0).clamp(0, 5000)) }
+fn trees_near(meters: F64) -> TreeHeight { tenths_near(meters).clamp(0, max_trees) }
+
+fn tenths_near(meters: F64) -> Tenths { Tenths.units(whole(meters * 10.0)) }

@@ -1,6 +1,10 @@
 // Air bends a beam, which then acts as a straight one would over an earth k times the size.
 import json { Json }
 
+pub const min_k = 0.2
+pub const max_k = 100
+pub const max_term = 999
+
 pub type Factor = Decimal(2)
 pub type DecimalFactor = Factor where 0.2 <= it <= 100
 
@@ -11,6 +15,17 @@ pub data Fraction is Json { over: Term, under: Term } where is_in_range(over, un
 
 // Whether a fraction is from 0.2 to 100.
 fn is_in_range(over: Term, under: Term) -> Bool { under <= 5 * over and over <= 100 * under }
+
+// Stet counts any edit to the types above as a change to how a plan is saved, even naming a
+// constant. So they keep their numbers, and these claims hold them to the constants.
+claim every k: Factor { (DecimalFactor.of(k) is not none) == (min_k <= k <= max_k) }
+claim every number: Int { (Term.of(number) is not none) == (1 <= number <= max_term) }
+
+claim every over: Term {
+  every under: Term {
+    is_in_range(over, under) == (Factor(min_k) * under <= Factor(1) * over <= Factor(max_k) * under)
+  }
+}
 
 pub fn Fraction.of(over: Int, under: Int) -> Fraction? {
   spec is_allowed =

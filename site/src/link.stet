@@ -7,8 +7,10 @@ import ./physics { Frequency }
 import ./profile { Point, Profile }
 
 pub const max_airs = 6
+pub const min_share = 1
+pub const max_share = 100
 
-pub type Percent = Int where 1 <= it <= 100, "Enter a whole percentage from 1 to 100."
+pub type Percent = Int where min_share <= it <= max_share
 
 // An air condition. `share` is how much of the Fresnel zone's radius has to be clear in it.
 pub data Air { name: Text, k: KFactor, share: Percent = 100 }

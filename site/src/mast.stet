@@ -2,10 +2,11 @@
 import json { Json }
 
 pub const max_height = 500
+pub const max_price = 1_000_000
 
 // Whole meters above the foot of a mast.
-pub type Height = Int where 1 <= it <= max_height, "Enter whole meters from 1 to 500."
-pub type Price = Int where 0 <= it <= 1_000_000, "Enter whole dollars from 0 to 1,000,000."
+pub type Height = Int where 1 <= it <= max_height
+pub type Price = Int where 0 <= it <= max_price
 
 // A stretch of a mast that other equipment has, including both of its ends.
 pub data Span is Json { from: Height, to: Height } where from <= to

@@ -5,17 +5,21 @@
 // wouldn't, and each is rounded against the link, so rounding can never make one pass.
 import ./k_factor { KFactor }
 
-pub const max_path_meters = 150_000
+pub const max_path_km = 150
+pub const max_path_meters = 1000 * max_path_km
 const earth_radius_km = 6371
 const light_meters_a_second = 299_792_458
 
 pub type Meters = Int where 0 <= it <= max_path_meters
 
-// Millimeters above sea level.
+// Millimeters above sea level, with room for any ground and any mast on it.
 pub type Level = Int where -1_000_000 <= it <= 10_000_000
 
+pub const min_gigahertz = 0.1
+pub const max_gigahertz = 100
+
 pub type Gigahertz = Decimal(3)
-pub type Frequency = Gigahertz where 0.1 <= it <= 100, "Enter from 0.1 to 100 GHz."
+pub type Frequency = Gigahertz where min_gigahertz <= it <= max_gigahertz
 
 // The height of a straight line between two antennas, rounded down.
 pub fn beam_level(a: Level, b: Level, from_a: Meters, from_b: Meters) -> Int {

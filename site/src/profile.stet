@@ -1,18 +1,27 @@
 // The ground between the two masts, as a row of points from end A to end B.
 import json { Json }
-import ./physics { Meters }
+import ./physics { Meters, max_path_km }
 
 // No two neighboring points are further apart than the path's length divided by this. Otherwise a
 // long, flat stretch would hide the earth's bulge.
 pub const least_steps = 100
 
+pub const min_path_km = 0.2
+
 pub type Kilometers = Decimal(3)
-pub type Distance = Kilometers where 0 <= it <= 150, "Enter from 0 to 150 km."
-pub type PathLength = Kilometers where 0.2 <= it <= 150, "Enter from 0.2 to 150 km."
+pub type Distance = Kilometers where 0 <= it <= max_path_km
+pub type PathLength = Kilometers where min_path_km <= it <= max_path_km
+
+pub const min_ground = -500
+pub const max_ground = 9000
+pub const max_trees = 500
 
 pub type Tenths = Decimal(1)
-pub type Elevation = Tenths where -500 <= it <= 9000, "Enter from -500 to 9000 m."
-pub type TreeHeight = Tenths where 0 <= it <= 500, "Enter from 0 to 500 m."
+
+// The table under Points shows these two messages when it refuses a figure. A message can't name a
+// constant, so a test holds them to the ones above.
+pub type Elevation = Tenths where min_ground <= it <= max_ground, "Enter from -500 to 9000 m."
+pub type TreeHeight = Tenths where 0 <= it <= max_trees, "Enter from 0 to 500 m."
 
 pub data Point is Json { at: Distance, ground: Elevation, trees: TreeHeight = 0, name: Text = "" }
 

@@ -1,7 +1,21 @@
+import fields
 import json
+import ./report { Line }
 import ./samples { Sketch, Thousandths, profile_of }
 
 fn bare(at: Distance, ground: Elevation) -> Point { Point { at, ground } }
+
+// What the table says of a figure that's out of a column's range.
+fn refusal(field: Str, figure: Int) -> Text {
+  typed = Map.of([field], name => (Text(name), "{figure}"))
+  found = fields.inspect<Line>(typed).first_where(it => it.name == field)
+  "{found?.problem else panic("the figure is refused")}"
+}
+
+test "the messages of the ground's and the trees' types give their ranges" {
+  expect refusal("ground", max_ground + 1) == "Enter from {min_ground} to {max_ground} m."
+  expect refusal("trees", max_trees + 1) == "Enter from 0 to {max_trees} m."
+}
 
 test "a long stretch is filled in along a straight line" {
   profile = profile_of([bare(0, 100), Point { at: 10, ground: 200, trees: 20 }])

@@ -1,7 +1,11 @@
 // Reads and writes a profile as CSV.
 import csv
+import ./physics { max_path_km }
 import ./plan { Plan }
-import ./profile { Elevation, Kilometers, Profile, Tenths, TreeHeight }
+import ./profile {
+  Elevation, Kilometers, Profile, Tenths, TreeHeight, max_ground, max_trees, min_ground,
+  min_path_km,
+}
 import ./report { Line }
 import ./whole_meters { Exact, ExactDistance, Surveyed }
 
@@ -47,7 +51,7 @@ pub fn read(text: Str) -> Survey {
 
   check_spacing(rows)
   points = whole_meters.points_of(rows.map(row => row.surveyed))
-    else fail Unreadable { reason: "the path has to be at least 0.2 km long" }
+    else fail Unreadable { reason: "the path has to be at least {min_path_km} km long" }
   profile = Profile.through(points) else panic("the points are in order")
   Survey { profile, passed_over }
 }
@@ -213,10 +217,11 @@ fn to_row(line: Size, written: Written, earlier: [Row]) -> Row {
 // Distances count from `origin`, which is the first row's, and may be a little off 0.
 fn to_surveyed(written: Written, origin: F64) -> Surveyed {
   at = distance_of(written.distance_km - origin)
-    else fail Unreadable { reason: "a distance is from 0 to 150 km" }
+    else fail Unreadable { reason: "a distance is from 0 to {max_path_km} km" }
   ground = elevation_of(written.ground_m)
-    else fail Unreadable { reason: "the ground is from -500 to 9000 m" }
-  trees = trees_of(written.trees_m) else fail Unreadable { reason: "trees are from 0 to 500 m" }
+    else fail Unreadable { reason: "the ground is from {min_ground} to {max_ground} m" }
+  trees = trees_of(written.trees_m)
+    else fail Unreadable { reason: "trees are from 0 to {max_trees} m" }
   Surveyed { at, ground, trees, name: written.name }
 }
 

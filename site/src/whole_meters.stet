@@ -1,11 +1,14 @@
 // Puts a survey's points on whole meters, in the same way from either end.
+import ./physics { max_path_km }
 import ./profile {
   Distance, Elevation, Kilometers, PathLength, Point, Tenths, TreeHeight, point_along,
 }
 
 // Kilometers to the nanometer, which is as fine as a float is at 150 km.
 pub type Exact = Decimal(12)
-pub type ExactDistance = Exact where 0 <= it < 150.0005
+
+// Any distance whose nearest meter is on the longest path.
+pub type ExactDistance = Exact where 0 <= it < Exact(max_path_km) + 0.0005
 
 type ToMicrometers = Decimal(9)
 
@@ -13,7 +16,7 @@ type ToMicrometers = Decimal(9)
 pub data Surveyed { at: ExactDistance, ground: Elevation, trees: TreeHeight, name: Text }
 
 pub fn nearest_meter(at: ExactDistance) -> Distance {
-  Kilometers.from_decimal(at, :half_up) else panic("it's at most 150 km")
+  Kilometers.from_decimal(at, :half_up) else panic("it's on the longest path")
 }
 
 // Whether two distances are on the same meter, whichever end they're counted from.
