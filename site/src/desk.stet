@@ -2,8 +2,10 @@
 import extra/undo
 import ./clearance
 import ./link { Air, Link, follow_air }
+import ./physics { Meters }
 import ./plan { Plan }
 import ./profile { Point }
+import ./profile_edits
 import ./shelf
 import ./trade
 
@@ -26,13 +28,16 @@ pub live current: Plan = @drag?.draft else @settled
 
 pub live link = @current.link
 pub live heights = @current.heights
-pub live checked = @link.profile.checked()
+pub live places = @link.places()
 pub live verdict = clearance.controlling(@link, @heights)
 pub live cheapest = trade.cheapest(@link)
 
 pub live has_drag = @drag is not none
 pub live can_undo = @history.can_undo()
 pub live can_redo = @history.can_redo()
+
+// The position in `places` of the one that's nearest to a distance from end A.
+pub fn nearest_place(meters: Meters) -> Size { profile.nearest_of(@places, meters) }
 
 // With `is_same_step`, one Undo takes back both this change and the one before it.
 pub fn change(make_change: fn(edit Plan), is_same_step: Bool = false) {
@@ -47,7 +52,9 @@ pub fn change_link(make_change: fn(edit Link)) {
 }
 
 pub fn put_points(points: [Point]) {
-  change_link((edit edited) => for point in points { edited.profile.put(point) })
+  change_link(
+    (edit edited) => for point in points { profile_edits.put(edit edited.profile, point) }
+  )
 }
 
 // A change to the whole plan or all of its ground, after which the old one can be brought back.

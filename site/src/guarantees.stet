@@ -8,7 +8,8 @@ import ./lifetime { first_failure }
 import ./link { Air, Link, Pair }
 import ./mast { Mast }
 import ./physics { Meters }
-import ./profile { Point, Profile, bridges }
+import ./places { bridges }
+import ./profile { Point, Profile }
 import ./trade { cheapest, is_option }
 
 // Swapping the two ends changes neither the verdict nor the margin.
@@ -49,8 +50,8 @@ proof fn a_mirror_is_checked(land: Profile, other: Profile, place: Point) {
     other.points[land.points.size - 1 - i] == mirrored(point, land)
   }
 
-  require land.checked().points.has(place)
-  claim other.checked().points.has(mirrored(place, land))
+  require places.along(land).has(place)
+  claim places.along(other).has(mirrored(place, land))
 
   size = land.points.size
   prove every i in 1..size {

@@ -1,6 +1,7 @@
 import ./allowances { Allowances, Growth, MatureHeight }
 import ./profile { Tenths }
 import ./samples { standard, thin, wood }
+import ./profile_edits
 
 fn year_of(allowances: Allowances) -> Int? {
   first_failure(wood(allowances: allowances), Pair { a: 35, b: 35 })?.year
@@ -35,7 +36,7 @@ test "it's the year that trying each in turn finds, from either end" (
 ) {
   var link = wood(allowances: Allowances { error, growth, mature })
   link.airs = [standard, thin]
-  link.profile.put(profile.Point { at: 1, ground: 110, trees: 0.1 })
+  profile_edits.put(edit link.profile, profile.Point { at: 1, ground: 110, trees: 0.1 })
   pair = Pair { a, b }
 
   var expected: Failure? = none

@@ -4,6 +4,7 @@ import ./allowances { Allowances, Years }
 import ./k_factor { DecimalFactor, Fraction, KFactor }
 import ./mast { Height, Mast }
 import ./physics { Frequency }
+import ./places { Place }
 import ./profile { Point, Profile }
 
 pub const max_airs = 6
@@ -72,7 +73,7 @@ pub fn Link.mast(self, end: End) -> edit Mast {
 }
 
 // Where the link is judged: at each of the profile's points, and between those near a mast.
-pub fn Link.places(self) -> List<Point> { @profile.checked().points }
+pub fn Link.places(self) -> List<Place> { places.along(@profile) }
 
 // The ground that a mast stands on.
 pub fn Link.foot(self, end: End) -> Point {

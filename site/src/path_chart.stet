@@ -79,7 +79,7 @@ pub view PathChart(shown: Reading, tool: Tool, edit pointed: Meters?) {
 }
 
 view Cursor(scene: Scene, at: Meters) {
-  top = scene.top(desk.checked.points[desk.checked.nearest(at)])
+  top = scene.top(desk.places[desk.nearest_place(at)])
 
   <g class="cursor">
     <line x1={top.x} x2={top.x} y1="0" y2={scene.up.start}/>
@@ -190,7 +190,7 @@ view Beam(scene: Scene, shown: Reading) {
 
 // Marks the gap, or the overlap, at the tightest point.
 view Pinch(scene: Scene, shown: Reading) {
-  point = desk.checked.points[shown.point]
+  point = desk.places[shown.point]
   section = scene.section(desk.link, desk.heights, desk.link.airs[shown.air], point.at.units)
   top = scene.judged_top(desk.link, point)
   label = Spot {

@@ -18,7 +18,7 @@ pub view PathPanel() {
     List.filled_by(desk.link.airs.size, air => clearance.tightest(desk.link, desk.heights, air))
   live chosen: Reading? = @readings.first_where(reading => reading.air == desk.chosen_air)
   live shown = @chosen else desk.verdict
-  live read_point = @pointed.map(at => desk.checked.nearest(at)) else @shown.point
+  live read_point = @pointed.map(at => desk.nearest_place(at)) else @shown.point
 
   <section class="panel path" aria-label="The path">
     <Verdict/>

@@ -9,6 +9,7 @@ import ./entries
 import ./figures { Figure }
 import ./keys
 import ./profile { Distance, Elevation, TreeHeight }
+import ./profile_edits
 import ./report
 import ./table_editor { table_editor }
 import ./wording
@@ -44,7 +45,7 @@ pub view PointsSheet(on.close) {
       <header>
         <hgroup>
           <h2>"Profile points"</h2>
-          <p>"{desk.checked.points.size.with_commas()} points. {wording.verdict(desk.verdict)}."</p>
+          <p>"{desk.places.size.with_commas()} points. {wording.verdict(desk.verdict)}."</p>
         </hgroup>
         <button class="primary" on.click={close()}>"Done"</button>
       </header>
@@ -102,7 +103,8 @@ view PointForm(...form) {
       return
     }
 
-    desk.put_points([desk.link.profile.entered(distance, elevation, @trees, @name.trim())])
+    point = profile_edits.entered(desk.link.profile, distance, elevation, @trees, @name.trim())
+    desk.put_points([point])
     toasts.show("Set the point at {wording.kilometers(distance)}.")
     (@at, @ground, @trees, @name, @problem) = (none, none, none, "", "")
   }

@@ -6,6 +6,8 @@ import ./desk
 import ./figures
 import ./k_field { KField }
 import ./link { Air, max_airs }
+import ./profile { PathLength }
+import ./profile_edits
 import ./wording
 
 const presets: List<Air> = [
@@ -15,6 +17,10 @@ const presets: List<Air> = [
   Air { name: "Ground fog", k: :decimal(0.5) },
   Air { name: "Super-refractive", k: :decimal(3) },
 ]
+
+fn stretch_to(length: PathLength) {
+  desk.change_link((edit link) => link.profile = profile_edits.stretched(link.profile, length))
+}
 
 pub view RadioPanel() {
   <section class="panel" id="radio" aria-label="Radio and air">
@@ -35,7 +41,7 @@ pub view RadioPanel() {
           inputmode="decimal"
           value={desk.link.profile.length}
           on.mount={figures.explain(element, :length)}
-          on.change={desk.change_link((edit link) => link.profile = link.profile.stretched(value))}
+          on.change={stretch_to(value)}
         />
       </label>
     </div>

@@ -6,16 +6,16 @@ import ./link { Air }
 import ./physics { Meters }
 import ./wording
 
-// `index` is the point's position in `desk.checked`. `on.point` gives the place that the keys have
+// `index` is the point's position in `desk.places`. `on.point` gives the place that the keys have
 // moved to, as pointing at the picture would, and none when the focus leaves.
 pub view Readout(index: Size, air: Air, on.point: Meters?) {
   fn press(event: KeyEvent) {
-    points = desk.checked.points
+    points = desk.places
     wanted = keys.slide(event, index, 0, points.size - 1) else return
     on.point(points[wanted].at.units)
   }
 
-  point = desk.checked.points[index]
+  point = desk.places[index]
   (from_a, from_b) = clearance.distances(desk.link, point)
   margin = clearance.margin(desk.link, desk.heights, point, air)
 
@@ -28,7 +28,7 @@ pub view Readout(index: Size, air: Air, on.point: Meters?) {
           tabindex="0"
           aria-label="Point to read out"
           aria-valuemin="0"
-          aria-valuemax={desk.checked.points.size - 1}
+          aria-valuemax={desk.places.size - 1}
           aria-valuenow={index}
           aria-valuetext="{wording.kilometers(point.at)}, {wording.margin(margin)}"
           data-tip="The arrow keys move along the path"

@@ -3,7 +3,9 @@ import ./allowances { Allowances }
 import ./k_factor { Fraction, KFactor, Term }
 import ./link { Air, Link }
 import ./mast { Mast }
-import ./profile { Elevation, Kilometers, PathLength, Point, Profile, TreeHeight }
+import ./profile { Distance, Elevation, Kilometers, PathLength, Point, Profile, TreeHeight }
+
+pub fn bare(at: Distance, ground: Elevation) -> Point { Point { at, ground } }
 
 pub fn profile_of(points: [Point]) -> Profile {
   Profile.through(points) else panic("these points make a profile")

@@ -62,7 +62,7 @@ test "what's written reads back" (sketch: Sketch) {
   var points = sketch.points()
   points[0].name = `=Bell, "the" hill`
   plan = Plan(link_over(points), Pair { a: 10, b: 10 })
-  expect read(write(plan)) == Survey { profile: plan.link.profile.checked(), passed_over: [] }
+  expect read(write(plan)) == Survey { profile: profile_of(plan.link.places()), passed_over: [] }
 
   // The places beside the masts come back as points, and nothing about the link changes.
   expect write(Plan(link_over(read(write(plan)).profile.points), plan.heights)) == write(plan)
@@ -77,7 +77,7 @@ test "the margins are written beside the points" {
 test "a saved survey is never padded twice" (sketch: Sketch, allowances: Allowances) {
   var plan = Plan(Link { ..link_over(sketch.points()), allowances }, Pair { a: 10, b: 10 })
   saved = write(plan)
-  expect read(saved) == Survey { profile: plan.link.profile.checked(), passed_over: [] }
+  expect read(saved) == Survey { profile: profile_of(plan.link.places()), passed_over: [] }
   plan.change_link((edit link) => link.profile = read(saved).profile)
   expect write(plan) == saved
 }

@@ -8,7 +8,7 @@ import ./wording
 
 pub view Verdict() {
   live passes = desk.verdict.passes()
-  live point = desk.checked.points[desk.verdict.point]
+  live point = desk.places[desk.verdict.point]
   live air = desk.link.airs[desk.verdict.air]
 
   <div class="verdict" class.passes={@passes} role="status">
@@ -43,7 +43,7 @@ view Lifetime() {
 
   <p class="lifetime">
     if @failure is some(first) {
-      point = desk.checked.points[first.obstacle.point]
+      point = desk.places[first.obstacle.point]
       <strong>"{wording.first_failure(first.year)}: "</strong>
       "{wording.obstacle(desk.link.profile, point)} at {wording.kilometers(point.at)}."
     } else {

@@ -2,6 +2,7 @@ import test_tabs { BrowserTab, css, open_tab }
 import ./pages { allow, open_link, open_wood, point_at_path, recommended, verdict }
 import ./profile { Point }
 import ./samples { wood }
+import ./profile_edits
 
 with test_tabs
 
@@ -61,8 +62,8 @@ test "trees stop at the mature height, and taller ones stay as they are" {
 
 test "trees at a mast's foot grow past its antenna, with no survey error" {
   var link = wood()
-  link.profile.put(Point { at: 0, ground: 100, trees: 28 })
-  link.profile.put(Point { at: 0.01, ground: 100 })
+  profile_edits.put(edit link.profile, Point { at: 0, ground: 100, trees: 28 })
+  profile_edits.put(edit link.profile, Point { at: 0.01, ground: 100 })
   tab = open_link(37, 60, link: link)
   allow(tab, error: "2", growth: "0.5", mature: "40")
   expect verdict(tab) == "Link fails, 1.0 m short"

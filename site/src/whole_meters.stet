@@ -1,8 +1,7 @@
 // Puts a survey's points on whole meters, in the same way from either end.
+import ./filling { point_along }
 import ./physics { max_path_km }
-import ./profile {
-  Distance, Elevation, Kilometers, PathLength, Point, Tenths, TreeHeight, point_along,
-}
+import ./profile { Distance, Elevation, Kilometers, PathLength, Point, Tenths, TreeHeight }
 
 // Kilometers to the nanometer, which is as fine as a float is at 150 km.
 pub type Exact = Decimal(12)
