@@ -6,8 +6,8 @@ import ./profile {
 }
 import ./scale { whole }
 
-// A place in the side view. `elevation` is in meters above sea level.
-pub data Place { at: Meters, elevation: F64 }
+// What the pointer is on in the side view. `elevation` is in meters above sea level.
+pub data Aim { at: Meters, elevation: F64 }
 
 pub type Layer = ground | trees
 
@@ -21,12 +21,12 @@ pub fn pull_hill(edit land: Profile, center: Meters, rise: F64) {
     away = F64(point.at.units - center).abs() / reach
     if away >= 1.0 { continue }
     lift = rise * (1.0 + (math.pi * away).cos()) / 2.0
-    land.set_point(index, Point { ..point, ground: ground_near(F64(point.ground) + lift) })
+    land.overwrite(index, Point { ..point, ground: ground_near(F64(point.ground) + lift) })
   }
 }
 
 // Brings the ground or the treetops to a straight line, so that a quick stroke misses no point.
-pub fn draw_line(edit land: Profile, layer: Layer, from: Place, to: Place) {
+pub fn draw_line(edit land: Profile, layer: Layer, from: Aim, to: Aim) {
   for index in land.nearest(min(from.at, to.at))..=land.nearest(max(from.at, to.at)) {
     var point = copy land.points[index]
     elevation = elevation_between(from, to, point.at.units)
@@ -35,11 +35,11 @@ pub fn draw_line(edit land: Profile, layer: Layer, from: Place, to: Place) {
       :trees => point.trees = trees_near(elevation - F64(point.ground))
     }
 
-    land.set_point(index, point)
+    land.overwrite(index, point)
   }
 }
 
-fn elevation_between(from: Place, to: Place, at: Meters) -> F64 {
+fn elevation_between(from: Aim, to: Aim, at: Meters) -> F64 {
   if from.at == to.at { return to.elevation }
   along = (F64(at - from.at) / F64(to.at - from.at)).clamp(0.0, 1.0)
   from.elevation + (to.elevation - from.elevation) * along

@@ -15,7 +15,7 @@ test "a hill is highest in its middle, and fades out to each side" {
 
 test "a stroke sets every point that it crosses, in either direction" {
   var land = level()
-  (left, right) = (Place { at: 1000, elevation: 110.0 }, Place { at: 1400, elevation: 90.0 })
+  (left, right) = (Aim { at: 1000, elevation: 110.0 }, Aim { at: 1400, elevation: 90.0 })
   (from, to) = each((left, right), (right, left))
   draw_line(edit land, :ground, from, to)
   expect land.points[9..16].map(it => it.ground.units / 10) == [100, 110, 105, 100, 95, 90, 100]
@@ -27,8 +27,8 @@ test "a stroke of treetops leaves the ground, and fells the trees where it's bel
   draw_line(
     edit land,
     :trees,
-    Place { at: 1000, elevation: 120.0 },
-    Place { at: 1300, elevation: 90.0 },
+    Aim { at: 1000, elevation: 120.0 },
+    Aim { at: 1300, elevation: 90.0 },
   )
   expect land.points[9..15].map(it => it.trees.units / 10) == [5, 20, 10, 0, 0, 5]
   expect land.points.all(point => point.ground == 100)

@@ -1,13 +1,13 @@
 import ./allowances { Allowances }
 import ./physics { Frequency }
-import ./profile { Kilometers, PathLength }
+import ./profile { Kilometers, PathLength, Point }
 import ./samples { Sketch, knoll, link_over, standard, thin, wood }
 
 // At the knoll the bulge is 8.79 m in thin air and the zone's radius is 13.69 m.
 test "the knoll controls, in the air that bends the beam least" {
   link = link_over(knoll)
   reading = controlling(link, Pair { a: 40, b: 20 })
-  expect link.places()[reading.point].name == "Knoll"
+  expect link.places()[reading.place].name == "Knoll"
   expect link.airs[reading.air] == thin
   expect reading.margin == 140_000 - 117_000 - 8786 - 13_689
 }
@@ -29,7 +29,7 @@ test "a bare line of sight isn't enough" {
 test "the earth's curve blocks a long path over flat water" {
   link = link_over([Point { at: 0, ground: 0 }, Point { at: 50, ground: 0 }], airs: [standard])
   reading = controlling(link, Pair { a: 60, b: 60 })
-  expect link.places()[reading.point].at == 25
+  expect link.places()[reading.place].at == 25
   expect reading.margin == 60_000 - 36_880 - 24_992
 }
 
@@ -40,7 +40,7 @@ test "a point that just touches the zone clears" {
     Point { at: 1, ground: 100 },
   ])
 
-  expect controlling(link, Pair { a: 20, b: 60 }) == Reading { point: 0, air: 0, margin: 0 }
+  expect controlling(link, Pair { a: 20, b: 60 }) == Reading { place: 0, air: 0, margin: 0 }
   expect not controlling(link, Pair { a: 19, b: 60 }).passes()
 }
 
@@ -64,15 +64,15 @@ fn textbook_margin(link: Link, pair: Pair, near: F64, top: F64, air: Air) -> F64
 }
 
 // The top of a place at the end of the service life, with its trees grown a year at a time.
-fn textbook_top(link: Link, point: Point) -> F64 {
+fn textbook_top(link: Link, place: Place) -> F64 {
   Allowances { error, growth, mature, life } = link.allowances
-  var trees = F64(point.trees)
+  var trees = F64(place.trees)
   for _ in 0..life {
     if 0.0 < trees < F64(mature) { trees = min(trees + F64(growth), F64(mature)) }
   }
 
-  is_between_masts = 0 < point.at < link.profile.length
-  F64(point.ground) + trees + if is_between_masts { F64(error) } else { 0.0 }
+  is_between_masts = 0 < place.at < link.profile.length
+  F64(place.ground) + trees + if is_between_masts { F64(error) } else { 0.0 }
 }
 
 test "the margin is the textbook's, or up to 4 mm less" (
@@ -86,8 +86,8 @@ test "the margin is the textbook's, or up to 4 mm less" (
   for allowances in [Allowances {}, drawn] {
     link = Link { ..link_over(sketch.points(), airs: [first, second]), frequency, allowances }
     var least = 1.0e9
-    for point in link.places() {
-      (near, top) = (F64(point.at.units), textbook_top(link, point))
+    for place in link.places() {
+      (near, top) = (F64(place.at.units), textbook_top(link, place))
       for air in link.airs {
         least = min(least, textbook_margin(link, pair, near, top, air))
       }

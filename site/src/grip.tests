@@ -4,8 +4,8 @@ import ./profile { Point }
 
 with test_tabs
 
-fn drag(tab: BrowserTab, places: [(Int, F64)]) {
-  for step, (at, elevation) in places {
+fn drag(tab: BrowserTab, aims: [(Int, F64)]) {
+  for step, (at, elevation) in aims {
     point_at_path(tab, at, elevation)
     if step == 0 { tab.pointer_down() }
   }

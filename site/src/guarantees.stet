@@ -8,8 +8,8 @@ import ./lifetime { first_failure }
 import ./link { Air, Link, Pair }
 import ./mast { Mast }
 import ./physics { Meters }
-import ./places { bridges }
-import ./profile { Point, Profile }
+import ./places { Place, bridges }
+import ./profile { Profile }
 import ./trade { cheapest, is_option }
 
 // Swapping the two ends changes neither the verdict nor the margin.
@@ -28,23 +28,23 @@ pub proof fn swapping_keeps_the_verdict(link: Link, pair: Pair) {
   }
 
   (here, there) = (controlling(link, pair), controlling(other, pair.swapped()))
-  swapping_keeps_a_margin(link, pair, link.places()[here.point], link.airs[here.air])
+  swapping_keeps_a_margin(link, pair, link.places()[here.place], link.airs[here.air])
   swapping_keeps_a_margin(
     link,
     pair,
-    mirrored(other.places()[there.point], link.profile),
+    mirrored(other.places()[there.place], link.profile),
     link.airs[there.air],
   )
 }
 
-spec fn mirrored(point: Point, profile: Profile) -> Point {
-  require point.at <= profile.length
+spec fn mirrored(place: Place, profile: Profile) -> Place {
+  require place.at <= profile.length
 
-  Point { ..point, at: profile.length - point.at }
+  Place { ..place, at: profile.length - place.at }
 }
 
 // The same places are checked from either end.
-proof fn a_mirror_is_checked(land: Profile, other: Profile, place: Point) {
+proof fn a_mirror_is_checked(land: Profile, other: Profile, place: Place) {
   require other.length == land.length and other.points.size == land.points.size
   require every i, point in land.points {
     other.points[land.points.size - 1 - i] == mirrored(point, land)
@@ -66,18 +66,18 @@ proof fn a_mirror_is_checked(land: Profile, other: Profile, place: Point) {
   }
 }
 
-proof fn swapping_keeps_a_margin(link: Link, pair: Pair, point: Point, air: Air) {
-  require point.at <= link.profile.length
-  claim margin(link.swapped(), pair.swapped(), mirrored(point, link.profile), air)
-    == margin(link, pair, point, air)
+proof fn swapping_keeps_a_margin(link: Link, pair: Pair, place: Place, air: Air) {
+  require place.at <= link.profile.length
+  claim margin(link.swapped(), pair.swapped(), mirrored(place, link.profile), air)
+    == margin(link, pair, place, air)
 
-  (near, far) = clearance.distances(link, point)
-  (other, mirror) = (link.swapped(), mirrored(point, link.profile))
+  (near, far) = clearance.distances(link, place)
+  (other, mirror) = (link.swapped(), mirrored(place, link.profile))
   prove clearance.distances(other, mirror) == (far, near)
   prove physics.bulge(far, near, air.k) == physics.bulge(near, far, air.k)
-  prove clearance.room_needed(other, mirror, air) == clearance.room_needed(link, point, air)
+  prove clearance.room_needed(other, mirror, air) == clearance.room_needed(link, place, air)
   prove clearance.beam_level(other, pair.swapped(), mirror)
-    == clearance.beam_level(link, pair, point)
+    == clearance.beam_level(link, pair, place)
 }
 
 // Nor does it change the first year of failure, or whether there is one.
@@ -110,10 +110,10 @@ pub proof fn a_pass_is_real(link: Link, pair: Pair) {
   require controlling(link, pair).passes()
   claim all_clear_by(link, pair, 0)
 
-  prove every point in link.places() {
-    every air in link.airs { clears_by(link, pair, point, air, full_rise(link, point)) }
+  prove every place in link.places() {
+    every air in link.airs { clears_by(link, pair, place, air, full_rise(link, place)) }
   } by {
-    rounding_adds_nothing(link, pair, point, air, full_rise(link, point))
+    rounding_adds_nothing(link, pair, place, air, full_rise(link, place))
   }
 }
 
@@ -122,23 +122,23 @@ pub proof fn a_pass_is_real(link: Link, pair: Pair) {
 pub proof fn a_pass_lasts(link: Link, pair: Pair, year: Years, higher: Int) {
   require controlling(link, pair).passes()
   require year <= link.allowances.life and higher <= 100 * link.allowances.error.units
-  claim every point in link.places() {
+  claim every place in link.places() {
     every air in link.airs {
-      clears_by(link, pair, point, air, rise(link, point, year, higher))
+      clears_by(link, pair, place, air, rise(link, place, year, higher))
     }
   } by {
-    rounding_adds_nothing(link, pair, point, air, rise(link, point, year, higher))
+    rounding_adds_nothing(link, pair, place, air, rise(link, place, year, higher))
   }
 }
 
 // A place's allowance is just how far it may have risen by the end of the service life. That goes
 // for the link as it's judged in any other year too, and without allowances nothing rises.
-pub proof fn the_allowance_is_right(link: Link, point: Point, year: Years) {
-  require point.at <= link.profile.length
-  claim clearance.allowance(link, point) == full_rise(link, point)
-  claim clearance.allowance(link.in_year(year), point)
-    == rise(link, point, year, 100 * link.allowances.error.units)
-  claim clearance.allowance(link.without_allowances(), point) == 0
+pub proof fn the_allowance_is_right(link: Link, place: Place, year: Years) {
+  require place.at <= link.profile.length
+  claim clearance.allowance(link, place) == full_rise(link, place)
+  claim clearance.allowance(link.in_year(year), place)
+    == rise(link, place, year, 100 * link.allowances.error.units)
+  claim clearance.allowance(link.without_allowances(), place) == 0
 }
 
 // Nor does it fail one that has 3 mm to spare.
@@ -146,42 +146,42 @@ pub proof fn a_failure_is_real(link: Link, pair: Pair) {
   require all_clear_by(link, pair, 3)
   claim controlling(link, pair).passes()
 
-  prove every point in link.places() {
-    every air in link.airs { margin(link, pair, point, air) >= 0 }
+  prove every place in link.places() {
+    every air in link.airs { margin(link, pair, place, air) >= 0 }
   } by {
-    rounding_takes_little(link, pair, point, air, full_rise(link, point))
+    rounding_takes_little(link, pair, place, air, full_rise(link, place))
   }
 }
 
 // A margin is never more than the exact one, and is less than 4 mm below it.
-pub proof fn a_margin_is_real(link: Link, pair: Pair, point: Point, air: Air) {
-  require point.at <= link.profile.length
+pub proof fn a_margin_is_real(link: Link, pair: Pair, place: Place, air: Air) {
+  require place.at <= link.profile.length
 
-  spec found = margin(link, pair, point, air) + full_rise(link, point)
-  claim clears_by(link, pair, point, air, found)
-    and not clears_by(link, pair, point, air, found + 4)
+  spec found = margin(link, pair, place, air) + full_rise(link, place)
+  claim clears_by(link, pair, place, air, found)
+    and not clears_by(link, pair, place, air, found + 4)
 
-  rounding_adds_nothing(link, pair, point, air, found)
-  rounding_takes_little(link, pair, point, air, found + 1)
+  rounding_adds_nothing(link, pair, place, air, found)
+  rounding_takes_little(link, pair, place, air, found + 1)
 }
 
 // How a k factor is written changes no margin, so 3/4, 6/8 and 0.75 are judged alike.
 pub proof fn only_the_value_of_k_counts(
   link: Link,
   pair: Pair,
-  point: Point,
+  place: Place,
   air: Air,
   k: KFactor,
 ) {
   spec other = Air { ..air, k }
 
-  require point.at <= link.profile.length
+  require place.at <= link.profile.length
   require exact_k(air).0 * exact_k(other).1 == exact_k(other).0 * exact_k(air).1
 
-  claim margin(link, pair, point, other) == margin(link, pair, point, air)
+  claim margin(link, pair, place, other) == margin(link, pair, place, air)
 
   // Neither bulge is more than the other.
-  (near, far) = clearance.distances(link, point)
+  (near, far) = clearance.distances(link, place)
   a_larger_k_bulges_less(near, far, air.k, k)
   a_larger_k_bulges_less(near, far, k, air.k)
 }
@@ -245,8 +245,8 @@ pub proof fn raising_keeps_a_pass(link: Link, low: Pair, high: Pair) {
   require low.a <= high.a and low.b <= high.b and controlling(link, low).passes()
   claim controlling(link, high).passes()
 
-  prove every point in link.places() {
-    clearance.beam_level(link, low, point) <= clearance.beam_level(link, high, point)
+  prove every place in link.places() {
+    clearance.beam_level(link, low, place) <= clearance.beam_level(link, high, place)
   }
 }
 
@@ -254,55 +254,55 @@ pub proof fn raising_keeps_a_pass(link: Link, low: Pair, high: Pair) {
 // the path apart.
 pub proof fn no_stretch_goes_unchecked(link: Link) {
   spec profile = link.profile
-  spec points = link.places()
-  claim every point in profile.points { points.has(point) }
-  claim points[0].at == 0 and points[points.size - 1].at == profile.length
-  claim every i in 1..points.size {
-    0 < 100 * (points[i].at.units - points[i - 1].at.units) <= profile.length.units
+  spec places = link.places()
+  claim every point in profile.points { places.has(point) }
+  claim places[0].at == 0 and places[places.size - 1].at == profile.length
+  claim every i in 1..places.size {
+    0 < 100 * (places[i].at.units - places[i - 1].at.units) <= profile.length.units
   }
 
   // Nor are two further apart than either is from either mast, unless they're within 10 m.
-  claim every i in 1..points.size {
-    (near, far) = (points[i - 1].at.units, points[i].at.units)
+  claim every i in 1..places.size {
+    (near, far) = (places[i - 1].at.units, places[i].at.units)
     far - near <= 10 or (far - near <= near and far - near <= profile.length.units - far)
   }
 }
 
 spec fn all_clear_by(link: Link, pair: Pair, spare: Int) -> Bool {
-  every point in link.places() {
+  every place in link.places() {
     every air in link.airs {
-      clears_by(link, pair, point, air, full_rise(link, point) + spare)
+      clears_by(link, pair, place, air, full_rise(link, place) + spare)
     }
   }
 }
 
 // How many millimeters above its survey a place's top is in a year, if the ground between the masts
 // is `higher` by so many. This is written apart from the code too.
-spec fn rise(link: Link, point: Point, year: Int, higher: Int) -> Int {
-  (today, mature) = (100 * point.trees.units, 100 * link.allowances.mature.units)
+spec fn rise(link: Link, place: Place, year: Int, higher: Int) -> Int {
+  (today, mature) = (100 * place.trees.units, 100 * link.allowances.mature.units)
   unchecked = today + year * 10 * link.allowances.growth.units
   grown = if today > 0 { max(today, min(unchecked, mature)) } else { 0 }
-  ground = if 0 < point.at.units < link.profile.length.units { higher } else { 0 }
+  ground = if 0 < place.at.units < link.profile.length.units { higher } else { 0 }
   ground + grown - today
 }
 
-spec fn full_rise(link: Link, point: Point) -> Int {
-  rise(link, point, link.allowances.life, 100 * link.allowances.error.units)
+spec fn full_rise(link: Link, place: Place) -> Int {
+  rise(link, place, link.allowances.life, 100 * link.allowances.error.units)
 }
 
 // The margin that the code finds over the survey as it stands.
-spec fn surveyed_margin(link: Link, pair: Pair, point: Point, air: Air) -> Int {
-  require point.at <= link.profile.length
+spec fn surveyed_margin(link: Link, pair: Pair, place: Place, air: Air) -> Int {
+  require place.at <= link.profile.length
 
-  margin(link, pair, point, air) + clearance.allowance(link, point)
+  margin(link, pair, place, air) + clearance.allowance(link, place)
 }
 
 // The physics with no rounding, written apart from the code. With `spare` millimeters taken off it,
 // the gap under the beam is at least the air's share of √(λ · near · far / length). Both sides are
 // squared, and nothing is divided.
-spec fn clears_by(link: Link, pair: Pair, point: Point, air: Air, spare: Int) -> Bool {
-  (length, near) = (link.profile.length.units, point.at.units)
-  gap = 1000 * exact_gap(link, pair, point, air) - spare * parts_to_a_meter(link, air)
+spec fn clears_by(link: Link, pair: Pair, place: Place, air: Air, spare: Int) -> Bool {
+  (length, near) = (link.profile.length.units, place.at.units)
+  gap = 1000 * exact_gap(link, pair, place, air) - spare * parts_to_a_meter(link, air)
   parts = 1000 * parts_to_a_meter(link, air)
   hertz = link.frequency.units * 1_000_000
   gap >= 0
@@ -323,30 +323,30 @@ spec fn parts_to_a_meter(link: Link, air: Air) -> Int {
   10 * link.profile.length.units * (2 * exact_k(air).0 * 6_371_000)
 }
 
-// How far the middle of the beam is above a point. Elevations count tenths.
-spec fn exact_gap(link: Link, pair: Pair, point: Point, air: Air) -> Int {
+// How far the middle of the beam is above a place. Elevations count tenths.
+spec fn exact_gap(link: Link, pair: Pair, place: Place, air: Air) -> Int {
   points = link.profile.points
-  (length, near) = (link.profile.length.units, point.at.units)
+  (length, near) = (link.profile.length.units, place.at.units)
   far = length - near
   diameter = 2 * exact_k(air).0 * 6_371_000
   start = points[0].ground.units + 10 * pair.a
   end = points[points.size - 1].ground.units + 10 * pair.b
   beam = (start * far + end * near) * diameter
-  obstacle = (point.ground.units + point.trees.units) * length * diameter
+  obstacle = (place.ground.units + place.trees.units) * length * diameter
   bulge = exact_k(air).1 * near * far * 10 * length
   beam - obstacle - bulge
 }
 
-proof fn rounding_adds_nothing(link: Link, pair: Pair, point: Point, air: Air, spare: Int) {
-  require point.at <= link.profile.length and surveyed_margin(link, pair, point, air) >= spare
-  claim clears_by(link, pair, point, air, spare)
+proof fn rounding_adds_nothing(link: Link, pair: Pair, place: Place, air: Air, spare: Int) {
+  require place.at <= link.profile.length and surveyed_margin(link, pair, place, air) >= spare
+  claim clears_by(link, pair, place, air, spare)
 
-  (near, far) = clearance.distances(link, point)
+  (near, far) = clearance.distances(link, place)
   parts = parts_to_a_meter(link, air)
-  room = clearance.room_needed(link, point, air)
-  the_gap_is_close(link, pair, point, air)
+  room = clearance.room_needed(link, place, air)
+  the_gap_is_close(link, pair, place, air)
   squares_keep_order(
-    1000 * exact_gap(link, pair, point, air) - spare * parts,
+    1000 * exact_gap(link, pair, place, air) - spare * parts,
     parts,
     room,
     physics.zone_radius(near, far, link.frequency),
@@ -357,16 +357,16 @@ proof fn rounding_adds_nothing(link: Link, pair: Pair, point: Point, air: Air, s
 }
 
 // The beam, the bulge, the radius and its share each lose less than a millimeter.
-proof fn rounding_takes_little(link: Link, pair: Pair, point: Point, air: Air, spare: Int) {
-  require point.at <= link.profile.length and surveyed_margin(link, pair, point, air) < spare
-  claim not clears_by(link, pair, point, air, spare + 3)
+proof fn rounding_takes_little(link: Link, pair: Pair, place: Place, air: Air, spare: Int) {
+  require place.at <= link.profile.length and surveyed_margin(link, pair, place, air) < spare
+  claim not clears_by(link, pair, place, air, spare + 3)
 
-  (near, far) = clearance.distances(link, point)
+  (near, far) = clearance.distances(link, place)
   parts = parts_to_a_meter(link, air)
-  room = clearance.room_needed(link, point, air)
-  the_gap_is_close(link, pair, point, air)
+  room = clearance.room_needed(link, place, air)
+  the_gap_is_close(link, pair, place, air)
   squares_fall_short(
-    1000 * exact_gap(link, pair, point, air) - (spare + 3) * parts,
+    1000 * exact_gap(link, pair, place, air) - (spare + 3) * parts,
     parts,
     room,
     physics.zone_radius(near, far, link.frequency),
@@ -377,18 +377,18 @@ proof fn rounding_takes_little(link: Link, pair: Pair, point: Point, air: Air, s
 }
 
 // The gap that the code finds is the exact one, or less than 2 mm below it.
-proof fn the_gap_is_close(link: Link, pair: Pair, point: Point, air: Air) {
-  require point.at <= link.profile.length
+proof fn the_gap_is_close(link: Link, pair: Pair, place: Place, air: Air) {
+  require place.at <= link.profile.length
 
-  spec found = surveyed_margin(link, pair, point, air) + clearance.room_needed(link, point, air)
+  spec found = surveyed_margin(link, pair, place, air) + clearance.room_needed(link, place, air)
   spec parts = parts_to_a_meter(link, air)
-  claim found * parts <= 1000 * exact_gap(link, pair, point, air) < (found + 2) * parts
+  claim found * parts <= 1000 * exact_gap(link, pair, place, air) < (found + 2) * parts
 
-  (near, far) = clearance.distances(link, point)
+  (near, far) = clearance.distances(link, place)
   length = link.profile.length.units
   diameter = 2 * exact_k(air).0 * 6_371_000
   bulge = physics.bulge(near, far, air.k)
-  beam = clearance.beam_level(link, pair, point)
+  beam = clearance.beam_level(link, pair, place)
   (a, b) = (clearance.antenna_level(link, :a, pair.a), clearance.antenna_level(link, :b, pair.b))
   scaling_keeps_order(beam * length, a * far + b * near, diameter)
   scaling_keeps_order(a * far + b * near + 1, (beam + 1) * length, diameter)

@@ -1,6 +1,6 @@
 // The side view of the path, with the ground, the masts and the beam.
 import browser
-import ./brush { Place }
+import ./brush { Aim }
 import ./clearance { Reading }
 import ./desk
 import ./figures
@@ -14,7 +14,7 @@ import ./screen
 import ./tower { Tower }
 import ./wording
 
-// `shown` is the tightest point in the air condition whose beam is drawn in full, and `pointed` is
+// `shown` is the tightest place in the air condition whose beam is drawn in full, and `pointed` is
 // how far along the path the pointer is.
 pub view PathChart(shown: Reading, tool: Tool, edit pointed: Meters?) {
   // The scale comes from the settled plan, so the picture keeps still under a brush.
@@ -23,9 +23,9 @@ pub view PathChart(shown: Reading, tool: Tool, edit pointed: Meters?) {
   var grip: Grip? = none
   var pressed_y = 0.0
 
-  fn place_of(event: PointerEvent) -> Place {
+  fn aim_of(event: PointerEvent) -> Aim {
     zoom = @scene.width / event.width
-    @scene.place(Spot { x: event.x * zoom, y: event.y * zoom })
+    @scene.aim(Spot { x: event.x * zoom, y: event.y * zoom })
   }
 
   fn grab(held: Grip, event: PointerEvent) {
@@ -35,18 +35,18 @@ pub view PathChart(shown: Reading, tool: Tool, edit pointed: Meters?) {
   }
 
   fn move(event: PointerEvent) {
-    place = place_of(event)
-    @pointed = place.at
+    aim = aim_of(event)
+    @pointed = aim.at
     held = @grip else return
     if not desk.is_dragging(event.id) { return }
 
-    // While an antenna is dragged, the figures to watch are those of the tightest point.
+    // While an antenna is dragged, the figures to watch are those of the tightest place.
     if held is :antenna(_) { @pointed = none }
     pixels = (@pressed_y - event.client_y) * @scene.width / event.width
     rise = @scene.up.value(0.0) - @scene.up.value(pixels)
     before = desk.settled
-    desk.change_draft((edit draft) => held.apply(edit draft, before, place, rise))
-    @grip = held.moved_to(place)
+    desk.change_draft((edit draft) => held.apply(edit draft, before, aim, rise))
+    @grip = held.moved_to(aim)
   }
 
   <svg
@@ -57,7 +57,7 @@ pub view PathChart(shown: Reading, tool: Tool, edit pointed: Meters?) {
     aria-label="Side view of the path"
     on.mount={figures.take_entry_first(element)}
     on.pointerdown={
-      if tool.grip(place_of(event)) is some(held) { grab(held, event) }
+      if tool.grip(aim_of(event)) is some(held) { grab(held, event) }
       move(event)
     }
     on.pointermove={move(event)}
@@ -188,11 +188,11 @@ view Beam(scene: Scene, shown: Reading) {
   </g>
 }
 
-// Marks the gap, or the overlap, at the tightest point.
+// Marks the gap, or the overlap, at the tightest place.
 view Pinch(scene: Scene, shown: Reading) {
-  point = desk.places[shown.point]
-  section = scene.section(desk.link, desk.heights, desk.link.airs[shown.air], point.at.units)
-  top = scene.judged_top(desk.link, point)
+  place = desk.places[shown.place]
+  section = scene.section(desk.link, desk.heights, desk.link.airs[shown.air], place.at.units)
+  top = scene.judged_top(desk.link, place)
   label = Spot {
     x: top.x.clamp(
       scene.across.start + 104.0,

@@ -18,13 +18,13 @@ pub view PathPanel() {
     List.filled_by(desk.link.airs.size, air => clearance.tightest(desk.link, desk.heights, air))
   live chosen: Reading? = @readings.first_where(reading => reading.air == desk.chosen_air)
   live shown = @chosen else desk.verdict
-  live read_point = @pointed.map(at => desk.nearest_place(at)) else @shown.point
+  live read_place = @pointed.map(at => desk.nearest_place(at)) else @shown.place
 
   <section class="panel path" aria-label="The path">
     <Verdict/>
     <ToolChoices tool={edit @tool}/>
     <PathChart shown={@shown} tool={@tool} pointed={edit @pointed}/>
-    <Readout index={@read_point} air={desk.link.airs[@shown.air]} on.point={@pointed = value}/>
+    <Readout index={@read_place} air={desk.link.airs[@shown.air]} on.point={@pointed = value}/>
     <div class="air-choices" role="group" aria-label="Air condition to draw">
       <button class="plain" aria-pressed={@chosen is none} on.click={desk.choose_air(none)}>
         <span>"Worst case"</span>

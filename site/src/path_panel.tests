@@ -223,9 +223,9 @@ test "the keyboard reads out what the pointer does, at every point" {
   set_time_limit(120s)
   tab = open_link(38, 20)
   tab.click(css(".air-choices .air-0"))
-  points = saved_plan(tab).link.places()
-  by_pointer = points.map(point => {
-    point_at_path(tab, point.at.units, 150.0)
+  places = saved_plan(tab).link.places()
+  by_pointer = places.map(place => {
+    point_at_path(tab, place.at.units, 150.0)
     tab.texts(css(".readout dd"))
   })
 

@@ -127,7 +127,7 @@ pub fn nearest_of(points: [Point], meters: Meters) -> Size {
 pub fn Profile.has_point_at(self, at: Distance) -> Bool { @points[@nearest(at.units)].at == at }
 
 // Changes what's at a point, which stays where it is.
-pub fn Profile.set_point(edit self, index: Size, take point: Point) {
+pub fn Profile.overwrite(edit self, index: Size, take point: Point) {
   require index < @points.size
   claim @length == old @length and @points.size == old @points.size
   claim every i, before in old @points {

@@ -53,14 +53,14 @@ fn trees_at(profile: Profile, meters: Int) -> (Int, Int) {
 
 test "a point that's set with a blank for its trees lowers no trees anywhere" (
   sketch: Sketch,
-  place: Thousandths,
+  along: Thousandths,
   ground: Elevation,
 ) {
   before = profile_of(sketch.points())
   var after = copy before
   put(
     edit after,
-    entered(before, Kilometers.units(before.length.units * place / 1000), ground, none, ""),
+    entered(before, Kilometers.units(before.length.units * along / 1000), ground, none, ""),
   )
   for point in places.along(before) + places.along(after) {
     (was, now) = (trees_at(before, point.at.units), trees_at(after, point.at.units))

@@ -20,16 +20,16 @@ pub fn survey_of(lines: Str) -> Text {
 }
 
 pub type Thousandths = Int where 0 <= it <= 1000
-pub data Bump { place: Thousandths, ground: Elevation, trees: TreeHeight }
+pub data Bump { along: Thousandths, ground: Elevation, trees: TreeHeight }
 
 // A generated profile, since generated points would seldom be in order.
 pub data Sketch { length: PathLength, bumps: List<Bump> }
 
 pub fn Sketch.points(self) -> List<Point> {
   var by_meter = Map<Int, Point>()
-  ends = [Bump { place: 0, ground: 0, trees: 0 }, Bump { place: 1000, ground: 0, trees: 0 }]
+  ends = [Bump { along: 0, ground: 0, trees: 0 }, Bump { along: 1000, ground: 0, trees: 0 }]
   for bump in ends + @bumps {
-    meters = @length.units * bump.place / 1000
+    meters = @length.units * bump.along / 1000
     by_meter[meters] = Point {
       at: Kilometers.units(meters),
       ground: bump.ground,

@@ -38,7 +38,7 @@ pub fn Scale.ticks(self, spacing: F64) -> List<Int> {
 // The nearest whole number. A pointer can be far outside a chart, but never this far.
 pub fn whole(value: F64) -> Int { value.round().to_int_clamped(-1_000_000_000, 1_000_000_000) }
 
-// A place in a drawing, in pixels.
+// Where something is in a drawing, in pixels.
 pub data Spot { x: F64, y: F64 }
 
 pub fn Spot.text(self) -> Text { "{@x.to_fixed(1)},{@y.to_fixed(1)}" }

@@ -3,10 +3,11 @@
 // The ground is drawn on the real earth's curve, so it stays still, and the beam bends by as much
 // as each air condition differs from that. The gap between them is the one that's judged.
 import math
-import ./brush { Place }
+import ./brush { Aim }
 import ./clearance
 import ./link { Air, End, Link, Pair }
 import ./physics { Meters }
+import ./places { Place }
 import ./profile { Point }
 import ./scale { Scale, Spot, outline, whole }
 
@@ -33,17 +34,17 @@ fn vertical_range(link: Link) -> (F64, F64) {
   tops = End.all.map(end => F64(link.foot(end).ground) + F64(link.mast(end).height))
   widest = F64(physics.zone_radius(length / 2, length / 2, link.frequency)) / 1000.0
   var low = 1.0e9, high = max(max(tops[0], tops[1]), (tops[0] + tops[1]) / 2.0 + widest)
-  for point in link.places() {
-    low = min(low, F64(point.ground))
-    high = max(high, judged_elevation(link, point) + curve(length, point.at.units))
+  for place in link.places() {
+    low = min(low, F64(place.ground))
+    high = max(high, judged_elevation(link, place) + curve(length, place.at.units))
   }
 
   span = max(high - low, 20.0)
   (low - span * 0.12, low + span * 1.16)
 }
 
-fn judged_elevation(link: Link, point: Point) -> F64 {
-  F64(point.top()) + F64(clearance.allowance(link, point)) / 1000.0
+fn judged_elevation(link: Link, place: Place) -> F64 {
+  F64(place.top()) + F64(clearance.allowance(link, place)) / 1000.0
 }
 
 fn curve(length: Meters, at: Meters) -> F64 {
@@ -58,9 +59,9 @@ pub fn Scene.spot(self, at: Meters, elevation: F64) -> Spot {
 pub fn Scene.ground(self, point: Point) -> Spot { @spot(point.at.units, F64(point.ground)) }
 pub fn Scene.top(self, point: Point) -> Spot { @spot(point.at.units, F64(point.top())) }
 
-// The top of a point's allowance, which is what the beam has to clear.
-pub fn Scene.judged_top(self, link: Link, point: Point) -> Spot {
-  @spot(point.at.units, judged_elevation(link, point))
+// The top of a place's allowance, which is what the beam has to clear.
+pub fn Scene.judged_top(self, link: Link, place: Place) -> Spot {
+  @spot(place.at.units, judged_elevation(link, place))
 }
 
 pub fn Scene.on_mast(self, link: Link, end: End, height: F64) -> Spot {
@@ -101,8 +102,8 @@ pub fn Scene.forest(self, points: [Point]) -> Text {
 pub fn Scene.allowance(self, link: Link) -> Text {
   places = link.places()
   var path = "", start = 0
-  for i, point in places {
-    if clearance.allowance(link, point) > 0 and i < places.size - 1 { continue }
+  for i, place in places {
+    if clearance.allowance(link, place) > 0 and i < places.size - 1 { continue }
     stretch = places[start..i + 1]
     start = i
     if stretch.all(it => clearance.allowance(link, it) == 0) { continue }
@@ -113,7 +114,7 @@ pub fn Scene.allowance(self, link: Link) -> Text {
   path
 }
 
-// The middle of the beam at one place, the edges of its zone, and the edge that has to be clear.
+// The middle of the beam at one distance, the edges of its zone, and the edge that has to be clear.
 pub data Section { middle: Spot, upper: Spot, lower: Spot, limit: Spot }
 
 pub fn Scene.section(self, link: Link, pair: Pair, air: Air, at: Meters) -> Section {
@@ -139,8 +140,8 @@ pub fn Scene.beam(self, link: Link, pair: Pair, air: Air) -> List<Section> {
   })
 }
 
-// The place under a spot, or the nearest one that's on the path and in the picture.
-pub fn Scene.place(self, spot: Spot) -> Place {
+// What's under a spot, or under the nearest one that's on the path and in the picture.
+pub fn Scene.aim(self, spot: Spot) -> Aim {
   at = whole(@across.value(spot.x)).clamp(0, @length)
-  Place { at, elevation: @up.value(spot.y).clamp(@up.low, @up.high) - curve(@length, at) }
+  Aim { at, elevation: @up.value(spot.y).clamp(@up.low, @up.high) - curve(@length, at) }
 }

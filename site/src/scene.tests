@@ -18,10 +18,10 @@ test "the gap that's drawn is the margin that's judged" (air: Air, heights: Pair
 test "so is the gap above an allowance" (allowances: Allowances, air: Air, heights: Pair) {
   link = Link { ..link_over(knoll, airs: [air]), allowances }
   scene = Scene(link, 800.0, 400.0)
-  for point in link.places() {
-    limit = scene.section(link, heights, air, point.at.units).limit
-    drawn = rise(scene, scene.judged_top(link, point), limit)
-    expect (drawn * 1000.0 - F64(clearance.margin(link, heights, point, air))).abs() <= 1.0
+  for place in link.places() {
+    limit = scene.section(link, heights, air, place.at.units).limit
+    drawn = rise(scene, scene.judged_top(link, place), limit)
+    expect (drawn * 1000.0 - F64(clearance.margin(link, heights, place, air))).abs() <= 1.0
   }
 }
 
@@ -53,8 +53,8 @@ test "every place's allowance is drawn, inside the picture" (
   link = Link { ..link_over(sketch.points()), allowances }
   scene = Scene(link, 800.0, 400.0)
   path = scene.allowance(link)
-  for point in link.places().filter(it => clearance.allowance(link, it) > 0) {
-    top = scene.judged_top(link, point)
-    expect 0.0 < top.y and path.contains(top.text()) and path.contains(scene.top(point).text())
+  for place in link.places().filter(it => clearance.allowance(link, it) > 0) {
+    top = scene.judged_top(link, place)
+    expect 0.0 < top.y and path.contains(top.text()) and path.contains(scene.top(place).text())
   }
 }

@@ -92,11 +92,11 @@ test "a long survey that was saved before there were allowances still opens" {
   expect found.profile.points.size == max_rows + 1 and found.passed_over == []
 }
 
-type Place = Int where 0 <= it <= 2
+type Position = Int where 0 <= it <= 2
 
 test "no column's figures are without effect, whatever its heading" (
   heading: Text,
-  place: Place,
+  position: Position,
   has_trees: Bool,
 ) {
   // The page writes these two itself, and works them out again.
@@ -107,7 +107,7 @@ test "no column's figures are without effect, whatever its heading" (
     var sheet = csv.Writer.for_programs(',')
     var rows: List<List<Text>> = [["distance_km", "ground_m"], ["0", "0"], ["1", "0"], ["2", "0"]]
     for i, cell in [heading[..], "", figure, ""] {
-      rows[i].insert(place, cell)
+      rows[i].insert(position, cell)
       if has_trees {
         rows[i].push(if i == 0 { "trees_m" } else { "0" })
       }
@@ -193,18 +193,18 @@ fn reason_with(changes: [(Int, Str)]) -> Text {
 
 test "a figure that could be misread is refused by its line and its column, wherever it is" {
   later = each(0..6)
-  place = "line {4 + later / 3}: {figure_columns[later % 3]}"
+  cell = "line {4 + later / 3}: {figure_columns[later % 3]}"
   for figure in ["1.500", "-1.500", "+12.000", " 123.456"] {
     expect reason_with([(later, figure)])
-      .starts_with("{place} has a point that might mark thousands")
+      .starts_with("{cell} has a point that might mark thousands")
   }
 
-  expect reason_with([(later, "1.500,5")]).starts_with("{place} mixes points and commas")
-  expect reason_with([(later, "1,500,5")]) == "{place} has to be a number"
+  expect reason_with([(later, "1.500,5")]).starts_with("{cell} mixes points and commas")
+  expect reason_with([(later, "1,500,5")]) == "{cell} has to be a number"
   for first in 0..later {
     for (one, other) in [("2,5", "3.5"), ("2.5", "3,5")] {
       expect reason_with([(first, one), (later, other)])
-        .starts_with("{place} mixes points and commas")
+        .starts_with("{cell} mixes points and commas")
     }
   }
 }
@@ -338,7 +338,7 @@ fn Mapped.rows(self) -> List<(Int, Int, Int)> {
       :end_a => 0
       :middle => length / 2
       :end_b => length
-      :along(place) => length / 1000 * place / 1000 * 1000
+      :along(share) => length / 1000 * share / 1000 * 1000
     }
 
     if 0 < at < length { rows[at] = (at, mark.ground, mark.trees) }

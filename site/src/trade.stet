@@ -3,21 +3,21 @@ import ./clearance { antenna_level, is_clear }
 import ./link { Link, Pair }
 import ./mast { Height, max_height }
 import ./physics { Level, Meters }
-import ./profile { Point }
+import ./places { Place }
 
 // A place that the beam has to pass at or above a level, whatever the air is doing.
 data Hurdle { from_a: Meters, from_b: Meters, level: Int }
   where -5_000_000_000 <= level <= 5_000_000_000
 
-fn hurdle_at(link: Link, point: Point) -> Hurdle {
-  require point.at <= link.profile.length
-  claim (result.from_a, result.from_b) == clearance.distances(link, point)
-  claim every air in link.airs { clearance.level_needed(link, point, air) <= result.level }
-  claim any air in link.airs { clearance.level_needed(link, point, air) == result.level }
+fn hurdle_at(link: Link, place: Place) -> Hurdle {
+  require place.at <= link.profile.length
+  claim (result.from_a, result.from_b) == clearance.distances(link, place)
+  claim every air in link.airs { clearance.level_needed(link, place, air) <= result.level }
+  claim any air in link.airs { clearance.level_needed(link, place, air) == result.level }
 
-  (from_a, from_b) = clearance.distances(link, point)
-  var level = clearance.level_needed(link, point, link.airs[0])
-  for air in link.airs { level = max(level, clearance.level_needed(link, point, air)) }
+  (from_a, from_b) = clearance.distances(link, place)
+  var level = clearance.level_needed(link, place, link.airs[0])
+  for air in link.airs { level = max(level, clearance.level_needed(link, place, air)) }
   Hurdle { from_a, from_b, level }
 }
 
@@ -70,25 +70,25 @@ fn hurdles_of(link: Link) -> List<Hurdle> {
       is_jumped(hurdle, antenna_level(link, :a, pair.a), antenna_level(link, :b, pair.b))
     }
   } by {
-    prove every i, point in link.places() {
+    prove every i, place in link.places() {
       is_jumped(result[i], antenna_level(link, :a, pair.a), antenna_level(link, :b, pair.b))
-        == every air in link.airs { clearance.margin(link, pair, point, air) >= 0 }
+        == every air in link.airs { clearance.margin(link, pair, place, air) >= 0 }
     } by {
-      jumping_is_clearing(link, pair, point)
+      jumping_is_clearing(link, pair, place)
     }
   }
 
-  link.places().map(point => hurdle_at(link, point))
+  link.places().map(place => hurdle_at(link, place))
 }
 
-proof fn jumping_is_clearing(link: Link, pair: Pair, point: Point) {
-  require point.at <= link.profile.length
+proof fn jumping_is_clearing(link: Link, pair: Pair, place: Place) {
+  require place.at <= link.profile.length
 
-  spec hurdle = hurdle_at(link, point)
+  spec hurdle = hurdle_at(link, place)
   spec is_over = is_jumped(hurdle, antenna_level(link, :a, pair.a), antenna_level(link, :b, pair.b))
-  claim is_over == every air in link.airs { clearance.margin(link, pair, point, air) >= 0 }
+  claim is_over == every air in link.airs { clearance.margin(link, pair, place, air) >= 0 }
 
-  prove is_over == (clearance.beam_level(link, pair, point) >= hurdle.level)
+  prove is_over == (clearance.beam_level(link, pair, place) >= hurdle.level)
 }
 
 fn least_over(hurdles: [Hurdle], a: Level, foot_b: Level) -> Int {

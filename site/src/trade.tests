@@ -1,6 +1,7 @@
 import ./allowances { Allowances }
 import ./mast { Mast, Price, Span }
 import ./samples { knoll, link_over, wood }
+import ./profile { Point }
 
 // The beam has to cross the knoll at 139.475 m. That's a quarter of the way along, so 3a + b has to
 // be 138 or more. The slope below mast B needs 123.5 m at 19.6 km, which keeps b at 3 or 4.

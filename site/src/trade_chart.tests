@@ -15,22 +15,23 @@ fn uneven() -> Link {
 
 fn x_of(a: F64) -> F64 { 44.0 + (a - 0.5) * 274.0 / 60.0 }
 fn y_of(b: F64) -> F64 { 360.0 - (b - 0.5) * 350.0 / 40.0 }
-fn place(a: F64, b: F64) -> Text { Spot { x: x_of(a), y: y_of(b) }.text() }
+fn spot_of(a: F64, b: F64) -> Text { Spot { x: x_of(a), y: y_of(b) }.text() }
 
 test "the green begins where 3a + b reaches 138" {
   tab = open_link(30, 20, link: uneven())
   edge = spots_of(tab, ".passing").map(spot => spot.text())
   expect edge[..5] == [
-    place(32.5, 40.5), place(32.5, 38.5), place(33.5, 38.5), place(33.5, 35.5), place(34.5, 35.5),
+    spot_of(32.5, 40.5), spot_of(32.5, 38.5), spot_of(33.5, 38.5), spot_of(33.5, 35.5),
+    spot_of(34.5, 35.5),
   ]
-  expect edge[edge.size - 2..] == [place(60.5, 2.5), place(60.5, 40.5)]
+  expect edge[edge.size - 2..] == [spot_of(60.5, 2.5), spot_of(60.5, 40.5)]
 }
 
 test "the dot, the star, the line and the taken band are where they belong" {
   tab = open_link(30, 20, link: uneven())
   expect (pages.number_of(tab, ".here", "cx") - x_of(30.0)).abs() < 0.01
   expect (pages.number_of(tab, ".here", "cy") - y_of(20.0)).abs() < 0.01
-  expect tab.attribute(css("#trade-chart .best"), "transform") == "translate({place(44.0, 6.0)})"
+  expect tab.attribute(css("#trade-chart .best"), "transform") == "translate({spot_of(44.0, 6.0)})"
   expect (pages.number_of(tab, ".band", "x") - x_of(44.5)).abs() < 0.01
   expect (pages.number_of(tab, ".band", "width") - 14.0 * 274.0 / 60.0).abs() < 0.01
 

@@ -8,7 +8,7 @@ import ./wording
 
 pub view Verdict() {
   live passes = desk.verdict.passes()
-  live point = desk.places[desk.verdict.point]
+  live place = desk.places[desk.verdict.place]
   live air = desk.link.airs[desk.verdict.air]
 
   <div class="verdict" class.passes={@passes} role="status">
@@ -25,9 +25,9 @@ pub view Verdict() {
       </div>
       <p class="obstacle">
         "Controlling obstacle: "
-        <strong>"{wording.obstacle(desk.link.profile, @point)}"</strong>
+        <strong>"{wording.obstacle(desk.link.profile, @place)}"</strong>
         " "
-        <span>"at {wording.kilometers(@point.at)}, in {wording.air(@air)}."</span>
+        <span>"at {wording.kilometers(@place.at)}, in {wording.air(@air)}."</span>
       </p>
       <div class="outlook">
         <p class="allowed">{wording.allowed(desk.link.allowances)}</p>
@@ -43,9 +43,9 @@ view Lifetime() {
 
   <p class="lifetime">
     if @failure is some(first) {
-      point = desk.places[first.obstacle.point]
+      place = desk.places[first.obstacle.place]
       <strong>"{wording.first_failure(first.year)}: "</strong>
-      "{wording.obstacle(desk.link.profile, point)} at {wording.kilometers(point.at)}."
+      "{wording.obstacle(desk.link.profile, place)} at {wording.kilometers(place.at)}."
     } else {
       <strong>"These heights last {max_years} years or more."</strong>
     }

@@ -4,7 +4,8 @@ import ./clearance { Reading }
 import ./link { Air, End, Link, Pair }
 import ./mast { Span }
 import ./physics
-import ./profile { Kilometers, Point, Profile, Tenths }
+import ./places { Place }
+import ./profile { Kilometers, Profile, Tenths }
 
 // Drops the zeros at the end of a decimal, so that 7.600 reads as 7.6.
 pub fn trimmed(decimal: Str) -> Text {
@@ -44,34 +45,34 @@ pub fn sites(link: Link) -> Text {
 
 pub fn pair(heights: Pair) -> Text { "A {heights.a} m, B {heights.b} m" }
 
-// A landmark lends its name to points within the path's length divided by this.
+// A landmark lends its name to places within the path's length divided by this.
 const landmark_reach = 20
 
-// Names a point, as in "Trees near Miller's Ridge".
-pub fn obstacle(profile: Profile, point: Point) -> Text {
-  if not point.name.is_blank() {
-    return if point.trees > 0 { "Trees on {point.name}" } else { point.name }
+// Names a place, as in "Trees near Miller's Ridge".
+pub fn obstacle(profile: Profile, place: Place) -> Text {
+  if not place.name.is_blank() {
+    return if place.trees > 0 { "Trees on {place.name}" } else { place.name }
   }
 
-  kind = if point.trees > 0 { "Trees" } else { "Ground" }
-  if landmark_near(profile, point) is some(name) { return "{kind} near {name}" }
-  if is_lifted_by_the_curve(profile, point) { "The earth's curve" } else { kind }
+  kind = if place.trees > 0 { "Trees" } else { "Ground" }
+  if landmark_near(profile, place) is some(name) { return "{kind} near {name}" }
+  if is_lifted_by_the_curve(profile, place) { "The earth's curve" } else { kind }
 }
 
-fn landmark_near(profile: Profile, point: Point) -> Text? {
+fn landmark_near(profile: Profile, place: Place) -> Text? {
   named = profile.points.filter(other => not other.name.is_blank())
-  nearest = try named.min_by(other => (other.at - point.at).abs())
-  if (nearest.at - point.at).abs() * landmark_reach > profile.length { return none }
+  nearest = try named.min_by(other => (other.at - place.at).abs())
+  if (nearest.at - place.at).abs() * landmark_reach > profile.length { return none }
   nearest.name
 }
 
 // Whether this is bare ground that's no higher than either end, on a bulge of 10 m or more. It also
 // has to be within a tenth of that bulge of the lowest ground, or it's a hill in its own right.
-fn is_lifted_by_the_curve(profile: Profile, point: Point) -> Bool {
-  is_low = point.trees == 0 and point.ground <= min(profile.first().ground, profile.last().ground)
-  bulge = physics.bulge(point.at.units, (profile.length - point.at).units, :decimal(1))
+fn is_lifted_by_the_curve(profile: Profile, place: Place) -> Bool {
+  is_low = place.trees == 0 and place.ground <= min(profile.first().ground, profile.last().ground)
+  bulge = physics.bulge(place.at.units, (profile.length - place.at).units, :decimal(1))
   is_level =
-    profile.points.all(other => clearance.millimeters(point.ground - other.ground) <= bulge / 10)
+    profile.points.all(other => clearance.millimeters(place.ground - other.ground) <= bulge / 10)
   is_low and is_level and bulge >= 10_000
 }
 

@@ -1,4 +1,4 @@
-import ./profile { Elevation }
+import ./profile { Elevation, Point }
 import ./samples { knoll, profile_of }
 
 test "a margin is rounded against the link" {
