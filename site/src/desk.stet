@@ -39,12 +39,15 @@ pub live can_redo = @history.can_redo()
 // The position in `places` of the one that's nearest to a distance from end A.
 pub fn nearest_place(meters: Meters) -> Size { profile.nearest_of(@places, meters) }
 
-// With `is_same_step`, one Undo takes back both this change and the one before it.
-pub fn change(make_change: fn(edit Plan), is_same_step: Bool = false) {
+// How a change is kept. With `same`, one Undo takes back both it and the change before it. A
+// `replacement` is of the whole plan or all of its ground, and the old one can be brought back.
+pub type Step = own | same | replacement
+
+pub fn change(make_change: fn(edit Plan), step: Step = :own) {
   finish_drag()
   var changed = copy @settled
   make_change(edit changed)
-  keep(changed, is_same_step)
+  keep(changed, step)
 }
 
 pub fn change_link(make_change: fn(edit Link)) {
@@ -57,25 +60,16 @@ pub fn put_points(points: [Point]) {
   )
 }
 
-// A change to the whole plan or all of its ground, after which the old one can be brought back.
-pub fn replace_plan(make_change: fn(edit Plan)) {
-  finish_drag()
-  var changed = copy @settled
-  make_change(edit changed)
+pub fn replace_plan(make_change: fn(edit Plan)) { change(make_change, step: :replacement) }
+
+fn keep(changed: Plan, step: Step) {
   if changed == @settled { return }
-  @history.record(@settled)
-  shelf.replace_with(changed)
-  follow_choice()
+  if step != :same or @history.can_redo() { @history.record(@settled) }
+  save(changed, is_replacement: step == :replacement)
 }
 
-fn keep(changed: Plan, is_same_step: Bool) {
-  if changed == @settled { return }
-  if not is_same_step or @history.can_redo() { @history.record(@settled) }
-  save(changed)
-}
-
-fn save(changed: Plan) {
-  shelf.save(changed)
+fn save(changed: Plan, is_replacement: Bool = false) {
+  if is_replacement { shelf.replace_with(changed) } else { shelf.save(changed) }
   follow_choice()
 }
 
@@ -114,7 +108,7 @@ pub fn change_draft(make_change: fn(edit Plan)) {
 }
 
 pub fn finish_drag() {
-  if @drag.take() is some(held) { keep(held.draft, false) }
+  if @drag.take() is some(held) { keep(held.draft, :own) }
 }
 
 pub fn cancel_drag() { @drag = none }

@@ -46,6 +46,22 @@ test "an antenna stops at the ends of its mast" {
   expect antennas(tab) == ["30 m", "1 m"]
 }
 
+test "a drag goes on outside its chart, and ends there" {
+  set_time_limit(120s)
+  tab = open_link(30, 20)
+  is_on_antenna = each(true, false)
+  if is_on_antenna {
+    point_at_path(tab, 0, 130.0)
+  } else {
+    tab.point_at(css("#trade-chart"), 100.0, 100.0)
+  }
+
+  tab.pointer_down()
+  tab.point_at(css(".toolbar"), 5.0, 5.0)
+  tab.pointer_up()
+  expect saved_plan(tab).heights.at(if is_on_antenna { :a } else { :b }) == 60
+}
+
 test "Escape or Undo takes back a drag that's under way" {
   tab = open_link(30, 20)
   pull_antenna_a(tab, 30.0, 42.0)

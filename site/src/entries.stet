@@ -2,6 +2,21 @@
 import browser
 import widgets/toasts
 
+// Takes the focus from a field, which then keeps its entry or says why it can't.
+pub action leave_field() {
+  overlap if running
+
+  input = document.active_element?.as<HTMLInputElement>() else return
+  input.blur()
+
+  // Stet only reads the entry once this handler is over, which is too late for its notice of a
+  // refusal. Leaving the field again brings that.
+  await next_draw()
+  if input.validation_message.is_empty() { return }
+  input.focus(prevent_scroll: true)
+  input.blur()
+}
+
 // The fields themselves are read, since a var doesn't hold a figure that its field refuses.
 pub fn are_waiting_in(form: HTMLElement) -> Bool {
   form.query_selector_all("input").any(input => not input.value.is_blank())

@@ -48,22 +48,3 @@ fn reword(input: HTMLInputElement, figure: Figure) {
   if message.is_empty() or message.contains(figure.takes) { return }
   input.set_custom_validity("{message.replace("This isn't valid.", "")} {figure.takes}".trim())
 }
-
-// Takes the focus from a field, which then keeps its entry or says why it can't.
-pub action leave_field() {
-  overlap if running
-
-  input = document.active_element?.as<HTMLInputElement>() else return
-  input.blur()
-
-  // Stet only reads the entry once this handler is over, which is too late for its notice of a
-  // refusal. Leaving the field again brings that.
-  await next_draw()
-  if input.validation_message.is_empty() { return }
-  input.focus(prevent_scroll: true)
-  input.blur()
-}
-
-// Has a press on a chart leave the field before the chart hears of it. A mouse does that by itself,
-// but a finger that drags doesn't move the focus.
-pub fn take_entry_first(chart: Element) { chart.on_pointerdown(_ => leave_field(), capture: true) }

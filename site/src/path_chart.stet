@@ -1,9 +1,8 @@
 // The side view of the path, with the ground, the masts and the beam.
-import browser
 import ./brush { Aim }
 import ./clearance { Reading }
 import ./desk
-import ./figures
+import ./drag_area { DragArea, begin_drag }
 import ./grip { Grip, Tool }
 import ./link { End }
 import ./physics { Meters }
@@ -29,9 +28,7 @@ pub view PathChart(shown: Reading, tool: Tool, edit pointed: Meters?) {
   }
 
   fn grab(held: Grip, event: PointerEvent) {
-    if event.button != 0 { return }
-    desk.begin_drag(event.id)
-    (@grip, @pressed_y) = (held, event.client_y)
+    if begin_drag(event) { (@grip, @pressed_y) = (held, event.client_y) }
   }
 
   fn move(event: PointerEvent) {
@@ -49,20 +46,17 @@ pub view PathChart(shown: Reading, tool: Tool, edit pointed: Meters?) {
     @grip = held.moved_to(aim)
   }
 
-  <svg
+  <DragArea
     id="path-chart"
     class="with-{tool.name}"
     viewBox="0 0 {@scene.width} {@scene.height}"
     role="group"
     aria-label="Side view of the path"
-    on.mount={figures.take_entry_first(element)}
     on.pointerdown={
       if tool.grip(aim_of(event)) is some(held) { grab(held, event) }
       move(event)
     }
     on.pointermove={move(event)}
-    on.pointerup={if desk.is_dragging(event.id) { desk.finish_drag() }}
-    on.pointercancel={if desk.is_dragging(event.id) { desk.cancel_drag() }}
     on.pointerleave={if not event.touch { @pointed = none }}
   >
     <Sky scene={@scene}/>
@@ -75,7 +69,7 @@ pub view PathChart(shown: Reading, tool: Tool, edit pointed: Meters?) {
     for end in End.all {
       <Tower scene={@scene} end={end} on.grab={grab(:antenna(end), value)}/>
     }
-  </svg>
+  </DragArea>
 }
 
 view Cursor(scene: Scene, at: Meters) {

@@ -30,7 +30,7 @@ pub view PointsSheet(on.close) {
   action close() {
     skip if running
 
-    figures.leave_field()
+    entries.leave_field()
     await next_draw()
     if @point_form is some(form) and entries.are_waiting_in(form) {
       entries.warn_of_loss("The new point wasn't kept, since Set point wasn't pressed.")

@@ -16,7 +16,10 @@ pub view Tower(scene: Scene, end: End, on.grab: PointerEvent) {
 
   fn press(event: KeyEvent) {
     wanted = keys.slide(event, desk.heights.at(end), 1, @mast.height) else return
-    desk.change((edit plan) => plan.move_antenna(end, wanted), is_same_step: event.repeat)
+    desk.change(
+      (edit plan) => plan.move_antenna(end, wanted),
+      step: if event.repeat { :same } else { :own },
+    )
   }
 
   <g class="tower end-{end.name}">
@@ -38,6 +41,9 @@ pub view Tower(scene: Scene, end: End, on.grab: PointerEvent) {
     <text class="mast-name" x={@top.x - @inward * 12.0} y={@top.y - 18.0}>
       "{end.letter} · {wording.mast_name(desk.link, end)}"
     </text>
+    // The empty on.pointermove has Stet follow the pointer outside the picture, which it does for
+    // an element with both that and on.pointerdown. The moves bubble up to the chart.
+    //
     // A shape in an SVG can't have a touch-action, so preventing the touch is what stops a scroll.
     <g
       class="antenna"

@@ -1,5 +1,5 @@
 /* A finger that starts up or down scrolls the page, which cancels its drag. */
-#trade-chart { display: block; width: 100%; max-width: 440px; margin-inline: auto; cursor: crosshair; touch-action: pan-y }
+.trade-chart { display: block; width: 100%; max-width: 440px; margin-inline: auto; cursor: crosshair; touch-action: pan-y }
 
 .area { clip-path: url(#plot-area) }
 .failing { fill: color-mix(in srgb, var(--fail) 9%, var(--panel)) }

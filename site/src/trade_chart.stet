@@ -1,7 +1,6 @@
 // A plot of mast A's heights against mast B's, shaded where the pair passes.
-import browser
 import ./desk
-import ./figures
+import ./drag_area { DragArea, begin_drag }
 import ./link { End, Link, Pair }
 import ./scale { Scale, Spot, outline, whole }
 import ./trade
@@ -61,20 +60,14 @@ pub view TradeChart() {
     })
   }
 
-  <svg
+  <DragArea
     id="trade-chart"
+    class="trade-chart"
     viewBox="0 0 {width} {height}"
     role="img"
     aria-label="The pairs of heights that pass"
-    on.mount={figures.take_entry_first(element)}
-    on.pointerdown={
-      if event.button != 0 { return }
-      desk.begin_drag(event.id)
-      move(event)
-    }
+    on.pointerdown={if begin_drag(event) { move(event) }}
     on.pointermove={move(event)}
-    on.pointerup={if desk.is_dragging(event.id) { desk.finish_drag() }}
-    on.pointercancel={if desk.is_dragging(event.id) { desk.cancel_drag() }}
   >
     <clipPath id="plot-area">
       <Box from={@plot.spot(0.5, @plot.up.high)} to={@plot.spot(@plot.across.high, 0.5)}/>
@@ -98,7 +91,7 @@ pub view TradeChart() {
         d="M0-8L2.3-2.9 7.6-2.5 3.6 1.2 4.7 6.5 0 3.7-4.7 6.5-3.6 1.2-7.6-2.5-2.3-2.9Z"
       />
     }
-  </svg>
+  </DragArea>
 }
 
 // The green is drawn over this, which leaves the pairs that pass only without the allowances.
