@@ -1,5 +1,5 @@
 import test_tabs { BrowserTab, css, open_blank_tab }
-import ./pages { enter, open_link, saved_plan }
+import ./pages { enter, ground_words, open_link, saved_plan, trees_words }
 
 with test_tabs
 
@@ -27,9 +27,6 @@ fn price_rule(end: Str) -> Rule {
     "-1 1000001 9.5",
   )
 }
-
-const ground_words = "Enter from -500 to 9000 m, with up to one decimal."
-const trees_words = "Enter from 0 to 500 m, with up to one decimal."
 
 fn lone_fields() -> List<Rule> {
   [

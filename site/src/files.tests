@@ -106,7 +106,7 @@ test "a file that can't be used changes nothing, and the page says why" {
 
 test "a survey leaves the masts, the frequency and the air conditions as they were" {
   before = Example.ridges.plan()
-  tab = open_link(before.heights.a, before.heights.b, link: before.link)
+  tab = pages.open_example(:ridges)
   drop(tab, "lake.csv", "distance_km,ground_m\n0,0\n50,0\n")
   after = saved_plan(tab).link
   expect after.profile.length == 50 and after == Link { ..before.link, profile: after.profile }

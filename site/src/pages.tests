@@ -8,6 +8,10 @@ import ./samples { knoll, link_over, survey_of, wood }
 import ./scale { Spot }
 import ./scene { Scene }
 
+// What the page should say that the ground and the trees take.
+pub const ground_words = "Enter from -500 to 9000 m, with up to one decimal."
+pub const trees_words = "Enter from 0 to 500 m, with up to one decimal."
+
 // Opens the page on a link. By default that's the knoll, where 3a + b has to be 138 or more.
 pub fn open_link(a: Int, b: Int, link: Link = link_over(knoll)) -> BrowserTab {
   tab = open_blank_tab()
@@ -17,6 +21,11 @@ pub fn open_link(a: Int, b: Int, link: Link = link_over(knoll)) -> BrowserTab {
 }
 
 pub fn open_wood() -> BrowserTab { open_link(35, 35, link: wood()) }
+
+pub fn open_example(example: Example) -> BrowserTab {
+  plan = example.plan()
+  open_link(plan.heights.a, plan.heights.b, link: plan.link)
+}
 
 // Opens a survey over the example "Level ground, 12 km", with both antennas at one height.
 pub fn open_survey(lines: Str, height: Int = 25) -> BrowserTab {
