@@ -1,7 +1,10 @@
-import test_tabs { BrowserTab, open_blank_tab }
+import test_tabs { BrowserTab }
 import ./examples { Example }
-import ./pages { allow, bring_back, drop, enter, open_wood, pick_example, saved_plan, verdict }
-import ./samples { old_wood }
+import ./pages {
+  allow, bring_back, drop, enter, open_older_wood, open_wood, pick_example, saved_plan, verdict,
+  wood_entry,
+}
+import ./samples { lake, old_wood }
 import ./wording
 
 with test_tabs
@@ -41,11 +44,9 @@ test "swapping the ends, a new length and a survey leave the figures alone" {
   allow(tab, error: "1", growth: "0.5", mature: "25", life: "7")
   tab.click("Swap ends")
   enter(tab, "Path length, km", "12")
-  drop(tab, "lake.csv", "distance_km,ground_m\n0,0\n50,0\n")
+  drop(tab, "lake.csv", lake)
   expect saved_plan(tab).link.profile.length == 50 and entries(tab) == "1 0.5 25 7"
 }
-
-const wood_entry = "West to East, 10 km A 35 m, B 35 m"
 
 test "the figures come back after a reload, from a saved plan and from Earlier plans" {
   set_time_limit(120s)
@@ -76,20 +77,11 @@ test "the examples have the starting figures" {
   expect Example.all.all(example => example.plan().link.allowances == Allowances {})
 }
 
-type Source = file | browser | earlier_plans
-
 test "a plan that was saved before there were allowances opens with the starting figures" {
   set_time_limit(120s)
-  source = each(Source.file, :browser, :earlier_plans)
-  tab = open_blank_tab()
-  if source == :browser { tab.store(:local, "plan", old_wood()) }
-  if source == :earlier_plans { tab.store(:local, "earlier", "\{\"plans\":[{old_wood()}]}") }
-  tab.visit("/")
-  if source != :browser {
-    allow(tab, error: "3", growth: "1", mature: "40", life: "50")
-  }
-
-  if source == :file { drop(tab, "old.json", old_wood()) }
-  if source == :earlier_plans { bring_back(tab, wood_entry) }
+  tab = open_older_wood(
+    old_wood(),
+    it => allow(it, error: "3", growth: "1", mature: "40", life: "50"),
+  )
   expect entries(tab) == starting and verdict(tab) == "Link passes, 2.3 m to spare"
 }

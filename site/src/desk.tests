@@ -6,7 +6,7 @@ import ./pages {
   antennas, bring_back, drop, earlier_plans, open_link, pick_example, point_at_path, saved_plan,
   spot_at, verdict,
 }
-import ./samples
+import ./samples { lake }
 
 with test_tabs
 
@@ -233,7 +233,7 @@ test "however a plan is replaced, and in whichever tab, it comes back whole" {
   match each(Replacement.example, :plan_file, :survey, :earlier_plan) {
     :example => pick_example(actor, :forest)
     :plan_file => drop(actor, "flats.json", json.encode(Example.flats.plan()))
-    :survey => drop(actor, "lake.csv", "distance_km,ground_m\n0,0\n50,0\n")
+    :survey => drop(actor, "lake.csv", lake)
     :earlier_plan => bring_back(actor, "West to East, 20 km A 30 m, B 20 m")
   }
 

@@ -3,28 +3,43 @@ import ./pages { enter, ground_words, open_link, saved_plan, trees_words }
 
 with test_tabs
 
-// What a field should say, the ends of its range, and entries that only just miss.
-data Rule { field: Text, words: Text, taken: List<Text>, refused: List<Text> }
+// What a field should say, the ends of its range, and entries that miss it. `field` finds it, and
+// is its `label` unless both masts have that.
+data Rule { field: Text, label: Text, words: Text, taken: List<Text>, refused: List<Text> }
 
-fn rule(field: Str, words: Str, taken: Str, refused: Str) -> Rule {
+fn rule(label: Str, words: Str, taken: Str, refused: Str) -> Rule {
   Rule {
-    field,
+    field: label,
+    label,
     words,
     taken: taken.words().list().map(Text),
     refused: "{refused} x".words().list().map(Text),
   }
 }
 
-fn height_rule(end: Str, name: Str) -> Rule {
-  rule(css("#mast-{end} [name={name}]"), "Enter whole meters from 1 to 500.", "1 500", "0 501 30.5")
+fn Rule.on_mast(self, end: Str, name: Str) -> Rule {
+  Rule { ..copy self, field: css("#mast-{end} [name={name}]") }
 }
 
-fn price_rule(end: Str) -> Rule {
+fn height_rule(label: Str) -> Rule {
+  rule(label, "Enter whole meters from 1 to 500.", "1 500", "0 501 30.5")
+}
+
+fn k_rule(air: Int) -> Rule {
   rule(
-    css("#mast-{end} [name=price]"),
-    "Enter whole dollars from 0 to 1000000.",
-    "0 1000000",
-    "-1 1000001 9.5",
+    "k factor of air {air}",
+    "Enter from 0.2 to 100, with up to two decimals, or as a fraction such as 4/3, of whole numbers from 1 to 999.",
+    "0.2 100 0.66 1/5 100/1 999/999",
+    "0.19 100.01 0.667 199/996 901/9 1000/999 0 -1 900",
+  )
+}
+
+fn share_rule(air: Int) -> Rule {
+  rule(
+    "Zone to clear in air {air}",
+    "Enter a whole percentage from 1 to 100.",
+    "1 100",
+    "0 101 60.5 -1 900",
   )
 }
 
@@ -34,29 +49,26 @@ fn lone_fields() -> List<Rule> {
       "Frequency, GHz",
       "Enter from 0.1 to 100 GHz, with up to three decimals.",
       "0.1 100 2.437",
-      "0.099 100.001 2.4375",
+      "0.099 100.001 2.4375 0 -1 900",
     ),
     rule(
       "Path length, km",
       "Enter from 0.2 to 150 km, with up to three decimals.",
       "0.2 150 7.125",
-      "0.199 150.001 7.1255",
+      "0.199 150.001 7.1255 0 -1 900",
     ),
+    k_rule(1),
+    k_rule(2),
+    share_rule(1),
+    share_rule(2),
+    height_rule("Mast height, m").on_mast("a", "height"),
+    height_rule("Antenna height, m").on_mast("b", "antenna"),
     rule(
-      "k factor of air 2",
-      "Enter from 0.2 to 100, with up to two decimals, or as a fraction such as 4/3, of whole numbers from 1 to 999.",
-      "0.2 100 0.66 1/5 100/1 999/999",
-      "0.19 100.01 0.667 199/996 901/9 1000/999",
-    ),
-    rule(
-      "Zone to clear in air 2",
-      "Enter a whole percentage from 1 to 100.",
-      "1 100",
-      "0 101 60.5",
-    ),
-    height_rule("a", "height"),
-    height_rule("b", "antenna"),
-    price_rule("b"),
+      "Price a meter, $",
+      "Enter whole dollars from 0 to 1000000.",
+      "0 1000000",
+      "-1 1000001 9.5",
+    ).on_mast("b", "price"),
     rule(
       "Survey error, m",
       "Enter from 0 to 50 m, with up to one decimal.",
@@ -81,17 +93,30 @@ fn lone_fields() -> List<Rule> {
 
 fn says(tab: BrowserTab, words: Str) -> Bool { tab.has_text(css("body"), words) }
 
-test "each field takes what it says, and says so of all that it refuses" {
+test "a refused entry changes nothing, and is told what its field takes" {
+  set_time_limit(180s)
+  tab = open_link(40, 20)
+  before = saved_plan(tab)
+  for it in lone_fields() {
+    for text in it.refused {
+      enter(tab, it.field, text)
+      tab.press("tab")
+      expect says(tab, "{it.label}: {it.words}")
+      expect saved_plan(tab) == before and tab.is_disabled("Undo")
+      tab.click(css("#notices button"))
+    }
+  }
+}
+
+test "each field takes what it says" {
   set_time_limit(180s)
   tab = open_link(40, 20)
   for it in lone_fields() {
-    for text in it.refused + it.taken {
+    for text in it.taken {
       before = saved_plan(tab)
       enter(tab, it.field, text)
       tab.press("tab")
-      is_refused = it.refused.has(text)
-      expect says(tab, it.words) == is_refused and (saved_plan(tab) == before) == is_refused
-      if is_refused { tab.click(css("#notices button")) }
+      expect saved_plan(tab) != before and not says(tab, it.words)
     }
   }
 }
@@ -100,9 +125,8 @@ test "each field takes what it says, and says so of all that it refuses" {
 // words.
 test "every field that isn't for a name or a file has words for what it takes" {
   tab = open_link(40, 20)
-  for it in lone_fields() + [height_rule("a", "from"), height_rule("b", "to")] {
-    expect tab.attribute(it.field, "title") == it.words
-  }
+  in_forms = [height_rule("From, m").on_mast("a", "from"), height_rule("To, m").on_mast("b", "to")]
+  for it in lone_fields() + in_forms { expect tab.attribute(it.field, "title") == it.words }
 
   expect tab.count(css("input:not([maxlength], [type=file], [title])")) == 0
   tab.click("Points")

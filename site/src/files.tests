@@ -7,13 +7,13 @@ import ./pages {
 }
 import ./physics
 import ./profile { Kilometers, Point }
-import ./samples { link_over }
+import ./samples { lake, link_over, survey_of }
 
 with test_tabs
 
 test "a survey replaces the ground, and the flat between its points is checked" {
   tab = open_link(60, 60)
-  tab.add_file("lake.csv", "text/csv", "distance_km,ground_m\n0,0\n50,0\n")
+  tab.add_file("lake.csv", "text/csv", lake)
   tab.type(css("input[type=file]"), "lake.csv")
 
   // In the middle, the bulge is 73.21 m and the zone's radius is 24.99 m.
@@ -47,7 +47,7 @@ test "its CSV has the point at both meters, and opens again with the same answer
 test "the worked example in README.md runs as it's shown" {
   tab = open_tab("/")
   pages.pick_example(tab, :blank)
-  drop(tab, "farm.csv", samples.survey_of("0,120,0,Farm 4,135,18,Beeches 9,110,0, 14,135,0,Mill"))
+  drop(tab, "farm.csv", survey_of("0,120,0,Farm 4,135,18,Beeches 9,110,0, 14,135,0,Mill"))
   expect verdict(tab) == "Link fails, 17.3 m short"
   expect obstacle(tab)
     == "Controlling obstacle: Trees on Beeches at 4 km, in Sub-refractive air (k = 0.67)."
@@ -92,7 +92,7 @@ test "a downloaded profile has its allowances, and opens again with the same ans
 
 test "a file that can't be used changes nothing, and the page says why" {
   tab = open_link(38, 20)
-  drop(tab, "late.csv", "distance_km,ground_m\n1,0\n")
+  drop(tab, "late.csv", survey_of("1,0"))
   expect tab.is_visible("Couldn't open late.csv: line 2: the first distance has to be 0.")
   drop(tab, "photo.png", [0x89, 0xff])
   expect tab.is_visible("Couldn't open photo.png: it isn't UTF-8 text.")
@@ -107,14 +107,14 @@ test "a file that can't be used changes nothing, and the page says why" {
 test "a survey leaves the masts, the frequency and the air conditions as they were" {
   before = Example.ridges.plan()
   tab = pages.open_example(:ridges)
-  drop(tab, "lake.csv", "distance_km,ground_m\n0,0\n50,0\n")
+  drop(tab, "lake.csv", lake)
   after = saved_plan(tab).link
   expect after.profile.length == 50 and after == Link { ..before.link, profile: after.profile }
 }
 
 test "a file that's too large isn't read" {
   tab = open_link(38, 20)
-  drop(tab, "huge.csv", "distance_km,ground_m\n0,0\n50,0\n".pad_end(16_000_001, fill: '\n'))
+  drop(tab, "huge.csv", lake.pad_end(16_000_001, fill: '\n'))
   expect tab.is_visible("Couldn't open huge.csv: it's too large.") and tab.is_disabled("Undo")
 }
 
@@ -169,7 +169,7 @@ test "the largest plan is saved in files that aren't too large to open" {
 
 test "a survey can be dropped on the note that says to drop it" {
   tab = open_link(60, 60)
-  tab.add_file("lake.csv", "text/csv", "distance_km,ground_m\n0,0\n50,0\n")
+  tab.add_file("lake.csv", "text/csv", lake)
   tab.drop_files(css("footer code", text: "distance_km"), ["lake.csv"])
   expect verdict(tab) == "Link fails, 38.3 m short"
 }
@@ -178,7 +178,7 @@ test "every part of the page takes a drop, out to the edges of a wide window" {
   tab = open_link(60, 60)
   tab.resize(2400, 1600)
   for part in ["h1", ".toolbar", "#path-chart", "#trade-chart", "#radio", "footer"] {
-    tab.add_file("lake.csv", "text/csv", "distance_km,ground_m\n0,0\n50,0\n")
+    tab.add_file("lake.csv", "text/csv", lake)
     tab.drop_files(css(part), ["lake.csv"])
     expect verdict(tab) == "Link fails, 38.3 m short"
     tab.click("Undo")
@@ -212,7 +212,7 @@ test "a plan or a survey that was saved earlier opens, and is checked beside its
   tab.visit("/")
   expect verdict(tab) == answers[0] and recommended(tab) == answers[1]
   for text in [plan, sheet] {
-    drop(tab, "lake.csv", "distance_km,ground_m\n0,0\n50,0\n")
+    drop(tab, "lake.csv", lake)
     drop(tab, "earlier.txt", text)
     expect verdict(tab) == answers[0] and recommended(tab) == answers[1]
   }

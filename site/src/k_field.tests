@@ -1,7 +1,7 @@
 import test_tabs { BrowserTab, css, open_blank_tab, open_tab }
 import ./pages {
-  allow, bring_back, drop, enter, obstacle, open_wood, pick_example, recommended, saved_plan,
-  verdict,
+  allow, bring_back, drop, enter, obstacle, open_older_wood, open_wood, pick_example, recommended,
+  saved_plan, verdict,
 }
 import ./samples { old_wood }
 
@@ -152,19 +152,10 @@ test "fractions read as they were typed after a swap, a reload, a saved plan and
   expect obstacle(tab).ends_with("in Sub-refractive air (k = 2/3).")
 }
 
-type Source = file | browser | earlier_plans
-
 test "a plan that was saved before there were fractions opens with its decimal" {
   set_time_limit(120s)
   saved = old_wood(more: `,"allowances":{"error":0.0,"growth":0.00,"mature":30.0,"life":20}`)
-  source = each(Source.file, :browser, :earlier_plans)
-  tab = open_blank_tab()
-  if source == :browser { tab.store(:local, "plan", saved) }
-  if source == :earlier_plans { tab.store(:local, "earlier", "\{\"plans\":[{saved}]}") }
-  tab.visit("/")
-  if source != :browser { enter(tab, first, "4/3") }
-  if source == :file { drop(tab, "old.json", saved) }
-  if source == :earlier_plans { bring_back(tab, "West to East, 10 km A 35 m, B 35 m") }
+  tab = open_older_wood(saved, it => enter(it, first, "4/3"))
   expect tab.value(first) == "1.33" and obstacle(tab) == trees_in("1.33")
   expect verdict(tab) == "Link passes, 2.3 m to spare"
 }

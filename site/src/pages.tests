@@ -103,3 +103,22 @@ pub fn drop(tab: BrowserTab, name: Str, contents: [u8]) {
   tab.add_file(name, "text/plain", contents)
   tab.drop_files(css(".verdict"), [name])
 }
+
+// How Earlier plans lists the plan that `open_wood` opens.
+pub const wood_entry = "West to East, 10 km A 35 m, B 35 m"
+
+type Source = file | browser | earlier_plans
+
+// Opens the wood as an older page saved it, from each source in turn. If it has another plan to
+// replace, `unsettle` first changes that one, so that nothing can be left over unseen.
+pub fn open_older_wood(saved: Str, unsettle: fn(BrowserTab)) -> BrowserTab {
+  source = each(Source.file, :browser, :earlier_plans)
+  tab = open_blank_tab()
+  if source == :browser { tab.store(:local, "plan", saved) }
+  if source == :earlier_plans { tab.store(:local, "earlier", "\{\"plans\":[{saved}]}") }
+  tab.visit("/")
+  if source != :browser { unsettle(tab) }
+  if source == :file { drop(tab, "old.json", saved) }
+  if source == :earlier_plans { bring_back(tab, wood_entry) }
+  tab
+}

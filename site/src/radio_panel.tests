@@ -26,20 +26,6 @@ test "a new length stretches the ground" {
   expect tab.has_text(css(".obstacle"), "Trees on Knoll at 2.5 km")
 }
 
-test "values that make no sense change nothing" {
-  tab = open_link(40, 20)
-  for field in [
-    "Frequency, GHz",
-    "Path length, km",
-    "k factor of air 1",
-    "Zone to clear in air 1",
-  ] {
-    for text in ["0", "-1", "900"] { enter(tab, field, text) }
-  }
-
-  expect tab.is_disabled("Undo")
-}
-
 test "air conditions are added up to six, and removed down to one" {
   tab = open_link(40, 20)
   for _ in 0..4 {
@@ -78,22 +64,6 @@ test "the air conditions on offer have the usual k factors, and need the whole z
     "Ground fog air (k = 0.5)",
     "Super-refractive air (k = 3)",
   ]
-}
-
-test "a refused entry is told what its field takes" {
-  tab = open_link(40, 20)
-  for (field, text, words) in [
-    (
-      "k factor of air 1",
-      "0.667",
-      "Enter from 0.2 to 100, with up to two decimals, or as a fraction such as 4/3, of whole numbers from 1 to 999.",
-    ),
-    ("Frequency, GHz", "0", "Enter from 0.1 to 100 GHz, with up to three decimals."),
-  ] {
-    enter(tab, field, text)
-    tab.press("tab")
-    expect tab.has_text(css("body"), "{field}: {words}") and tab.is_disabled("Undo")
-  }
 }
 
 test "the sixth air condition takes what's entered" {

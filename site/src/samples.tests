@@ -19,6 +19,9 @@ pub fn survey_of(lines: Str) -> Text {
   "{headings.join(",")}\n{lines.replace(" ", "\n")}\n"
 }
 
+// 50 km of open water.
+pub const lake = survey_of("0,0 50,0")
+
 pub type Thousandths = Int where 0 <= it <= 1000
 pub data Bump { along: Thousandths, ground: Elevation, trees: TreeHeight }
 

@@ -2,6 +2,7 @@ import test_tabs { BrowserTab, css, open_tab, wait }
 import ./link { Pair }
 import ./mast { Span }
 import ./pages { bring_back, drop, enter, open_link, pick_example, saved_plan }
+import ./samples { lake, survey_of }
 
 with test_tabs
 
@@ -36,10 +37,10 @@ test "a pair of heights is much nearer to its own sites than to the next plan's"
 test "an untouched example isn't kept, nor is a plan that hasn't been replaced" {
   tab = open_tab("/")
   for example in Example.all { pick_example(tab, example) }
-  drop(tab, "lake.csv", "distance_km,ground_m\n0,0\n50,0\n")
+  drop(tab, "lake.csv", lake)
   tab.click("Swap ends")
   drop(tab, "same.json", json.encode(saved_plan(tab)))
-  drop(tab, "late.csv", "distance_km,ground_m\n1,0\n")
+  drop(tab, "late.csv", survey_of("1,0"))
   tab.click("Earlier plans")
   expect tab.is_visible("None yet. A plan is kept here when an example or a file replaces it.")
 }
