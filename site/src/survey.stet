@@ -28,9 +28,11 @@ table Column | heading: Str  | role: Role {
   allowance  | "allowance_m" | :result_if_saved_here
 }
 
-// A result isn't read, since it's worked out afresh, and every file that the page has saved has
-// them all. The last kind is missing from older files, and in any other survey it's the planner's
-// own, so she's warned that it isn't read.
+// - A `point` column is read.
+// - A `result` is worked out afresh, so it's passed over quietly. A file that has all of these is
+//   one that the page saved.
+// - A `result_if_saved_here` isn't in the page's older files. In a survey that the page didn't
+//   save, it's the planner's own, and she's warned that it isn't read.
 type Role = point | result | result_if_saved_here
 
 // The figures are floats, since a mapping tool writes more decimals than the page keeps.
